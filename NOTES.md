@@ -1,0 +1,14 @@
+# Notes
+
+## Open questions about the spec
+- **Which wait is meant?** We take it to be the most draws in a row that can go by without the item, from now on, whatever the random numbers are.
+- **Does putting a draw back rewind the random numbers?** We say no. The copy goes back in the bag and the next draw is a fresh one, which may or may not be the same item.
+- **Should the bag plan ahead to avoid breaking a cooldown?** We say no. It looks only at the draw in hand, as the spec's rule does, so it can break a cooldown that a cleverer order would have kept.
+
+## Rules that must always hold
+1. Every completed round holds exactly the stated copies of each item.
+2. An item comes back before its cooldown has passed only when every item left in the round is cooling down, and the draw says so. A refill doesn't reset a cooldown.
+3. No item ever waits longer than the bag said that it could.
+4. Peeking never changes what is dealt, and shows what will be.
+5. A draw that's put back leaves no trace in the round or in the cooldowns.
+6. An edit never changes the round that's under way, and is in force from the next one.
