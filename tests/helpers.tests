@@ -1,0 +1,18 @@
+import random
+import shufflebag { Bag, Draw }
+
+// Makes a bag from each item's name and copies.
+pub fn bag_of(seed: Int, entries: [(Char, Int)]) -> Bag<Char> {
+  var bag = Bag<Char>.new(random.new(seed))
+  for (item, copies) in entries { bag.set(item, copies) }
+  bag
+}
+
+pub fn deal(edit bag: Bag<Char>, count: Size) -> List<Draw<Char>> {
+  var draws = List<Draw<Char>>()
+  for _ in 0..count { draws.push(bag.draw() else panic("the bag has items")) }
+  draws
+}
+
+// The items that were drawn, in alphabetical order.
+pub fn letters(draws: [Draw<Char>]) -> Text { draws.map(draw => "{draw.item}").sorted().join("") }
