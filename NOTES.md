@@ -12,3 +12,8 @@
 4. Peeking never changes what is dealt, and shows what will be.
 5. A draw that's put back leaves no trace in the round or in the cooldowns.
 6. An edit never changes the round that's under way, and is in force from the next one.
+
+## Other rules
+- A round begins at its first draw. So an edit made after one round's last draw is in time for the next.
+- Each draw is equally likely to be any copy that's left of an item that's ready. If none is ready, it's a copy of an item that's closest to ready.
+- A changed cooldown counts from the item's latest draw, even if that was in the round before.

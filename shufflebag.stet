@@ -1,4 +1,5 @@
-// A refilling bag that deals exact proportions of its items in each round.
+// A refilling bag that deals exact proportions of its items in each round, and keeps repeats apart
+// across refills.
 
 pub module
 
@@ -15,7 +16,11 @@ pub data Draw<T: Owned> {
   item: T,
   round: Int,  // The first round is 1.
   ends_round: Bool,
+  early_by: Size,  // How many draws of the item's cooldown were still to pass.
 }
+
+// Whether the item came back too soon, because every item left in the round was cooling down.
+pub fn Draw.broke_cooldown(self) -> Bool { @early_by > 0 }
 
 // An edit that `set` refuses. An item that isn't equal to itself, such as a NaN, could never be
 // found again to be changed or removed.
@@ -33,14 +38,15 @@ BadEdit is Shown {
 // Makes an empty bag, which takes all of its random numbers from `rng`.
 pub fn Bag.new(take rng: Rng) -> Bag<T> { Bag { items: [], stock: Stock {}, rng } }
 
-// Adds an item, or changes one that's already there. This begins with the next round.
-pub fn Bag.set(edit self, take item: T, copies: Size = 1) fails BadEdit {
+// Adds an item, or changes one that's already there. `cooldown` is the number of other draws that
+// should pass before the item returns. The edit begins with the next round.
+pub fn Bag.set(edit self, take item: T, copies: Size = 1, cooldown: Size = 0) fails BadEdit {
   if item != item { fail :not_equal_to_itself }
   other_copies = @stock.next_round_size() - (@next_rule(item)?.copies else 0)
   if copies > Size.largest() - other_copies { fail :round_too_large }
 
   index = @index_of(item) else { @add_slot(item) }
-  @stock.slots[index].next_rule = Rule { copies }
+  @stock.slots[index].next_rule = Rule { copies, cooldown }
 }
 
 fn Bag.add_slot(edit self, take item: T) -> Size {
@@ -52,8 +58,13 @@ fn Bag.add_slot(edit self, take item: T) -> Size {
 // Deals the next item, and first refills the bag if the round is over. Returns none only if the
 // next round would be empty too.
 pub fn Bag.draw(edit self) -> Draw<T>? {
-  index = try @stock.draw(edit @rng)
-  Draw { item: @items[index], round: @stock.round, ends_round: @stock.draws_left() == 0 }
+  deal = try @stock.draw(edit @rng)
+  Draw {
+    item: @items[deal.index],
+    round: @stock.round,
+    ends_round: @stock.draws_left() == 0,
+    early_by: deal.early_by,
+  }
 }
 
 // The number of draws that are left in this round. It's 0 between rounds.

@@ -2,35 +2,54 @@
 
 import random { Rng }
 
-// How many times an item is dealt in each round.
-pub data Rule { copies: Size }
+// How many times an item is dealt in each round, and how many other draws should pass before it
+// returns.
+pub data Rule { copies: Size, cooldown: Size }
 
-// `rule` is in force for this round, and `next_rule` replaces it at the refill.
-pub data Slot { rule: Rule, next_rule: Rule, left: Size }
+// `rule` is in force for this round, and `next_rule` replaces it at the refill. `dealt_at` is
+// the stock's clock at the item's latest draw.
+pub data Slot { rule: Rule, next_rule: Rule, left: Size, dealt_at: Int? }
 
-// `round` is 0 until the first draw. A refill waits for the draw that needs it, so that an edit
-// made after a round's last draw is still in time for the next round.
-pub data Stock { slots: List<Slot> = [], round: Int = 0 }
+// `clock` counts draws, and `round` is 0 until the first one. A refill waits for the draw that
+// needs it, so that an edit made after a round's last draw is still in time for the next round.
+pub data Stock { slots: List<Slot> = [], clock: Int = 0, round: Int = 0 }
+
+// One draw. `early_by` is how many draws of the item's cooldown were still to pass.
+pub data Deal { index: Size, early_by: Size }
 
 pub fn Slot.unused() -> Slot {
-  Slot { rule: Rule { copies: 0 }, next_rule: Rule { copies: 0 }, left: 0 }
+  absent = Rule { copies: 0, cooldown: 0 }
+  Slot { rule: absent, next_rule: absent, left: 0, dealt_at: none }
+}
+
+// How many more draws have to pass before the item's cooldown is over.
+pub fn Slot.cooling(self, clock: Int) -> Size {
+  dealt_at = @dealt_at else return 0
+  passed = clock - dealt_at - 1
+  max(@rule.cooldown - passed, 0)
+}
+
+// How many of this slot's copies have the given number of draws left to cool.
+pub fn Slot.copies_cooling_for(self, draws: Size, clock: Int) -> Size {
+  if @cooling(clock) == draws { @left } else { 0 }
 }
 
 pub fn Stock.draws_left(self) -> Int { @slots.sum(slot => slot.left) }
 
 pub fn Stock.next_round_size(self) -> Int { @slots.sum(slot => slot.next_rule.copies) }
 
-// Deals one copy, after a refill if the round is over, and returns the index of its slot. Returns
-// none if there's nothing to refill with.
-pub fn Stock.draw(edit self, edit rng: Rng) -> Size? {
+// Deals one copy, after a refill if the round is over. Returns none if there's nothing to refill
+// with.
+pub fn Stock.draw(edit self, edit rng: Rng) -> Deal? {
   if @draws_left() == 0 {
     if @next_round_size() == 0 { return none }
     @refill()
   }
 
-  index = @pick(edit rng)
-  @slots[index].left -= 1
-  index
+  early_by = @least_cooling()
+  index = @pick(early_by, edit rng)
+  @deal(index)
+  Deal { index, early_by }
 }
 
 fn Stock.refill(edit self) {
@@ -42,13 +61,32 @@ fn Stock.refill(edit self) {
   @round += 1
 }
 
-// Picks one of the copies that are left, each equally likely.
-fn Stock.pick(self, edit rng: Rng) -> Size {
-  var ticket = rng.below(@draws_left())
+// The shortest cooldown that's still to run among the items left, which is 0 if any is ready. Only
+// items with that much to run may be dealt, so a cooldown that has to break is broken by as little
+// as possible.
+fn Stock.least_cooling(self) -> Size {
+  var least = Size.largest()
+  for slot in @slots {
+    if slot.left > 0 { least = min(least, slot.cooling(@clock)) }
+  }
+
+  least
+}
+
+// Picks one of the copies that have `cooling` draws left to cool, each equally likely.
+fn Stock.pick(self, cooling: Size, edit rng: Rng) -> Size {
+  var ticket = rng.below(@slots.sum(slot => slot.copies_cooling_for(cooling, @clock)))
   for index, slot in @slots {
-    if ticket < slot.left { return index }
-    ticket -= slot.left
+    copies = slot.copies_cooling_for(cooling, @clock)
+    if ticket < copies { return index }
+    ticket -= copies
   }
 
   panic("a ticket is below the total of the copies")
+}
+
+fn Stock.deal(edit self, index: Size) {
+  @slots[index].left -= 1
+  @slots[index].dealt_at = @clock
+  @clock += 1
 }

@@ -1,10 +1,10 @@
 import random
 import shufflebag { Bag, Draw }
 
-// Makes a bag from each item's name and copies.
-pub fn bag_of(seed: Int, entries: [(Char, Int)]) -> Bag<Char> {
+// Makes a bag from each item's name, copies and cooldown.
+pub fn bag_of(seed: Int, entries: [(Char, Int, Int)]) -> Bag<Char> {
   var bag = Bag<Char>.new(random.new(seed))
-  for (item, copies) in entries { bag.set(item, copies) }
+  for (item, copies, cooldown) in entries { bag.set(item, copies, cooldown) }
   bag
 }
 

@@ -3,7 +3,7 @@ import shufflebag { Bag }
 import ./helpers { bag_of, deal, letters }
 
 test "each round holds exactly the stated copies" (seed: Int) {
-  var bag = bag_of(seed, [('a', 3), ('b', 2), ('c', 1)])
+  var bag = bag_of(seed, [('a', 3, 0), ('b', 2, 0), ('c', 1, 0)])
   for round in 1..=4 {
     draws = deal(edit bag, 6)
     expect letters(draws) == "aaabbc"
@@ -20,7 +20,7 @@ test "an empty bag deals nothing until it's filled" {
 }
 
 test "an edit begins with the next round" (seed: Int) {
-  var bag = bag_of(seed, [('a', 2), ('b', 1)])
+  var bag = bag_of(seed, [('a', 2, 0), ('b', 1, 0)])
   first = deal(edit bag, 1)
   bag.set('a', 1)
   bag.set('c', 2)
@@ -31,20 +31,20 @@ test "an edit begins with the next round" (seed: Int) {
 }
 
 test "an edit after a round's last draw is in time for the next round" {
-  var bag = bag_of(1, [('a', 2)])
+  var bag = bag_of(1, [('a', 2, 0)])
   _ = deal(edit bag, 2)
   bag.set('b')
   expect letters(deal(edit bag, 3)) == "aab"
 }
 
 test "every order of a round is about equally likely" {
-  var bag = bag_of(1, [('a', 2), ('b', 1), ('c', 1)]), seen = Map<List<Char>, Int>()
+  var bag = bag_of(1, [('a', 2, 0), ('b', 1, 0), ('c', 1, 0)]), seen = Map<List<Char>, Int>()
   for _ in 0..12_000 { seen.increment(deal(edit bag, 4).map(draw => draw.item)) }
   expect seen.size == 12 and seen.all((_, count) => 880 <= count <= 1120)
 }
 
 test "a round may be as large as a Size, and no larger" {
-  var bag = bag_of(1, [('a', Size.largest())])
+  var bag = bag_of(1, [('a', Size.largest(), 0)])
   expect bag.set('b') fails :round_too_large
   expect bag.next_rule('b') is none
   bag.set('a', Size.largest() - 1)

@@ -1,0 +1,49 @@
+import shufflebag { Bag }
+import ./helpers { bag_of }
+import ./model { Model }
+
+const items: List<Char> = ['a', 'b', 'c', 'd']
+
+type Pick = Int where 0 <= it < 4
+type Copies = Int where 1 <= it <= 3
+type Cooldown = Int where 0 <= it <= 6
+type Count = Int where 1 <= it <= 7
+type Step = set(Pick, Copies, Cooldown) | draw(Count)
+
+fn draw_from_both(edit bag: Bag<Char>, edit model: Model) {
+  model.refill_if_empty()
+  drawn = bag.draw()
+  expect (drawn is none) == model.left.is_empty()
+
+  draw = drawn else return
+  expect model.may_deal(draw.item)
+  expect draw.early_by == model.early_by(draw.item)
+  model.deal(draw.item)
+  expect draw.round == model.round and draw.ends_round == model.left.is_empty()
+}
+
+fn expect_same_state(bag: Bag<Char>, model: Model) {
+  expect bag.draws_left() == model.left.size
+  for item in items {
+    expect bag.copies_left(item) == model.left.count(each => each == item)
+    expect bag.rule(item)?.copies == model.entries.get(item)?.copies
+    expect bag.rule(item)?.cooldown == model.entries.get(item)?.cooldown
+    expect bag.next_rule(item)?.copies == model.next_entries.get(item)?.copies
+    expect bag.next_rule(item)?.cooldown == model.next_entries.get(item)?.cooldown
+  }
+}
+
+test "a bag agrees with the plain model" (seed: Int, steps: List<Step>) {
+  var bag = bag_of(seed, []), model = Model {}
+  for step in steps {
+    match step {
+      :set(pick, copies, cooldown) => {
+        bag.set(items[pick], copies, cooldown)
+        model.set(items[pick], copies, cooldown)
+      }
+      :draw(count) => for _ in 0..count { draw_from_both(edit bag, edit model) }
+    }
+
+    expect_same_state(bag, model)
+  }
+}

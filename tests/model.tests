@@ -1,0 +1,37 @@
+// A slow, plain bag that's written from the spec. It keeps every draw, and uses no random numbers:
+// it lists the draws that may come next, and is told which one did.
+
+pub data Entry { copies: Int, cooldown: Int }
+
+pub data Model {
+  entries: Map<Char, Entry> = Map(),
+  next_entries: Map<Char, Entry> = Map(),
+  left: List<Char> = [],
+  history: List<Char> = [],
+  round: Int = 0,
+}
+
+pub fn Model.set(edit self, item: Char, copies: Int, cooldown: Int) {
+  @next_entries[item] = Entry { copies, cooldown }
+}
+
+pub fn Model.refill_if_empty(edit self) {
+  if not @left.is_empty() or @next_entries.is_empty() { return }
+  @entries = @next_entries
+  for item, entry in @entries { @left.grow_by(entry.copies, item) }
+  @round += 1
+}
+
+pub fn Model.early_by(self, item: Char) -> Int {
+  between = @history.reversed().find(item) else return 0
+  max(@entries[item].cooldown - between, 0)
+}
+
+pub fn Model.may_deal(self, item: Char) -> Bool {
+  @left.has(item) and @left.all(other => @early_by(other) >= @early_by(item))
+}
+
+pub fn Model.deal(edit self, item: Char) {
+  _ = @left.remove(@left.find(item) else panic("the item is left"))
+  @history.push(item)
+}
