@@ -8,9 +8,9 @@ import ./stock { Slot, Stock }
 
 pub type Rule = stock.Rule
 
-// `items[i]` is the item that the stock's slot i stands for.
-pub type Bag<T: Owned + Copy + Equal> { items: List<T>, stock: Stock, rng: Rng }
-  claim @items.size == @stock.slots.size
+// `labels[i]` is the item that the stock's slot i stands for.
+pub type Bag<T: Owned + Copy + Equal> { labels: List<T>, stock: Stock, rng: Rng }
+  claim @labels.size == @stock.slots.size
 
 pub data Draw<T: Owned> {
   item: T,
@@ -36,10 +36,11 @@ BadEdit is Shown {
 }
 
 // Makes an empty bag, which takes all of its random numbers from `rng`.
-pub fn Bag.new(take rng: Rng) -> Bag<T> { Bag { items: [], stock: Stock {}, rng } }
+pub fn Bag.new(take rng: Rng) -> Bag<T> { Bag { labels: [], stock: Stock {}, rng } }
 
 // Adds an item, or changes one that's already there. `cooldown` is the number of other draws that
-// should pass before the item returns. The edit begins with the next round.
+// should pass before the item returns. The edit begins with the next round, and with no copies
+// the item is left out of it.
 pub fn Bag.set(edit self, take item: T, copies: Size = 1, cooldown: Size = 0) fails BadEdit {
   if item != item { fail :not_equal_to_itself }
   other_copies = @stock.next_round_size() - (@next_rule(item)?.copies else 0)
@@ -49,10 +50,33 @@ pub fn Bag.set(edit self, take item: T, copies: Size = 1, cooldown: Size = 0) fa
   @stock.slots[index].next_rule = Rule { copies, cooldown }
 }
 
+// Vacant slots are reused, so that a bag whose items come and go doesn't keep growing.
 fn Bag.add_slot(edit self, take item: T) -> Size {
-  @items.push(item)
+  if @stock.slots.find_where(slot => slot.is_vacant()) is some(index) {
+    @labels[index] = item
+    return index
+  }
+
+  @labels.push(item)
   @stock.slots.push(Slot.unused())
-  @items.size - 1
+  @labels.size - 1
+}
+
+// Leaves an item out from the next round on. Its copies in this round are still dealt. Returns
+// false if it wasn't going to be in the next round anyway.
+pub fn Bag.remove(edit self, item: T) -> ignorable Bool {
+  index = @index_of(item) else return false
+  replace(edit @stock.slots[index].next_rule.copies, 0) > 0
+}
+
+// The items that the next round will hold.
+pub fn Bag.items(self) -> List<T> {
+  var items = List<T>()
+  for index, slot in @stock.slots {
+    if slot.next_rule.copies > 0 { items.push(@labels[index]) }
+  }
+
+  items
 }
 
 // Deals the next item, and first refills the bag if the round is over. Returns none only if the
@@ -60,7 +84,7 @@ fn Bag.add_slot(edit self, take item: T) -> Size {
 pub fn Bag.draw(edit self) -> Draw<T>? {
   deal = try @stock.draw(edit @rng)
   Draw {
-    item: @items[deal.index],
+    item: @labels[deal.index],
     round: @stock.round,
     ends_round: @stock.draws_left() == 0,
     early_by: deal.early_by,
@@ -88,4 +112,4 @@ pub fn Bag.next_rule(self, item: T) -> Rule? {
   if rule.copies > 0 { rule } else { none }
 }
 
-fn Bag.index_of(self, item: T) -> Size? { @items.find_where(each => each == item) }
+fn Bag.index_of(self, item: T) -> Size? { @labels.find_where(each => each == item) }

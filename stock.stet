@@ -22,6 +22,11 @@ pub fn Slot.unused() -> Slot {
   Slot { rule: absent, next_rule: absent, left: 0, dealt_at: none }
 }
 
+// Whether the slot holds nothing that a later draw depends on, so that another item can have it.
+pub fn Slot.is_vacant(self) -> Bool {
+  @rule.copies == 0 and @next_rule.copies == 0 and @dealt_at is none
+}
+
 // How many more draws have to pass before the item's cooldown is over.
 pub fn Slot.cooling(self, clock: Int) -> Size {
   dealt_at = @dealt_at else return 0
@@ -56,6 +61,9 @@ fn Stock.refill(edit self) {
   for edit slot in @slots {
     slot.rule = slot.next_rule
     slot.left = slot.rule.copies
+
+    // A removed item is remembered while it cools, in case it's added again.
+    if slot.left == 0 and slot.cooling(@clock) == 0 { slot.dealt_at = none }
   }
 
   @round += 1

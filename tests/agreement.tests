@@ -1,14 +1,14 @@
-import shufflebag { Bag }
+import shufflebag { Bag, Rule }
 import ./helpers { bag_of }
-import ./model { Model }
+import ./model { Entry, Model }
 
 const items: List<Char> = ['a', 'b', 'c', 'd']
 
 type Pick = Int where 0 <= it < 4
-type Copies = Int where 1 <= it <= 3
+type Copies = Int where 0 <= it <= 3
 type Cooldown = Int where 0 <= it <= 6
 type Count = Int where 1 <= it <= 7
-type Step = set(Pick, Copies, Cooldown) | draw(Count)
+type Step = set(Pick, Copies, Cooldown) | remove(Pick) | draw(Count)
 
 fn draw_from_both(edit bag: Bag<Char>, edit model: Model) {
   model.refill_if_empty()
@@ -26,11 +26,16 @@ fn expect_same_state(bag: Bag<Char>, model: Model) {
   expect bag.draws_left() == model.left.size
   for item in items {
     expect bag.copies_left(item) == model.left.count(each => each == item)
-    expect bag.rule(item)?.copies == model.entries.get(item)?.copies
-    expect bag.rule(item)?.cooldown == model.entries.get(item)?.cooldown
-    expect bag.next_rule(item)?.copies == model.next_entries.get(item)?.copies
-    expect bag.next_rule(item)?.cooldown == model.next_entries.get(item)?.cooldown
+    expect bag.rule(item) == as_rule(model.entries.get(item))
+    expect bag.next_rule(item) == as_rule(model.next_entries.get(item))
   }
+
+  expect bag.items().sorted() == items.filter(item => bag.next_rule(item) is not none)
+}
+
+fn as_rule(entry: Entry?) -> Rule? {
+  Entry { copies, cooldown } = try entry
+  if copies == 0 { none } else { Rule { copies, cooldown } }
 }
 
 test "a bag agrees with the plain model" (seed: Int, steps: List<Step>) {
@@ -40,6 +45,10 @@ test "a bag agrees with the plain model" (seed: Int, steps: List<Step>) {
       :set(pick, copies, cooldown) => {
         bag.set(items[pick], copies, cooldown)
         model.set(items[pick], copies, cooldown)
+      }
+      :remove(pick) => {
+        expect bag.remove(items[pick]) == (as_rule(model.next_entries.get(items[pick])) is not none)
+        model.remove(items[pick])
       }
       :draw(count) => for _ in 0..count { draw_from_both(edit bag, edit model) }
     }

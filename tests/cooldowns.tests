@@ -37,3 +37,15 @@ test "a cooldown may be as long as a Size" {
   var bag = bag_of(1, [('a', 1, Size.largest())])
   expect deal(edit bag, 2).map(draw => draw.early_by) == [0, Size.largest()]
 }
+
+test "removing an item and adding it again doesn't cut its cooldown short" {
+  var bag = bag_of(1, [('a', 1, 5)])
+  _ = bag.draw()
+  bag.remove('a')
+  bag.set('b')
+  _ = deal(edit bag, 2)
+  bag.set('c')
+  bag.set('a', 1, 5)
+  last = deal(edit bag, 3)[2]
+  expect last.item == 'a' and last.early_by == 1
+}

@@ -7,7 +7,7 @@ pub data Model {
   entries: Map<Char, Entry> = Map(),
   next_entries: Map<Char, Entry> = Map(),
   left: List<Char> = [],
-  history: List<Char> = [],
+  history: List<Char?> = [],  // The draws of an item that was forgotten become none.
   round: Int = 0,
 }
 
@@ -15,10 +15,20 @@ pub fn Model.set(edit self, item: Char, copies: Int, cooldown: Int) {
   @next_entries[item] = Entry { copies, cooldown }
 }
 
+pub fn Model.remove(edit self, item: Char) {
+  if edit @next_entries.get(item) is some(entry) { entry.copies = 0 }
+}
+
 pub fn Model.refill_if_empty(edit self) {
-  if not @left.is_empty() or @next_entries.is_empty() { return }
+  if not @left.is_empty() or @next_entries.all((_, entry) => entry.copies == 0) { return }
   @entries = @next_entries
-  for item, entry in @entries { @left.grow_by(entry.copies, item) }
+  for item, entry in @entries {
+    @left.grow_by(entry.copies, item)
+    if entry.copies == 0 and @early_by(item) == 0 {
+      @history = @history.map(each => if each == item { none } else { each })
+    }
+  }
+
   @round += 1
 }
 

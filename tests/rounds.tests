@@ -61,3 +61,14 @@ test "an item may be any value that equals itself" {
   expect bag.set(Sound { file: "step.wav", pitch: 0.0 / 0.0 }) fails :not_equal_to_itself
   expect bag.draw()?.item == Sound { file: "step.wav", pitch: 1.5 }
 }
+
+test "a removed item finishes its round" (seed: Int) {
+  var bag = bag_of(seed, [('a', 2, 0), ('b', 1, 0)])
+  first = deal(edit bag, 1)
+  expect bag.remove('a') and not bag.remove('a') and not bag.remove('z')
+  expect bag.items() == ['b']
+  expect letters(first + deal(edit bag, 2)) == "aab"
+  expect letters(deal(edit bag, 2)) == "bb"
+  bag.remove('b')
+  expect bag.draw() is none
+}
