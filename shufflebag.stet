@@ -4,7 +4,7 @@
 pub module
 
 import random { Rng }
-import ./stock { Slot, Stock }
+import ./stock { Deal, Slot, Stock }
 
 pub type Rule = stock.Rule
 
@@ -83,10 +83,26 @@ pub fn Bag.items(self) -> List<T> {
 // next round would be empty too.
 pub fn Bag.draw(edit self) -> Draw<T>? {
   deal = try @stock.draw(edit @rng)
+  @describe(deal)
+}
+
+// Returns exactly what the next `count` calls of `draw` will, unless the bag is changed first. It
+// looks across refills, and is shorter than `count` only if the bag will run dry.
+pub fn Bag.peek(self, count: Size = 1) -> List<Draw<T>> {
+  var ahead = copy @stock, rng = copy @rng, draws = List<Draw<T>>()
+  for _ in 0..count {
+    deal = ahead.draw(edit rng) else break
+    draws.push(@describe(deal))
+  }
+
+  draws
+}
+
+fn Bag.describe(self, deal: Deal) -> Draw<T> {
   Draw {
     item: @labels[deal.index],
-    round: @stock.round,
-    ends_round: @stock.draws_left() == 0,
+    round: deal.round,
+    ends_round: deal.ends_round,
     early_by: deal.early_by,
   }
 }

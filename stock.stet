@@ -15,7 +15,7 @@ pub data Slot { rule: Rule, next_rule: Rule, left: Size, dealt_at: Int? }
 pub data Stock { slots: List<Slot> = [], clock: Int = 0, round: Int = 0 }
 
 // One draw. `early_by` is how many draws of the item's cooldown were still to pass.
-pub data Deal { index: Size, early_by: Size }
+pub data Deal { index: Size, round: Int, ends_round: Bool, early_by: Size }
 
 pub fn Slot.unused() -> Slot {
   absent = Rule { copies: 0, cooldown: 0 }
@@ -54,7 +54,7 @@ pub fn Stock.draw(edit self, edit rng: Rng) -> Deal? {
   early_by = @least_cooling()
   index = @pick(early_by, edit rng)
   @deal(index)
-  Deal { index, early_by }
+  Deal { index, round: @round, ends_round: @draws_left() == 0, early_by }
 }
 
 fn Stock.refill(edit self) {

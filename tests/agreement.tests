@@ -1,4 +1,4 @@
-import shufflebag { Bag, Rule }
+import shufflebag { Bag, Draw, Rule }
 import ./helpers { bag_of }
 import ./model { Entry, Model }
 
@@ -10,16 +10,17 @@ type Cooldown = Int where 0 <= it <= 6
 type Count = Int where 1 <= it <= 7
 type Step = set(Pick, Copies, Cooldown) | remove(Pick) | draw(Count)
 
-fn draw_from_both(edit bag: Bag<Char>, edit model: Model) {
+fn draw_from_both(edit bag: Bag<Char>, edit model: Model) -> Draw<Char>? {
   model.refill_if_empty()
   drawn = bag.draw()
   expect (drawn is none) == model.left.is_empty()
 
-  draw = drawn else return
+  draw = try drawn
   expect model.may_deal(draw.item)
   expect draw.early_by == model.early_by(draw.item)
   model.deal(draw.item)
   expect draw.round == model.round and draw.ends_round == model.left.is_empty()
+  draw
 }
 
 fn expect_same_state(bag: Bag<Char>, model: Model) {
@@ -50,7 +51,12 @@ test "a bag agrees with the plain model" (seed: Int, steps: List<Step>) {
         expect bag.remove(items[pick]) == (as_rule(model.next_entries.get(items[pick])) is not none)
         model.remove(items[pick])
       }
-      :draw(count) => for _ in 0..count { draw_from_both(edit bag, edit model) }
+      :draw(count) => {
+        peeked = bag.peek(count)
+        for at in 0..count {
+          expect draw_from_both(edit bag, edit model) == peeked.get(at)
+        }
+      }
     }
 
     expect_same_state(bag, model)
