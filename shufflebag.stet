@@ -8,8 +8,9 @@ import ./stock { Deal, Slot, Stock }
 
 pub type Rule = stock.Rule
 
-// `labels[i]` is the item that the stock's slot i stands for.
-pub type Bag<T: Owned + Copy + Equal> { labels: List<T>, stock: Stock, rng: Rng }
+// `labels[i]` is the item that the stock's slot i stands for. `dealt` is the latest round's draws,
+// in order, without those that were put back.
+pub type Bag<T: Owned + Copy + Equal> { labels: List<T>, stock: Stock, dealt: List<Deal>, rng: Rng }
   claim @labels.size == @stock.slots.size
 
 pub data Draw<T: Owned> {
@@ -36,7 +37,7 @@ BadEdit is Shown {
 }
 
 // Makes an empty bag, which takes all of its random numbers from `rng`.
-pub fn Bag.new(take rng: Rng) -> Bag<T> { Bag { labels: [], stock: Stock {}, rng } }
+pub fn Bag.new(take rng: Rng) -> Bag<T> { Bag { labels: [], stock: Stock {}, dealt: [], rng } }
 
 // Adds an item, or changes one that's already there. `cooldown` is the number of other draws that
 // should pass before the item returns. The edit begins with the next round, and with no copies
@@ -82,7 +83,19 @@ pub fn Bag.items(self) -> List<T> {
 // Deals the next item, and first refills the bag if the round is over. Returns none only if the
 // next round would be empty too.
 pub fn Bag.draw(edit self) -> Draw<T>? {
+  begins_round = @stock.draws_left() == 0
   deal = try @stock.draw(edit @rng)
+  if begins_round { @dealt.clear() }
+  @dealt.push(deal)
+  @describe(deal)
+}
+
+// Returns the latest draw to the bag, and sets every cooldown back to what it was before that
+// draw. The next draw is a fresh one, which may be the same item. Each call takes back one more
+// draw, as far as the start of the latest round, and then returns none.
+pub fn Bag.put_back(edit self) -> ignorable Draw<T>? {
+  deal = try @dealt.pop()
+  @stock.take_back(deal)
   @describe(deal)
 }
 

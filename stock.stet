@@ -14,8 +14,9 @@ pub data Slot { rule: Rule, next_rule: Rule, left: Size, dealt_at: Int? }
 // needs it, so that an edit made after a round's last draw is still in time for the next round.
 pub data Stock { slots: List<Slot> = [], clock: Int = 0, round: Int = 0 }
 
-// One draw. `early_by` is how many draws of the item's cooldown were still to pass.
-pub data Deal { index: Size, round: Int, ends_round: Bool, early_by: Size }
+// One draw. `early_by` is how many draws of the item's cooldown were still to pass, and
+// `dealt_before` is the slot's `dealt_at` that this draw replaced.
+pub data Deal { index: Size, round: Int, ends_round: Bool, early_by: Size, dealt_before: Int? }
 
 pub fn Slot.unused() -> Slot {
   absent = Rule { copies: 0, cooldown: 0 }
@@ -53,8 +54,16 @@ pub fn Stock.draw(edit self, edit rng: Rng) -> Deal? {
 
   early_by = @least_cooling()
   index = @pick(early_by, edit rng)
+  dealt_before = @slots[index].dealt_at
   @deal(index)
-  Deal { index, round: @round, ends_round: @draws_left() == 0, early_by }
+  Deal { index, round: @round, ends_round: @draws_left() == 0, early_by, dealt_before }
+}
+
+// Undoes the latest draw, but not a refill that came before it.
+pub fn Stock.take_back(edit self, deal: Deal) {
+  @slots[deal.index].left += 1
+  @slots[deal.index].dealt_at = deal.dealt_before
+  @clock -= 1
 }
 
 fn Stock.refill(edit self) {

@@ -8,7 +8,7 @@ type Pick = Int where 0 <= it < 4
 type Copies = Int where 0 <= it <= 3
 type Cooldown = Int where 0 <= it <= 6
 type Count = Int where 1 <= it <= 7
-type Step = set(Pick, Copies, Cooldown) | remove(Pick) | draw(Count)
+type Step = set(Pick, Copies, Cooldown) | remove(Pick) | draw(Count) | put_back(Count)
 
 fn draw_from_both(edit bag: Bag<Char>, edit model: Model) -> Draw<Char>? {
   model.refill_if_empty()
@@ -57,6 +57,7 @@ test "a bag agrees with the plain model" (seed: Int, steps: List<Step>) {
           expect draw_from_both(edit bag, edit model) == peeked.get(at)
         }
       }
+      :put_back(count) => for _ in 0..count { expect bag.put_back()?.item == model.put_back() }
     }
 
     expect_same_state(bag, model)

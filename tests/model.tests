@@ -45,3 +45,10 @@ pub fn Model.deal(edit self, item: Char) {
   _ = @left.remove(@left.find(item) else panic("the item is left"))
   @history.push(item)
 }
+
+pub fn Model.put_back(edit self) -> Char? {
+  if @left.size == @entries.values().sum(entry => entry.copies) { return none }
+  item = (try @history.pop()) else panic("a draw of this round is remembered")
+  @left.push(item)
+  item
+}
