@@ -5,6 +5,7 @@ pub module
 
 import random { Rng }
 import ./stock { Deal, Slot, Stock }
+import ./waits
 
 pub type Rule = stock.Rule
 
@@ -120,6 +121,11 @@ fn Bag.describe(self, deal: Deal) -> Draw<T> {
   }
 }
 
+// A number of draws in a row that the item is never absent for longer than, from now until the
+// next edit or put-back. It counts only copies, so cooldowns may keep every real wait shorter.
+// Returns none for an item that isn't in the next round, whose wait has no end.
+pub fn Bag.wait_limit(self, item: T) -> Int? { waits.limit(@stock, try @index_in_next_round(item)) }
+
 // The number of draws that are left in this round. It's 0 between rounds.
 pub fn Bag.draws_left(self) -> Int { @stock.draws_left() }
 
@@ -137,8 +143,12 @@ pub fn Bag.rule(self, item: T) -> Rule? {
 
 // An item's rule from the next round on, or none if it won't be part of that round.
 pub fn Bag.next_rule(self, item: T) -> Rule? {
-  rule = @stock.slots[try @index_of(item)].next_rule
-  if rule.copies > 0 { rule } else { none }
+  @stock.slots[try @index_in_next_round(item)].next_rule
+}
+
+fn Bag.index_in_next_round(self, item: T) -> Size? {
+  index = try @index_of(item)
+  if @stock.slots[index].next_rule.copies > 0 { index } else { none }
 }
 
 fn Bag.index_of(self, item: T) -> Size? { @labels.find_where(each => each == item) }

@@ -39,27 +39,47 @@ fn as_rule(entry: Entry?) -> Rule? {
   if copies == 0 { none } else { Rule { copies, cooldown } }
 }
 
+fn step_both(edit bag: Bag<Char>, edit model: Model, step: Step) {
+  match step {
+    :set(pick, copies, cooldown) => {
+      bag.set(items[pick], copies, cooldown)
+      model.set(items[pick], copies, cooldown)
+    }
+    :remove(pick) => {
+      expect bag.remove(items[pick]) == (as_rule(model.next_entries.get(items[pick])) is not none)
+      model.remove(items[pick])
+    }
+    :draw(count) => {
+      peeked = bag.peek(count)
+      for at in 0..count {
+        expect draw_from_both(edit bag, edit model) == peeked.get(at)
+      }
+    }
+    :put_back(count) => for _ in 0..count { expect bag.put_back()?.item == model.put_back() }
+  }
+}
+
 test "a bag agrees with the plain model" (seed: Int, steps: List<Step>) {
   var bag = bag_of(seed, []), model = Model {}
   for step in steps {
-    match step {
-      :set(pick, copies, cooldown) => {
-        bag.set(items[pick], copies, cooldown)
-        model.set(items[pick], copies, cooldown)
-      }
-      :remove(pick) => {
-        expect bag.remove(items[pick]) == (as_rule(model.next_entries.get(items[pick])) is not none)
-        model.remove(items[pick])
-      }
-      :draw(count) => {
-        peeked = bag.peek(count)
-        for at in 0..count {
-          expect draw_from_both(edit bag, edit model) == peeked.get(at)
-        }
-      }
-      :put_back(count) => for _ in 0..count { expect bag.put_back()?.item == model.put_back() }
-    }
-
+    step_both(edit bag, edit model, step)
     expect_same_state(bag, model)
   }
+}
+
+fn expect_true_wait(bag: Bag<Char>, model: Model, item: Char) {
+  if bag.next_rule(item) is none {
+    expect bag.wait_limit(item) is none
+    return
+  }
+
+  longest = model.longest_wait(item)
+  expect bag.wait_limit(item) is some(limit) and limit >= longest
+}
+
+test "the stated wait holds in every future, after any steps" (seed: Int, steps: List<Step>) {
+  set_time_limit(120s)
+  var bag = bag_of(seed, []), model = Model {}
+  for step in steps { step_both(edit bag, edit model, step) }
+  expect_true_wait(bag, model, 'a')
 }

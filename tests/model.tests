@@ -52,3 +52,31 @@ pub fn Model.put_back(edit self) -> Char? {
   @left.push(item)
   item
 }
+
+// Finds an item's longest wait by following every future, until each repeats an earlier one.
+pub fn Model.longest_wait(self, item: Char) -> Int {
+  var pending: List<(Model, Int)> = [(self, 0)], longest = 0
+  var seen = Set<(List<Char>, List<Int>, Bool, Int)>()
+  while pending.pop() is some((before, waited)) {
+    longest = max(longest, waited)
+    var model = before
+    model.refill_if_empty()
+    if not seen.add((model.left.sorted(), model.ages(), model.round > @round, waited)) { continue }
+
+    for next, _ in model.entries {
+      if not model.may_deal(next) { continue }
+      var after = model
+      after.deal(next)
+      pending.push((after, if next == item { 0 } else { waited + 1 }))
+    }
+  }
+
+  longest
+}
+
+// How long ago each item was dealt, as far back as any cooldown reaches.
+fn Model.ages(self) -> List<Int> {
+  reach = (@entries.values() + @next_entries.values()).map(entry => entry.cooldown).max() else 0
+  recent = @history.last_items(reach).reversed()
+  @next_entries.map((item, _) => recent.find(item) else reach)
+}
