@@ -8,6 +8,10 @@ import ./stock { Deal, Slot, Stock }
 import ./waits
 
 pub type Rule = stock.Rule
+pub type Wait = waits.Wait
+
+// Enough for `longest_wait` to work for about a tenth of a second.
+pub const default_effort: Size = 2_000_000
 
 // `labels[i]` is the item that the stock's slot i stands for. `dealt` is the latest round's draws,
 // in order, without those that were put back.
@@ -121,9 +125,18 @@ fn Bag.describe(self, deal: Deal) -> Draw<T> {
   }
 }
 
-// A number of draws in a row that the item is never absent for longer than, from now until the
-// next edit or put-back. It counts only copies, so cooldowns may keep every real wait shorter.
-// Returns none for an item that isn't in the next round, whose wait has no end.
+// The most draws in a row that can go by without the item, from now until the next edit or
+// put-back, whatever the random numbers are. Returns none for an item that isn't in the next round,
+// whose wait has no end.
+//
+// Cooldowns make this a search, whose time and memory are in proportion to `effort` at most. If
+// that isn't enough, the answer is still never exceeded, but it isn't marked as exact.
+pub fn Bag.longest_wait(self, item: T, effort: Size = default_effort) -> Wait? {
+  waits.longest(@stock, try @index_in_next_round(item), effort)
+}
+
+// A quick limit on `longest_wait`, with no search. It counts only copies, so cooldowns may keep
+// every real wait shorter.
 pub fn Bag.wait_limit(self, item: T) -> Int? { waits.limit(@stock, try @index_in_next_round(item)) }
 
 // The number of draws that are left in this round. It's 0 between rounds.

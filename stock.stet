@@ -44,13 +44,22 @@ pub fn Stock.draws_left(self) -> Int { @slots.sum(slot => slot.left) }
 
 pub fn Stock.next_round_size(self) -> Int { @slots.sum(slot => slot.next_rule.copies) }
 
+pub fn Stock.others_left(self, index: Size) -> Int { @draws_left() - @slots[index].left }
+
+pub fn Stock.others_next_round(self, index: Size) -> Int {
+  @next_round_size() - @slots[index].next_rule.copies
+}
+
+// How many draws it takes to use up every other copy that could come before this item's next one.
+pub fn Stock.deadline(self, index: Size) -> Int {
+  @others_left(index) + if @slots[index].left > 0 { 0 } else { @others_next_round(index) }
+}
+
 // Deals one copy, after a refill if the round is over. Returns none if there's nothing to refill
 // with.
 pub fn Stock.draw(edit self, edit rng: Rng) -> Deal? {
-  if @draws_left() == 0 {
-    if @next_round_size() == 0 { return none }
-    @refill()
-  }
+  @refill_if_empty()
+  if @draws_left() == 0 { return none }
 
   early_by = @least_cooling()
   index = @pick(early_by, edit rng)
@@ -64,6 +73,10 @@ pub fn Stock.take_back(edit self, deal: Deal) {
   @slots[deal.index].left += 1
   @slots[deal.index].dealt_at = deal.dealt_before
   @clock -= 1
+}
+
+pub fn Stock.refill_if_empty(edit self) {
+  if @draws_left() == 0 and @next_round_size() > 0 { @refill() }
 }
 
 fn Stock.refill(edit self) {
@@ -90,6 +103,17 @@ fn Stock.least_cooling(self) -> Size {
   least
 }
 
+// The slots that this round's next draw could come from.
+pub fn Stock.choices(self) -> List<Size> {
+  cooling = @least_cooling()
+  var choices = List<Size>()
+  for index, slot in @slots {
+    if slot.copies_cooling_for(cooling, @clock) > 0 { choices.push(index) }
+  }
+
+  choices
+}
+
 // Picks one of the copies that have `cooling` draws left to cool, each equally likely.
 fn Stock.pick(self, cooling: Size, edit rng: Rng) -> Size {
   var ticket = rng.below(@slots.sum(slot => slot.copies_cooling_for(cooling, @clock)))
@@ -102,7 +126,7 @@ fn Stock.pick(self, cooling: Size, edit rng: Rng) -> Size {
   panic("a ticket is below the total of the copies")
 }
 
-fn Stock.deal(edit self, index: Size) {
+pub fn Stock.deal(edit self, index: Size) {
   @slots[index].left -= 1
   @slots[index].dealt_at = @clock
   @clock += 1

@@ -1,4 +1,4 @@
-import shufflebag { Bag, Draw, Rule }
+import shufflebag { Bag, Draw, Rule, Wait }
 import ./helpers { bag_of }
 import ./model { Entry, Model }
 
@@ -69,17 +69,32 @@ test "a bag agrees with the plain model" (seed: Int, steps: List<Step>) {
 
 fn expect_true_wait(bag: Bag<Char>, model: Model, item: Char) {
   if bag.next_rule(item) is none {
-    expect bag.wait_limit(item) is none
+    expect bag.wait_limit(item) is none and bag.longest_wait(item) is none
     return
   }
 
   longest = model.longest_wait(item)
   expect bag.wait_limit(item) is some(limit) and limit >= longest
+  expect bag.longest_wait(item) == Wait { draws: longest, is_exact: true }
+  for effort in [0, 20, 200] {
+    wait = bag.longest_wait(item, effort) else panic("the item is in the next round")
+    expect if wait.is_exact { wait.draws == longest } else { longest <= wait.draws }
+    expect bag.wait_limit(item) is some(limit) and wait.draws <= limit
+  }
 }
 
 test "the stated wait holds in every future, after any steps" (seed: Int, steps: List<Step>) {
   set_time_limit(120s)
   var bag = bag_of(seed, []), model = Model {}
   for step in steps { step_both(edit bag, edit model, step) }
+  expect_true_wait(bag, model, 'a')
+}
+
+test "the stated wait is exact for every small bag" {
+  set_time_limit(120s)
+  var bag = bag_of(1, []), model = Model {}
+  step_both(edit bag, edit model, :set(0, each(1..=3), each(0..=3)))
+  step_both(edit bag, edit model, :set(1, each(0..=3), each(0, 1, 3)))
+  step_both(edit bag, edit model, :set(2, each(0..=2), each(0, 2)))
   expect_true_wait(bag, model, 'a')
 }

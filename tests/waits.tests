@@ -1,3 +1,4 @@
+import shufflebag { Wait }
 import ./helpers { bag_of, deal }
 
 // The longest run without an item in the bag's next draws.
@@ -27,4 +28,31 @@ test "an item that isn't in the next round has no limit" {
   _ = bag.draw()
   bag.remove('a')
   expect bag.wait_limit('a') is none and bag.wait_limit('z') is none
+}
+
+test "two items that have to alternate wait for one draw" {
+  bag = bag_of(1, [('a', 1, 1), ('b', 1, 1)])
+  expect bag.longest_wait('a') == Wait { draws: 1, is_exact: true }
+  expect bag.wait_limit('a') == 2
+}
+
+test "with cooldowns, the longest wait is met and never passed" {
+  var bag = bag_of(1, [('a', 3, 1), ('b', 2, 2), ('c', 1, 3)])
+  stated = bag.items().map(item => bag.longest_wait(item))
+  dealt = deal(edit bag, 12_000).map(draw => draw.item)
+  for at, item in bag.items() {
+    expect stated[at] == Wait { draws: longest_seen(dealt, item), is_exact: true }
+  }
+}
+
+test "a search that runs out of effort says so" {
+  bag = bag_of(1, [('a', 1, 1), ('b', 1, 1)])
+  expect bag.longest_wait('a', effort: 0) == Wait { draws: 2, is_exact: false }
+}
+
+test "a removed item's endless cooldown doesn't keep the search from ending" {
+  var bag = bag_of(1, [('a', 1, 1), ('b', 1, 1), ('c', 1, Size.largest())])
+  _ = deal(edit bag, 3)
+  bag.remove('c')
+  expect bag.longest_wait('a') == Wait { draws: 1, is_exact: true }
 }
