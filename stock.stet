@@ -79,7 +79,7 @@ pub fn Stock.refill_if_empty(edit self) {
   if @draws_left() == 0 and @next_round_size() > 0 { @refill() }
 }
 
-fn Stock.refill(edit self) {
+pub fn Stock.refill(edit self) {
   for edit slot in @slots {
     slot.rule = slot.next_rule
     slot.left = slot.rule.copies

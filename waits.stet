@@ -15,9 +15,90 @@ pub fn limit(stock: Stock, index: Size) -> Int {
   max(stock.others_left(index), others_next) + others_next
 }
 
+// A bag with many items has too many futures to search, but also so much freedom that one unlucky
+// order usually reaches the ceiling, which settles the matter. Tight bags need the search.
 pub fn longest(stock: Stock, index: Size, effort: Size) -> Wait {
+  most = ceiling(stock, index)
+  if unlucky_wait(stock, index, effort) == most { return Wait { draws: most, is_exact: true } }
+
   match futures.longest_wait(stock, index, effort) {
     some(draws) => Wait { draws, is_exact: true }
-    none => Wait { draws: limit(stock, index), is_exact: false }
+    none => Wait { draws: most, is_exact: false }
   }
+}
+
+// This is `limit`, less the draws that the item's own cooldown puts between its copies.
+fn ceiling(stock: Stock, index: Size) -> Int {
+  var next_round = copy stock
+  next_round.refill()
+  tail = max(longest_tail(stock, index), longest_tail(next_round, index))
+  max(stock.others_left(index), tail + stock.others_next_round(index))
+}
+
+// At most this many of the round's remaining draws come after the item's last copy. Either its
+// copies are a full cooldown apart, or one is dealt early, when all that's left is cooling.
+fn longest_tail(stock: Stock, index: Size) -> Int {
+  slot = stock.slots[index]
+  others = stock.others_left(index)
+  between_copies = i128(max(slot.left - 1, 0)) * slot.rule.cooldown
+  max(Int(max(others - between_copies, 0)), most_others_cooling(stock, index))
+}
+
+// At most this many copies of other items are cooling at once. Each such item was one of the last
+// few draws, so there are no more of them than the longest cooldown.
+fn most_others_cooling(stock: Stock, index: Size) -> Int {
+  var others = copy stock.slots
+  _ = others.swap_remove(index)
+  others.retain(slot => slot.left > 0 and slot.rule.cooldown > 0)
+  longest_cooldown = others.map(slot => slot.rule.cooldown).max() else return 0
+  others.map(slot => slot.left).sorted().last_items(longest_cooldown).sum()
+}
+
+// A wait that can really happen: the item is dealt as early as it can be in one round, and as late
+// in the next. A long cooldown may take several rounds to move it to the front.
+fn unlucky_wait(stock: Stock, index: Size, effort: Size) -> Int {
+  var hurried = copy stock, draws_to_spend = effort / stock.slots.size, longest = -1
+  loop {
+    draws_to_spend -= hurried.draws_left() + hurried.next_round_size()
+    if draws_to_spend < 0 { return max(longest, 0) }
+
+    tail = hurry(edit hurried, index)
+    hurried.refill()
+    wait = tail + stall(hurried, index)
+    if wait <= longest { return longest }
+    longest = wait
+  }
+}
+
+// Finishes the round, dealing the item whenever it may be. Returns the draws since its last copy.
+fn hurry(edit stock: Stock, index: Size) -> Int {
+  var waited = 0
+  for _ in 0..stock.draws_left() {
+    choices = stock.choices()
+    next = if choices.has(index) { index } else { most_pressing(stock, choices) else never }
+    stock.deal(next)
+    waited = if next == index { 0 } else { waited + 1 }
+  }
+
+  waited
+}
+
+// Deals other items for as long as it may, and returns how many it dealt.
+fn stall(take stock: Stock, index: Size) -> Int {
+  var waited = 0
+  while most_pressing(stock, stock.choices().filter(choice => choice != index)) is some(next) {
+    stock.deal(next)
+    waited += 1
+  }
+
+  waited
+}
+
+// The choice whose copies will take longest to deal, which is the likeliest to be left cooling at
+// the end of the round.
+fn most_pressing(stock: Stock, choices: [Size]) -> Size? {
+  choices.max_by(choice => {
+    slot = stock.slots[choice]
+    i128(slot.left - 1) * (slot.rule.cooldown + 1)
+  })
 }

@@ -1,4 +1,5 @@
-import shufflebag { Wait }
+import random
+import shufflebag { Bag, Wait }
 import ./helpers { bag_of, deal }
 
 // The longest run without an item in the bag's next draws.
@@ -55,4 +56,33 @@ test "a removed item's endless cooldown doesn't keep the search from ending" {
   _ = deal(edit bag, 3)
   bag.remove('c')
   expect bag.longest_wait('a') == Wait { draws: 1, is_exact: true }
+}
+
+fn large_bag(size: Int, copies: fn(Int) -> Size, cooldown: fn(Int) -> Size) -> Bag<Int> {
+  var bag = Bag<Int>.new(random.new(1))
+  for item in 0..size { bag.set(item, copies(item), cooldown(item)) }
+  bag
+}
+
+test "a large bag with room to spare gets an exact wait, before and during a round" {
+  // The 300 copies include 3 of item 2, whose cooldown of 3 puts 6 other draws between them.
+  var bag = large_bag(100, item => 1 + item % 5, item => 1 + item % 7)
+  for _ in 0..each(0, 150, 300) { _ = bag.draw() }
+  expect bag.longest_wait(2) == Wait { draws: 297 - 6 + 297, is_exact: true }
+}
+
+test "a cooldown of most of a round still allows the first to become the last" {
+  var bag = large_bag(40, _ => 1, _ => 35)
+  for _ in 0..40 { _ = bag.draw() }
+  expect bag.longest_wait(each(0, 17)) == Wait { draws: 78, is_exact: true }
+}
+
+test "a cooldown of a whole round fixes the order" {
+  expect large_bag(40, _ => 1, _ => 39).longest_wait(0) == Wait { draws: 39, is_exact: true }
+}
+
+test "the largest numbers give a limit that isn't exact" {
+  half = Size.largest() / 2
+  bag = large_bag(2, _ => half, _ => Size.largest())
+  expect bag.longest_wait(0, effort: 1000) == Wait { draws: 2 * half, is_exact: false }
 }
