@@ -10,8 +10,8 @@ import ./waits
 pub type Rule = stock.Rule
 pub type Wait = waits.Wait
 
-// Enough for `longest_wait` to work for about a tenth of a second.
-pub const default_effort: Size = 2_000_000
+// Lets `longest_wait` use up to about a quarter of a second and 150 MB.
+pub const default_effort: Size = 1_000_000
 
 // `labels[i]` is the item that the stock's slot i stands for. `dealt` is the latest round's draws,
 // in order, without those that were put back.

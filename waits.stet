@@ -5,6 +5,9 @@
 import ./futures
 import ./stock { Stock }
 
+// Following one order looks at about this many slots in the time that the search takes for one.
+const slots_per_effort = 16
+
 // No wait is longer than `draws`. If `is_exact`, some random numbers give a wait just that long.
 pub data Wait { draws: Int, is_exact: Bool }
 
@@ -19,7 +22,7 @@ pub fn limit(stock: Stock, index: Size) -> Int {
 // order usually reaches the ceiling, which settles the matter. Tight bags need the search.
 pub fn longest(stock: Stock, index: Size, effort: Size) -> Wait {
   most = ceiling(stock, index)
-  if unlucky_wait(stock, index, effort) == most { return Wait { draws: most, is_exact: true } }
+  if is_reached(stock, index, most, effort) { return Wait { draws: most, is_exact: true } }
 
   match futures.longest_wait(stock, index, effort) {
     some(draws) => Wait { draws, is_exact: true }
@@ -54,18 +57,20 @@ fn most_others_cooling(stock: Stock, index: Size) -> Int {
   others.map(slot => slot.left).sorted().last_items(longest_cooldown).sum()
 }
 
-// A wait that can really happen: the item is dealt as early as it can be in one round, and as late
+// Whether `target` is reached by dealing the item as early as it can be in one round, and as late
 // in the next. A long cooldown may take several rounds to move it to the front.
-fn unlucky_wait(stock: Stock, index: Size, effort: Size) -> Int {
-  var hurried = copy stock, draws_to_spend = effort / stock.slots.size, longest = -1
+fn is_reached(stock: Stock, index: Size, target: Int, effort: Size) -> Bool {
+  var hurried = copy stock, longest = -1
+  var draws_to_spend = effort * slots_per_effort / stock.slots.size
   loop {
     draws_to_spend -= hurried.draws_left() + hurried.next_round_size()
-    if draws_to_spend < 0 { return max(longest, 0) }
+    if draws_to_spend < 0 { return false }
 
     tail = hurry(edit hurried, index)
     hurried.refill()
-    wait = tail + stall(hurried, index)
-    if wait <= longest { return longest }
+    wait = tail + stall(copy hurried, index)
+    if wait == target { return true }
+    if wait <= longest { return false }
     longest = wait
   }
 }
