@@ -17,6 +17,15 @@ pub const default_effort: Size = 1_000_000
 // in order, without those that were put back.
 pub type Bag<T: Owned + Copy + Equal> { labels: List<T>, stock: Stock, dealt: List<Deal>, rng: Rng }
   claim @labels.size == @stock.slots.size
+  claim every i in 0..@labels.size {
+    every j in 0..i { @labels[i] != @labels[j] }
+  }
+  claim every deal in @dealt { deal.index < @labels.size }
+
+  // Each of the round's copies is either dealt or left, so a completed round has dealt them all.
+  claim every index, slot in @stock.slots {
+    @dealt.count(deal => deal.index == index) + slot.left == slot.rule.copies
+  }
 
 pub data Draw<T: Owned> {
   item: T,
@@ -42,12 +51,31 @@ BadEdit is Shown {
 }
 
 // Makes an empty bag, which takes all of its random numbers from `rng`.
-pub fn Bag.new(take rng: Rng) -> Bag<T> { Bag { labels: [], stock: Stock {}, dealt: [], rng } }
+pub fn Bag.new(take rng: Rng) -> Bag<T> {
+  claim result.draws_left() == 0 and every item: T { result.next_rule(item) is none }
+
+  Bag { labels: [], stock: Stock {}, dealt: [], rng }
+}
 
 // Adds an item, or changes one that's already there. `cooldown` is the number of other draws that
 // should pass before the item returns. The edit begins with the next round, and with no copies
 // the item is left out of it.
 pub fn Bag.set(edit self, take item: T, copies: Size = 1, cooldown: Size = 0) fails BadEdit {
+  spec others = old @stock.slots.sum(slot => slot.next_rule.copies)
+    - ((old self).next_rule(old item)?.copies else 0)
+
+  claim fails == (old item != old item or others + copies > 1 << 56)
+  claim @has_same_round_as(old self)
+  claim every other: T {
+    other == old item or @next_rule(other) == (old self).next_rule(other)
+  }
+
+  claim if succeeds {
+    @next_rule(old item) == if copies > 0 { some(Rule { copies, cooldown }) } else { none }
+  } else {
+    identical(self, old self)
+  }
+
   if item != item { fail :not_equal_to_itself }
   other_copies = @stock.next_round_size() - (@next_rule(item)?.copies else 0)
   if copies > Size.largest() - other_copies { fail :round_too_large }
@@ -58,6 +86,8 @@ pub fn Bag.set(edit self, take item: T, copies: Size = 1, cooldown: Size = 0) fa
 
 // Vacant slots are reused, so that a bag whose items come and go doesn't keep growing.
 fn Bag.add_slot(edit self, take item: T) -> Size {
+  proved require every label in @labels { label != item }
+
   if @stock.slots.find_where(slot => slot.is_vacant()) is some(index) {
     @labels[index] = item
     return index
@@ -71,6 +101,13 @@ fn Bag.add_slot(edit self, take item: T) -> Size {
 // Leaves an item out from the next round on. Its copies in this round are still dealt. Returns
 // false if it wasn't going to be in the next round anyway.
 pub fn Bag.remove(edit self, item: T) -> ignorable Bool {
+  claim @has_same_round_as(old self)
+  claim every other: T {
+    other == item or @next_rule(other) == (old self).next_rule(other)
+  }
+
+  claim @next_rule(item) is none and result == ((old self).next_rule(item) is not none)
+
   index = @index_of(item) else return false
   replace(edit @stock.slots[index].next_rule.copies, 0) > 0
 }
@@ -88,6 +125,27 @@ pub fn Bag.items(self) -> List<T> {
 // Deals the next item, and first refills the bag if the round is over. Returns none only if the
 // next round would be empty too.
 pub fn Bag.draw(edit self) -> Draw<T>? {
+  claim identical(@labels, old @labels)
+  claim (result is none) == (old @stock.is_between_rounds() and old @stock.will_run_dry())
+  claim if result is some(draw) {
+    @dealt.last() is some(deal)
+      and stock.is_draw(old @stock, deal, @stock)
+      and identical(draw, @describe(deal))
+  } else {
+    @stock == old @stock
+  }
+
+  // Edits take effect at a refill, and at no other time.
+  claim every item: T {
+    @next_rule(item) == (old self).next_rule(item)
+      and @rule(item)
+        == if result is not none and (old self).draws_left() == 0 {
+          (old self).next_rule(item)
+        } else {
+          (old self).rule(item)
+        }
+  }
+
   begins_round = @stock.draws_left() == 0
   deal = try @stock.draw(edit @rng)
   if begins_round { @dealt.clear() }
@@ -165,3 +223,19 @@ fn Bag.index_in_next_round(self, item: T) -> Size? {
 }
 
 fn Bag.index_of(self, item: T) -> Size? { @labels.find_where(each => each == item) }
+
+// Whether the same copies are left under the same rules, and the same draws can be put back.
+spec fn Bag.has_same_round_as(self, other: Bag<T>) -> Bool {
+  @dealt == other.dealt
+    and @stock.clock == other.stock.clock
+    and @stock.round == other.stock.round
+    and every item: T {
+      @rule(item) == other.rule(item)
+        and @copies_left(item) == other.copies_left(item)
+        and @dealt_at(item) == other.dealt_at(item)
+    }
+}
+
+internal spec fn Bag.dealt_at(self, item: T) -> Int? {
+  if @index_of(item) is some(index) { @stock.slots[index].dealt_at } else { none }
+}

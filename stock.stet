@@ -58,6 +58,9 @@ pub fn Stock.deadline(self, index: Size) -> Int {
 // Deals one copy, after a refill if the round is over. Returns none if there's nothing to refill
 // with.
 pub fn Stock.draw(edit self, edit rng: Rng) -> Deal? {
+  claim (result is none) == ((old self).is_between_rounds() and (old self).will_run_dry())
+  claim if result is some(deal) { is_draw(old self, deal, self) } else { self == old self }
+
   @refill_if_empty()
   if @draws_left() == 0 { return none }
 
@@ -80,6 +83,9 @@ pub fn Stock.refill_if_empty(edit self) {
 }
 
 pub fn Stock.refill(edit self) {
+  claim @slots.size == old @slots.size and @clock == old @clock and @round == old @round + 1
+  claim every index, slot in old @slots { @slots[index] == slot.refilled(@clock) }
+
   for edit slot in @slots {
     slot.rule = slot.next_rule
     slot.left = slot.rule.copies
@@ -95,6 +101,8 @@ pub fn Stock.refill(edit self) {
 // items with that much to run may be dealt, so a cooldown that has to break is broken by as little
 // as possible.
 fn Stock.least_cooling(self) -> Size {
+  claim every slot in @slots { slot.left == 0 or result <= slot.still_to_cool(@clock) }
+
   var least = Size.largest()
   for slot in @slots {
     if slot.left > 0 { least = min(least, slot.cooling(@clock)) }
@@ -116,6 +124,9 @@ pub fn Stock.choices(self) -> List<Size> {
 
 // Picks one of the copies that have `cooling` draws left to cool, each equally likely.
 fn Stock.pick(self, cooling: Size, edit rng: Rng) -> Size {
+  claim result < @slots.size and @slots[result].left > 0
+  claim @slots[result].still_to_cool(@clock) == cooling
+
   var ticket = rng.below(@slots.sum(slot => slot.copies_cooling_for(cooling, @clock)))
   for index, slot in @slots {
     copies = slot.copies_cooling_for(cooling, @clock)
@@ -130,4 +141,55 @@ pub fn Stock.deal(edit self, index: Size) {
   @slots[index].left -= 1
   @slots[index].dealt_at = @clock
   @clock += 1
+}
+
+// The claims above are written in terms of these definitions, which are never compiled.
+
+pub spec fn Stock.is_between_rounds(self) -> Bool {
+  every slot in @slots { slot.left == 0 }
+}
+
+pub spec fn Stock.will_run_dry(self) -> Bool {
+  every slot in @slots { slot.next_rule.copies == 0 }
+}
+
+pub spec fn Slot.still_to_cool(self, clock: Int) -> Int {
+  if @dealt_at is some(at) { max(at + @rule.cooldown + 1 - clock, 0) } else { 0 }
+}
+
+pub spec fn Slot.refilled(self, clock: Int) -> Slot {
+  slot = Slot { ..self, rule: @next_rule, left: @next_rule.copies }
+  if slot.left == 0 and slot.still_to_cool(clock) == 0 {
+    Slot { ..slot, dealt_at: none }
+  } else {
+    slot
+  }
+}
+
+// A slot as the next draw will find it, after the refill if one is due.
+pub spec fn Stock.upcoming(self, slot: Slot) -> Slot {
+  if @is_between_rounds() { slot.refilled(@clock) } else { slot }
+}
+
+pub spec fn is_draw(before: Stock, deal: Deal, after: Stock) -> Bool {
+  after.slots.size == before.slots.size
+    and deal.index < before.slots.size
+    and after.clock == before.clock + 1
+    and after.round == before.round + Int(before.is_between_rounds())
+    and deal.round == after.round
+    and deal.ends_round == after.is_between_rounds()
+    and every index, earlier in before.slots {
+      slot = before.upcoming(earlier)
+      now = after.slots[index]
+      if index == deal.index {
+        now.rule == slot.rule
+          and now.next_rule == slot.next_rule
+          and now.left == slot.left - 1
+          and now.dealt_at == before.clock
+          and deal.dealt_before == slot.dealt_at
+          and deal.early_by == slot.still_to_cool(before.clock)
+      } else {
+        now == slot and (slot.left == 0 or slot.still_to_cool(before.clock) >= deal.early_by)
+      }
+    }
 }
