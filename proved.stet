@@ -21,3 +21,26 @@ pub fn copies_in_a_round(edit bag: Bag<Int>, item: Int) -> Int {
 
   count
 }
+
+// Draws an item, and then goes on until it returns, through any refills. Returns whether that draw
+// owns up to just what was left of the cooldown, by a count of the draws in between.
+pub fn a_repeat_is_reported_truly(edit bag: Bag<Int>, patience: Size) -> Bool {
+  claim result
+
+  first = bag.draw() else return true
+  spec start = bag.clock()
+  for between in 0..patience {
+    invariant bag.clock() == start + between
+    invariant bag.dealt_at(first.item) == start - 1
+      or (bag.copies_left(first.item) == 0 and bag.next_rule(first.item) is none)
+
+    draw = bag.draw() else return true
+    if draw.item == first.item {
+      rule = bag.rule(draw.item) else return false
+      return draw.early_by == max(rule.cooldown - between, 0)
+        and draw.broke_cooldown() == (between < rule.cooldown)
+    }
+  }
+
+  true
+}

@@ -135,6 +135,11 @@ pub fn Bag.draw(edit self) -> Draw<T>? {
     @stock == old @stock
   }
 
+  // A cooldown is broken only if every item that's left is cooling down too.
+  claim if result is some(draw) and draw.broke_cooldown() {
+    every slot in @stock.slots { slot.left == 0 or slot.still_to_cool(old @stock.clock) > 0 }
+  }
+
   // Edits take effect at a refill, and at no other time.
   claim every item: T {
     @next_rule(item) == (old self).next_rule(item)
@@ -235,6 +240,8 @@ spec fn Bag.has_same_round_as(self, other: Bag<T>) -> Bool {
         and @dealt_at(item) == other.dealt_at(item)
     }
 }
+
+internal spec fn Bag.clock(self) -> Int { @stock.clock }
 
 internal spec fn Bag.dealt_at(self, item: T) -> Int? {
   if @index_of(item) is some(index) { @stock.slots[index].dealt_at } else { none }
