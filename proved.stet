@@ -44,3 +44,33 @@ pub fn a_repeat_is_reported_truly(edit bag: Bag<Int>, patience: Size) -> Bool {
 
   true
 }
+
+// Asks for an item's limit, deals any number of draws, and returns whether every wait was within
+// it.
+pub fn no_wait_passes_the_limit(edit bag: Bag<Int>, item: Int, draws: Size) -> Bool {
+  claim result
+
+  limit = bag.wait_limit(item) else return bag.next_rule(item) is none
+  var waited = 0
+  for _ in 0..draws {
+    invariant bag.next_rule(item) is not none
+    invariant 0 <= waited and waited + bag.deadline(item) <= limit
+    invariant max(bag.others_left(item), bag.others_next_round(item)) + bag.others_next_round(item)
+      <= limit
+
+    draw = bag.draw() else return false
+    waited = if draw.item == item { 0 } else { waited + 1 }
+    if waited > limit { return false }
+  }
+
+  true
+}
+
+// Draws in the middle of a round, and puts the draw back.
+pub fn putting_back_undoes_a_draw(edit bag: Bag<Int>) -> Bool {
+  require bag.draws_left() > 0
+  claim result and bag.has_same_round_as(old bag)
+
+  drawn = bag.draw()
+  drawn is not none and bag.put_back() == drawn
+}

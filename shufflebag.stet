@@ -61,8 +61,7 @@ pub fn Bag.new(take rng: Rng) -> Bag<T> {
 // should pass before the item returns. The edit begins with the next round, and with no copies
 // the item is left out of it.
 pub fn Bag.set(edit self, take item: T, copies: Size = 1, cooldown: Size = 0) fails BadEdit {
-  spec others = old @stock.slots.sum(slot => slot.next_rule.copies)
-    - ((old self).next_rule(old item)?.copies else 0)
+  spec others = old @stock.total_next() - ((old self).next_rule(old item)?.copies else 0)
 
   claim fails == (old item != old item or others + copies > 1 << 56)
   claim @has_same_round_as(old self)
@@ -138,6 +137,19 @@ pub fn Bag.draw(edit self) -> Draw<T>? {
   // A cooldown is broken only if every item that's left is cooling down too.
   claim if result is some(draw) and draw.broke_cooldown() {
     every slot in @stock.slots { slot.left == 0 or slot.still_to_cool(old @stock.clock) > 0 }
+  }
+
+  // Each draw of another item uses up one of the copies that could come before this one.
+  claim every item: T {
+    if result is some(draw) {
+      @others_next_round(item) == (old self).others_next_round(item)
+        and @others_left(item) + Int(draw.item != item)
+          == if old @stock.is_between_rounds() {
+            @others_next_round(item)
+          } else {
+            (old self).others_left(item)
+          }
+    }
   }
 
   // Edits take effect at a refill, and at no other time.
@@ -230,7 +242,7 @@ fn Bag.index_in_next_round(self, item: T) -> Size? {
 fn Bag.index_of(self, item: T) -> Size? { @labels.find_where(each => each == item) }
 
 // Whether the same copies are left under the same rules, and the same draws can be put back.
-spec fn Bag.has_same_round_as(self, other: Bag<T>) -> Bool {
+internal spec fn Bag.has_same_round_as(self, other: Bag<T>) -> Bool {
   @dealt == other.dealt
     and @stock.clock == other.stock.clock
     and @stock.round == other.stock.round
@@ -240,6 +252,16 @@ spec fn Bag.has_same_round_as(self, other: Bag<T>) -> Bool {
         and @dealt_at(item) == other.dealt_at(item)
     }
 }
+
+internal spec fn Bag.deadline(self, item: T) -> Int {
+  @others_left(item) + if @copies_left(item) > 0 { 0 } else { @others_next_round(item) }
+}
+
+internal spec fn Bag.others_next_round(self, item: T) -> Int {
+  @stock.total_next() - (@next_rule(item)?.copies else 0)
+}
+
+internal spec fn Bag.others_left(self, item: T) -> Int { @stock.total_left() - @copies_left(item) }
 
 internal spec fn Bag.clock(self) -> Int { @stock.clock }
 

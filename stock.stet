@@ -60,6 +60,11 @@ pub fn Stock.deadline(self, index: Size) -> Int {
 pub fn Stock.draw(edit self, edit rng: Rng) -> Deal? {
   claim (result is none) == ((old self).is_between_rounds() and (old self).will_run_dry())
   claim if result is some(deal) { is_draw(old self, deal, self) } else { self == old self }
+  claim @total_next() == (old self).total_next()
+  claim if result is not none {
+    @total_left() + 1
+      == if (old self).is_between_rounds() { @total_next() } else { (old self).total_left() }
+  }
 
   @refill_if_empty()
   if @draws_left() == 0 { return none }
@@ -85,6 +90,7 @@ pub fn Stock.refill_if_empty(edit self) {
 pub fn Stock.refill(edit self) {
   claim @slots.size == old @slots.size and @clock == old @clock and @round == old @round + 1
   claim every index, slot in old @slots { @slots[index] == slot.refilled(@clock) }
+  claim @total_next() == (old self).total_next() and @total_left() == @total_next()
 
   for edit slot in @slots {
     slot.rule = slot.next_rule
@@ -144,6 +150,10 @@ pub fn Stock.deal(edit self, index: Size) {
 }
 
 // The claims above are written in terms of these definitions, which are never compiled.
+
+pub spec fn Stock.total_left(self) -> Int { @slots.sum(slot => slot.left) }
+
+pub spec fn Stock.total_next(self) -> Int { @slots.sum(slot => slot.next_rule.copies) }
 
 pub spec fn Stock.is_between_rounds(self) -> Bool {
   every slot in @slots { slot.left == 0 }
