@@ -182,10 +182,28 @@ pub fn Bag.put_back(edit self) -> ignorable Draw<T>? {
 // Returns exactly what the next `count` calls of `draw` will, unless the bag is changed first. It
 // looks across refills, and is shorter than `count` only if the bag will run dry.
 pub fn Bag.peek(self, count: Size = 1) -> List<Draw<T>> {
+  claim same as Bag.draws_from_a_copy
+
   var ahead = copy @stock, rng = copy @rng, draws = List<Draw<T>>()
-  for _ in 0..count {
+  for at in 0..count {
+    invariant identical(draws, Bag.draws_from_a_copy<T>.after(at).draws)
+    invariant identical(@labels, Bag.draws_from_a_copy<T>.after(at).bag.labels)
+    invariant ahead == Bag.draws_from_a_copy<T>.after(at).bag.stock
+    invariant identical(rng, Bag.draws_from_a_copy<T>.after(at).bag.rng)
+
     deal = ahead.draw(edit rng) else break
     draws.push(@describe(deal))
+  }
+
+  draws
+}
+
+// What `peek` is proved to return. `peek` itself avoids copying the items and the round's draws.
+fn Bag.draws_from_a_copy(self, count: Size) -> List<Draw<T>> {
+  var bag = copy self, draws = List<Draw<T>>()
+  for _ in 0..count {
+    draw = bag.draw() else break
+    draws.push(draw)
   }
 
   draws
