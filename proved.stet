@@ -5,14 +5,14 @@ import ./shufflebag { Bag }
 
 // Deals a whole round, and counts the draws of one item.
 pub fn copies_in_a_round(edit bag: Bag<Int>, item: Int) -> Int {
-  require bag.draws_left() == 0
+  proved require bag.is_between_rounds()
   claim result == ((old bag).next_rule(item)?.copies else 0)
 
   first = bag.draw() else return 0
   var count = Int(first.item == item), is_over = first.ends_round
   while not is_over {
     invariant count + bag.copies_left(item) == ((old bag).next_rule(item)?.copies else 0)
-    invariant is_over == (bag.draws_left() == 0)
+    invariant is_over == bag.is_between_rounds()
 
     draw = bag.draw() else return -1
     count += Int(draw.item == item)
@@ -68,7 +68,7 @@ pub fn no_wait_passes_the_limit(edit bag: Bag<Int>, item: Int, draws: Size) -> B
 
 // Draws in the middle of a round, and puts the draw back.
 pub fn putting_back_undoes_a_draw(edit bag: Bag<Int>) -> Bool {
-  require bag.draws_left() > 0
+  proved require not bag.is_between_rounds()
   claim result and bag.has_same_round_as(old bag)
 
   drawn = bag.draw()

@@ -52,7 +52,7 @@ BadEdit is Shown {
 
 // Makes an empty bag, which takes all of its random numbers from `rng`.
 pub fn Bag.new(take rng: Rng) -> Bag<T> {
-  claim result.draws_left() == 0 and every item: T { result.next_rule(item) is none }
+  claim result.is_between_rounds() and every item: T { result.next_rule(item) is none }
 
   Bag { labels: [], stock: Stock {}, dealt: [], rng }
 }
@@ -156,7 +156,7 @@ pub fn Bag.draw(edit self) -> Draw<T>? {
   claim every item: T {
     @next_rule(item) == (old self).next_rule(item)
       and @rule(item)
-        == if result is not none and (old self).draws_left() == 0 {
+        == if result is not none and (old self).is_between_rounds() {
           (old self).next_rule(item)
         } else {
           (old self).rule(item)
@@ -174,6 +174,14 @@ pub fn Bag.draw(edit self) -> Draw<T>? {
 // draw. The next draw is a fresh one, which may be the same item. Each call takes back one more
 // draw, as far as the start of the latest round, and then returns none.
 pub fn Bag.put_back(edit self) -> ignorable Draw<T>? {
+  claim (result is none) == (old @dealt).is_empty()
+  claim every item: T {
+    @rule(item) == (old self).rule(item)
+      and @next_rule(item) == (old self).next_rule(item)
+      and @copies_left(item)
+        == (old self).copies_left(item) + Int(result is some(draw) and draw.item == item)
+  }
+
   deal = try @dealt.pop()
   @stock.take_back(deal)
   @describe(deal)
@@ -233,7 +241,11 @@ pub fn Bag.longest_wait(self, item: T, effort: Size = default_effort) -> Wait? {
 pub fn Bag.wait_limit(self, item: T) -> Int? { waits.limit(@stock, try @index_in_next_round(item)) }
 
 // The number of draws that are left in this round. It's 0 between rounds.
-pub fn Bag.draws_left(self) -> Int { @stock.draws_left() }
+pub fn Bag.draws_left(self) -> Int {
+  claim (result == 0) == @is_between_rounds()
+
+  @stock.draws_left()
+}
 
 // The number of times that an item will still be dealt in this round.
 pub fn Bag.copies_left(self, item: T) -> Size {
@@ -280,6 +292,8 @@ internal spec fn Bag.others_next_round(self, item: T) -> Int {
 }
 
 internal spec fn Bag.others_left(self, item: T) -> Int { @stock.total_left() - @copies_left(item) }
+
+internal spec fn Bag.is_between_rounds(self) -> Bool { @stock.is_between_rounds() }
 
 internal spec fn Bag.clock(self) -> Int { @stock.clock }
 
