@@ -2,6 +2,7 @@
 
 ## Open questions about the spec
 - **Which wait is meant?** We take it to be the most draws in a row that can go by without the item, from now on, whatever the random numbers are.
+- **Must the stated wait be exact?** Cooldowns make that a scheduling search, which can take exponential time. We give the exact wait where a bounded search finds it, and otherwise a limit that's never exceeded and is marked as not exact.
 - **Does putting a draw back rewind the random numbers?** We say no. The copy goes back in the bag and the next draw is a fresh one, which may or may not be the same item.
 - **Should the bag plan ahead to avoid breaking a cooldown?** We say no. It looks only at the draw in hand, as the spec's rule does, so it can break a cooldown that a cleverer order would have kept.
 

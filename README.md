@@ -1,3 +1,70 @@
 # shufflebag
 
-A refilling bag of any items that deals exact proportions each round, keeps repeats apart across refills and states the longest possible wait for each item.
+A refilling bag of any items, for rotating tips, sounds or practice questions. Independent random draws repeat some things and neglect others. A bag deals exact proportions in each round, keeps repeats apart across refills, and states the longest possible wait for each item.
+
+Add it to a Stet program with `stet add PATH/TO/THIS/FOLDER games/shufflebag`.
+
+```stet
+import random
+import games/shufflebag { Bag }
+
+fn main() {
+  var tips = Bag<Text>.new(random.new(Random.bytes(8).load_le64(0)))
+  tips.set("Save often", copies: 3, cooldown: 1)
+  tips.set("Check the map", copies: 2, cooldown: 2)
+  tips.set("Pet the dog", copies: 1, cooldown: 3)
+
+  if tips.longest_wait("Pet the dog") is some(wait) {
+    Console.print("The dog is never away for more than {wait.draws} draws.")  // 7
+  }
+
+  for _ in 0..12 {
+    draw = tips.draw() else break
+    Console.print(if draw.broke_cooldown() { "{draw.item} (again, sorry)" } else { draw.item })
+  }
+}
+```
+
+An item's `copies` is how often it's dealt in each round, and its `cooldown` is how many other draws should pass before it returns. An item can be any value that can be copied and compared with `==`. The bag takes its random numbers from the generator that you give it, so the same seed and calls give the same draws. demo/main.stet also peeks, edits and puts a draw back.
+
+| Call | What it does |
+|-|-|
+| `set(item, copies = 1, cooldown = 0)` | Adds or changes an item, from the next round on. It fails if a round would hold more than 2^56 copies, or if the item isn't equal to itself, like a NaN. |
+| `remove(item)` | Leaves an item out, from the next round on. |
+| `draw()` | Deals an item, after a refill if the round is over. Returns none if there's nothing to refill with. |
+| `peek(count = 1)` | Returns the next draws without making them. They come true unless you edit the bag or put a draw back first. |
+| `put_back()` | Returns the latest draw to the bag, and undoes its effect on cooldowns. The next draw is a fresh one. Repeat it to go back as far as the start of the round. |
+| `longest_wait(item)` | The most draws in a row that can go by without the item. |
+| `wait_limit(item)` | A limit on that wait that needs no search, and may be higher. |
+| `items()`, `next_rule(item)` | The next round's items, and an item's copies and cooldown there. |
+| `rule(item)`, `copies_left(item)`, `draws_left()` | The state of this round. |
+
+A draw has its `item`, its `round`, and `ends_round`. If every item left in the round is cooling down, the one closest to ready is dealt. Then `broke_cooldown()` is true, and `early_by` says by how many draws. The bag doesn't plan ahead, so this is common in a small bag where one item has many of the copies.
+
+## Waits
+
+A stated wait holds for any random numbers, from when you ask until the next edit or put-back. An item that isn't in the next round has none.
+
+`longest_wait` returns `draws`, which is never exceeded, and `is_exact`, which says that a wait of just that length can happen. The answer is usually exact for a handful of items, and for up to about a thousand whose cooldowns are short next to a round. For a bag that's larger, or has around ten items with long cooldowns, the search may give up, after at most about a quarter of a second and 150 MB. Pass a larger `effort` than the default of 1,000,000 to let it go further.
+
+## Costs
+
+A draw or an edit takes time in proportion to the number of different items, however many copies they have. A draw takes about 6 µs with 1,000 items, and 90 µs with 10,000. The bag keeps the current round's draws, so that they can be put back.
+
+## What's proved
+
+These are proved for bags of Int, and for calls that return. The laws about several calls are in proved.stet.
+
+- Every completed round holds exactly the stated copies of each item, whatever is edited or put back along the way.
+- A cooldown is broken only when every item left in the round is cooling down. Over any run of draws and refills, a repeat reports exactly how early it is.
+- No item waits longer than `wait_limit` said.
+- `peek` returns what that many draws would. It can't change the bag, since it only reads it.
+- Putting back a draw that was made in the middle of a round restores the copies left and every cooldown.
+- An edit changes only its own item, leaves the round that's under way alone, and takes effect at the next refill.
+
+## What's only tested
+
+- `longest_wait`, both that it's never exceeded and that it's exact when it says so. It's compared with a plain model that follows every future of a bag of up to four items, and with larger cases that were worked out by hand.
+- Putting back a round's first draw, or several draws, and cooldowns across a mix of edits and put-backs. These are compared with the same model.
+- That the orders of a round without cooldowns are equally likely, and that the slots of removed items are reused.
+- That no call panics. Indexes and arithmetic are checked at run time.
