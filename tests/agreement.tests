@@ -98,3 +98,33 @@ test "the stated wait is exact for every small bag" {
   step_both(edit bag, edit model, :set(2, each(0..=2), each(0, 2)))
   expect_true_wait(bag, model, 'a')
 }
+
+// Deals one draw under the first rules, sets the second, and checks the first item's wait.
+fn expect_true_wait_across_edit(rules: [(Copies, Cooldown)], next_rules: [(Copies, Cooldown)]) {
+  var bag = bag_of(1, []), model = Model {}
+  for pick, (copies, cooldown) in rules {
+    step_both(edit bag, edit model, :set(pick, copies, cooldown))
+  }
+
+  step_both(edit bag, edit model, :draw(1))
+  for pick, (copies, cooldown) in next_rules {
+    step_both(edit bag, edit model, :set(pick, copies, cooldown))
+  }
+
+  expect_true_wait(bag, model, 'a')
+}
+
+test "the stated wait allows for several items that cool while this one is dealt early" {
+  expect_true_wait_across_edit([(3, 2), (3, 6), (3, 6)], [(1, 0), (0, 0), (0, 0), (3, 0)])
+}
+
+test "the stated wait allows for a long run before an item's first copy" {
+  expect_true_wait_across_edit([(3, 2), (3, 0), (3, 0)], [(1, 0), (0, 0), (0, 0)])
+}
+
+type FourRules = [(Copies, Cooldown); 4]
+
+test "the stated wait holds when every item is edited" (rules: FourRules, next_rules: FourRules) {
+  set_time_limit(120s)
+  expect_true_wait_across_edit(rules, next_rules)
+}
