@@ -1,9 +1,10 @@
 import random
 import shufflebag { Bag, Wait }
+import sim
 import ./helpers { bag_of, deal }
 
 // The longest run without an item in the bag's next draws.
-fn longest_seen(items: [Char], item: Char) -> Int {
+fn longest_seen<T: Equal>(items: [T], item: T) -> Int {
   items.split_where(each => each == item).map(run => run.size).max() else 0
 }
 
@@ -85,4 +86,44 @@ test "the largest numbers give a limit that isn't exact" {
   half = Size.largest() / 2
   bag = large_bag(2, _ => half, _ => Size.largest())
   expect bag.longest_wait(0, effort: 1000) == Wait { draws: 2 * half, is_exact: false }
+}
+
+test "the stated wait allows for dozens of items that cool at once" {
+  var bag = Bag<Int>.new(random.new(0))
+  for item in 0..30 { bag.set(item, 2, 99) }
+  expect bag.draw()?.item != 0
+  for item in 0..30 {
+    bag.set(item, 2, if item == 0 { 60 } else { 0 })
+  }
+
+  // If item 0 is dealt second, 28 draws follow it in this round, and 58 go before it in the next.
+  expect bag.longest_wait(0, effort: 0) is some(wait) and wait.draws >= 86
+  expect bag.longest_wait(0) == Wait { draws: 86, is_exact: true }
+}
+
+type Crowd = Int where 5 <= it <= 40
+type Copies = Int where 1 <= it <= 3
+type Cooldown = Int where 0 <= it <= 130
+type Rules = [(Copies, Cooldown); 2]
+
+// Gives the first rule to every tenth item, and the second to the rest.
+fn set_crowd(edit bag: Bag<Int>, size: Crowd, rules: Rules) {
+  for item in 0..size {
+    (copies, cooldown) = rules[Int(item % 10 != 0)]
+    bag.set(item, copies, cooldown)
+  }
+}
+
+test "no wait in a crowded bag passes the stated one" (size: Crowd, rules: Rules, next: Rules) {
+  set_time_limit(120s)
+  var bag = Bag<Int>.new(random.new(Sim.below(1000)))
+  set_crowd(edit bag, size, rules)
+  for _ in 0..1 + Sim.below(size) { _ = bag.draw() }
+  set_crowd(edit bag, size, next)
+
+  dealt = bag.peek(12 * size).map(draw => draw.item)
+  for item in 0..size {
+    expect bag.longest_wait(item, effort: 0) is some(wait)
+      and longest_seen(dealt, item) <= wait.draws
+  }
 }
