@@ -1,5 +1,5 @@
 import shufflebag { Bag, Draw, Rule, Wait }
-import ./helpers { bag_of }
+import ./helpers { bag_of, deal }
 import ./model { Entry, Model }
 
 const items: List<Char> = ['a', 'b', 'c', 'd']
@@ -64,6 +64,28 @@ test "a bag agrees with the plain model" (seed: Int, steps: List<Step>) {
   for step in steps {
     step_both(edit bag, edit model, step)
     expect_same_state(bag, model)
+  }
+}
+
+test "the next draw has the model's odds, after any steps" (seed: Int, steps: List<Step>) {
+  set_time_limit(120s)
+  var bag = bag_of(seed, []), model = Model {}
+  for step in steps { step_both(edit bag, edit model, step) }
+  model.refill_if_empty()
+  allowed = model.left.filter(item => model.may_deal(item))
+  if allowed.is_empty() { return }
+
+  var seen = List<Char>()
+  for _ in 0..2000 {
+    seen.push(deal(edit bag, 1)[0].item)
+    bag.put_back()
+  }
+
+  // 150 is over six standard deviations, so fair odds miss it less than once in 10^10.
+  for item in items {
+    share = 2000 * allowed.count(each => each == item) / allowed.size
+    expect seen.has(item) == allowed.has(item)
+    expect (seen.count(each => each == item) - share).abs() <= 150
   }
 }
 

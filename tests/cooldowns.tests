@@ -49,3 +49,32 @@ test "removing an item and adding it again doesn't cut its cooldown short" {
   last = deal(edit bag, 3)[2]
   expect last.item == 'a' and last.early_by == 1
 }
+
+test "while one item cools, each copy of the others is about equally likely" {
+  var bag = bag_of(1, [('a', 1, 0), ('b', 3, 0), ('c', 2, 5), ('d', 2, 0)])
+  var seen = Map<Char, Int>()
+  while bag.draw()?.item != 'c' { bag.put_back() }
+  for _ in 0..6000 {
+    seen.increment(deal(edit bag, 1)[0].item)
+    bag.put_back()
+  }
+
+  expect seen.size == 3
+  expect 880 <= seen['a'] <= 1120 and 2850 <= seen['b'] <= 3150 and 1850 <= seen['d'] <= 2150
+}
+
+test "when all are cooling, each copy that's closest to ready is about equally likely" {
+  var bag = bag_of(1, [('a', 1, 0), ('b', 1, 0), ('c', 1, 0)]), seen = Map<Char, Int>()
+  order = deal(edit bag, 3).map(draw => draw.item)
+
+  // The first two have 4 draws left to cool, and the last has 5.
+  bag.set(order[0], 1, 6)
+  bag.set(order[1], 3, 5)
+  bag.set(order[2], 2, 5)
+  for _ in 0..4000 {
+    seen.increment(deal(edit bag, 1)[0].item)
+    bag.put_back()
+  }
+
+  expect seen.size == 2 and 890 <= seen[order[0]] <= 1110
+}
