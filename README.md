@@ -59,12 +59,11 @@ These are proved for bags of Int, and for calls that return. The laws about seve
 - A cooldown is broken only when every item left in the round is cooling down. Over any run of draws and refills, a repeat reports exactly how early it is.
 - No item waits longer than `wait_limit` said.
 - `peek` returns what that many draws would. It can't change the bag, since it only reads it.
-- Putting back a draw that was made in the middle of a round restores the copies left and every cooldown.
+- Each cooldown counts from its item's latest draw that wasn't put back, and counts only such draws. Putting back any number of a round's draws restores the copies left and every cooldown, whatever was edited in between. If they include its first draw, the refill stays, and the round's items have the cooldowns that they had before it.
 - An edit changes only its own item, leaves the round that's under way alone, and takes effect at the next refill.
 
 ## What's only tested
 
 - `longest_wait`, both that it's never exceeded and that it's exact when it says so. It's compared with a plain model that follows every future of a bag of up to four items, and with larger cases that were worked out by hand.
-- Putting back a round's first draw, or several draws, and cooldowns across a mix of edits and put-backs. These are compared with the same model.
-- That the orders of a round without cooldowns are equally likely, and that the slots of removed items are reused.
+- The odds of a draw, with and without cooldowns, and that the slots of removed items are reused.
 - That no call panics. Indexes and arithmetic are checked at run time.

@@ -74,3 +74,45 @@ pub fn putting_back_undoes_a_draw(edit bag: Bag<Int>) -> Bool {
   drawn = bag.draw()
   drawn is not none and bag.put_back() == drawn
 }
+
+pub type Call = set(Int, Size, Size) | remove(Int) | draw | put_back
+
+// Draws, makes any calls that stay within that draw's round, and then puts back all of its draws.
+pub fn putting_back_leaves_no_trace(edit bag: Bag<Int>, calls: [Call]) {
+  claim if not (old bag).is_between_rounds() { bag.has_same_round_as(old bag) }
+
+  // The refill stays, so the new round is whole, and its items have the cooldowns that they had.
+  claim if (old bag).is_between_rounds() {
+    every item: Int {
+      if (old bag).next_rule(item) is some(rule) {
+        bag.rule(item) == rule
+          and bag.copies_left(item) == rule.copies
+          and bag.dealt_at(item) == (old bag).dealt_at(item)
+          and bag.clock() == (old bag).clock()
+      }
+    }
+  }
+
+  if bag.draw() is none { return }
+  spec first = bag
+  var standing = 0
+  for call in calls {
+    invariant standing >= 0 and bag.goes_on_from(first, standing)
+
+    match call {
+      :set(item, copies, cooldown) => bag.set(item, copies, cooldown) catch _ {}
+      :remove(item) => bag.remove(item)
+      :draw => if bag.draws_left() > 0 and bag.draw() is not none { standing += 1 }
+      :put_back => if standing > 0 and bag.put_back() is not none { standing -= 1 }
+    }
+  }
+
+  while standing > 0 {
+    invariant standing >= 0 and bag.goes_on_from(first, standing)
+
+    bag.put_back()
+    standing -= 1
+  }
+
+  bag.put_back()
+}

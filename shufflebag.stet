@@ -4,6 +4,7 @@
 pub module
 
 import random { Rng }
+import ./history { History }
 import ./stock { Deal, Slot, Stock }
 import ./waits
 
@@ -15,7 +16,13 @@ pub const default_effort: Size = 1_000_000
 
 // `labels[i]` is the item that the stock's slot i stands for. `dealt` is the latest round's draws,
 // in order, without those that were put back.
-pub type Bag<T: Owned + Copy + Equal> { labels: List<T>, stock: Stock, dealt: List<Deal>, rng: Rng }
+pub type Bag<T: Owned + Copy + Equal> {
+  labels: List<T>,
+  stock: Stock,
+  dealt: List<Deal>,
+  rng: Rng,
+  history: ProofOnly<History>,
+}
   claim @labels.size == @stock.slots.size
   claim every i in 0..@labels.size {
     every j in 0..i { @labels[i] != @labels[j] }
@@ -26,6 +33,10 @@ pub type Bag<T: Owned + Copy + Equal> { labels: List<T>, stock: Stock, dealt: Li
   claim every index, slot in @stock.slots {
     @dealt.count(deal => deal.index == index) + slot.left == slot.rule.copies
   }
+
+  // Each cooldown counts from its item's latest draw that stands, and counts only draws that stand.
+  claim @stock.clock == @history.size and history.explains_slots(@history, @stock.slots)
+  claim history.ends_with_deals(@history, @dealt)
 
 pub data Draw<T: Owned> {
   item: T,
@@ -54,7 +65,7 @@ BadEdit is Shown {
 pub fn Bag.new(take rng: Rng) -> Bag<T> {
   claim result.is_between_rounds() and every item: T { result.next_rule(item) is none }
 
-  Bag { labels: [], stock: Stock {}, dealt: [], rng }
+  Bag { labels: [], stock: Stock {}, dealt: [], rng, history: proof_only([]) }
 }
 
 // Adds an item, or changes one that's already there. `cooldown` is the number of other draws that
@@ -134,6 +145,12 @@ pub fn Bag.draw(edit self) -> Draw<T>? {
     @stock == old @stock
   }
 
+  // The draw joins those that stand.
+  claim if result is not none and @dealt.last() is some(deal) {
+    @history == (old self).upcoming_history() + [some(deal.index)]
+      and @dealt == if (old self).is_between_rounds() { [deal] } else { old @dealt + [deal] }
+  }
+
   // A cooldown is broken only if every item that's left is cooling down too.
   claim if result is some(draw) and draw.broke_cooldown() {
     every slot in @stock.slots { slot.left == 0 or slot.still_to_cool(old @stock.clock) > 0 }
@@ -163,10 +180,12 @@ pub fn Bag.draw(edit self) -> Draw<T>? {
         }
   }
 
+  spec earlier = @upcoming_history()
   begins_round = @stock.draws_left() == 0
   deal = try @stock.draw(edit @rng)
   if begins_round { @dealt.clear() }
   @dealt.push(deal)
+  @history = proof_only(earlier + [some(deal.index)])
   @describe(deal)
 }
 
@@ -182,8 +201,18 @@ pub fn Bag.put_back(edit self) -> ignorable Draw<T>? {
         == (old self).copies_left(item) + Int(result is some(draw) and draw.item == item)
   }
 
+  // The latest draw no longer stands, so by Bag's own claims, no cooldown counts it.
+  claim if (old @dealt).last() is some(deal) {
+    identical(result, some(@describe(deal)))
+      and @dealt + [deal] == old @dealt
+      and @history + [some(deal.index)] == old @history
+  } else {
+    identical(self, old self)
+  }
+
   deal = try @dealt.pop()
   @stock.take_back(deal)
+  @history = proof_only(@history[..@history.size - 1])
   @describe(deal)
 }
 
@@ -274,6 +303,7 @@ fn Bag.index_of(self, item: T) -> Size? { @labels.find_where(each => each == ite
 // Whether the same copies are left under the same rules, and the same draws can be put back.
 internal spec fn Bag.has_same_round_as(self, other: Bag<T>) -> Bool {
   @dealt == other.dealt
+    and @history == other.history
     and @stock.clock == other.stock.clock
     and @stock.round == other.stock.round
     and every item: T {
@@ -281,6 +311,27 @@ internal spec fn Bag.has_same_round_as(self, other: Bag<T>) -> Bool {
         and @copies_left(item) == other.copies_left(item)
         and @dealt_at(item) == other.dealt_at(item)
     }
+}
+
+// Whether this is the earlier bag's round, with all of its draws and then some more.
+internal spec fn Bag.goes_on_from(self, earlier: Bag<T>, more: Int) -> Bool {
+  @dealt.size == earlier.dealt.size + more
+    and @history.size == earlier.history.size + more
+    and earlier.dealt.is_prefix_of(@dealt)
+    and earlier.history.is_prefix_of(@history)
+    and @stock.round == earlier.stock.round
+    and @labels.size >= earlier.labels.size
+    and (every index, slot in earlier.stock.slots {
+      @stock.slots[index].rule == slot.rule
+        and (identical(@labels[index], earlier.labels[index])
+          or (slot.rule.copies == 0 and slot.dealt_at is none))
+    })
+    and every index in earlier.labels.size..@labels.size { @stock.slots[index].rule.copies == 0 }
+}
+
+// The draws that stand, as the next draw will find them, after the refill if one is due.
+spec fn Bag.upcoming_history(self) -> [Size?] {
+  if @is_between_rounds() { history.after_refill(@history, @stock.slots) } else { @history }
 }
 
 internal spec fn Bag.deadline(self, item: T) -> Int {
