@@ -61,9 +61,9 @@ These are proved for bags of Int, and for calls that return. The laws about seve
 - `peek` returns what that many draws would. It can't change the bag, since it only reads it.
 - Each cooldown counts from its item's latest draw that wasn't put back, and counts only such draws. Putting back any number of a round's draws restores the copies left and every cooldown, whatever was edited in between. If they include its first draw, the refill stays, and the round's items have the cooldowns that they had before it.
 - An edit changes only its own item, leaves the round that's under way alone, and takes effect at the next refill.
+- Every call ends, and no index, sum or conversion in the package can panic, short of 2^63 draws or rounds.
 
 ## What's only tested
 
 - `longest_wait`, both that it's never exceeded and that it's exact when it says so. It's compared with a plain model that follows every future of a bag of up to four items, and with larger cases that were worked out by hand.
 - The odds of a draw, with and without cooldowns, and that the slots of removed items are reused.
-- That no call panics. Indexes and arithmetic are checked at run time.

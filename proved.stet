@@ -1,6 +1,10 @@
 // Laws about several calls. Each is a function that makes those calls, and is only here to be
 // proved. The package's users can't import it.
 
+// This has every index, sum and conversion in the package proved safe. In shufflebag.stet, it would
+// make each program that imports the package prove them all again.
+must only panic explicitly
+
 import ./shufflebag { Bag }
 
 // Deals a whole round, and counts the draws of one item.
@@ -115,4 +119,18 @@ pub fn putting_back_leaves_no_trace(edit bag: Bag<Int>, calls: [Call]) {
   }
 
   bag.put_back()
+}
+
+// Makes each of the package's calls, on any bag and with any arguments.
+pub fn every_call_ends(edit bag: Bag<Int>, item: Int, copies: Size, cooldown: Size, count: Size) {
+  claim terminates
+
+  _ = (bag.peek(count), bag.longest_wait(item, effort: count), bag.wait_limit(item))
+  _ = (bag.items(), bag.rule(item), bag.next_rule(item), bag.copies_left(item), bag.draws_left())
+  match count % 4 {
+    0 => bag.set(item, copies, cooldown) catch _ {}
+    1 => bag.remove(item)
+    2 => _ = bag.draw()
+    else => bag.put_back()
+  }
 }

@@ -5,7 +5,7 @@ pub module
 
 import random { Rng }
 import ./history { History }
-import ./stock { Deal, Slot, Stock }
+import ./stock { Deal, Stock }
 import ./waits
 
 pub type Rule = stock.Rule
@@ -65,7 +65,7 @@ BadEdit is Shown {
 pub fn Bag.new(take rng: Rng) -> Bag<T> {
   claim result.is_between_rounds() and every item: T { result.next_rule(item) is none }
 
-  Bag { labels: [], stock: Stock {}, dealt: [], rng, history: proof_only([]) }
+  Bag { labels: [], stock: Stock.new(), dealt: [], rng, history: proof_only([]) }
 }
 
 // Adds an item, or changes one that's already there. `cooldown` is the number of other draws that
@@ -75,7 +75,7 @@ pub fn Bag.set(edit self, take item: T, copies: Size = 1, cooldown: Size = 0) fa
   spec others = old @stock.total_next() - ((old self).next_rule(old item)?.copies else 0)
 
   claim fails == (old item != old item or others + copies > 1 << 56)
-  claim @has_same_round_as(old self)
+  claim @has_same_round_as(old self) and @goes_on_from(old self, 0)
   claim every other: T {
     other == old item or @next_rule(other) == (old self).next_rule(other)
   }
@@ -91,7 +91,7 @@ pub fn Bag.set(edit self, take item: T, copies: Size = 1, cooldown: Size = 0) fa
   if copies > Size.largest() - other_copies { fail :round_too_large }
 
   index = @index_of(item) else { @add_slot(item) }
-  @stock.slots[index].next_rule = Rule { copies, cooldown }
+  @stock.set_next_rule(index, Rule { copies, cooldown })
 }
 
 // Vacant slots are reused, so that a bag whose items come and go doesn't keep growing.
@@ -104,14 +104,14 @@ fn Bag.add_slot(edit self, take item: T) -> Size {
   }
 
   @labels.push(item)
-  @stock.slots.push(Slot.unused())
+  @stock.add_slot()
   @labels.size - 1
 }
 
 // Leaves an item out from the next round on. Its copies in this round are still dealt. Returns
 // false if it wasn't going to be in the next round anyway.
 pub fn Bag.remove(edit self, item: T) -> ignorable Bool {
-  claim @has_same_round_as(old self)
+  claim @has_same_round_as(old self) and @goes_on_from(old self, 0)
   claim every other: T {
     other == item or @next_rule(other) == (old self).next_rule(other)
   }
@@ -119,7 +119,9 @@ pub fn Bag.remove(edit self, item: T) -> ignorable Bool {
   claim @next_rule(item) is none and result == ((old self).next_rule(item) is not none)
 
   index = @index_of(item) else return false
-  replace(edit @stock.slots[index].next_rule.copies, 0) > 0
+  rule = @stock.slots[index].next_rule
+  @stock.set_next_rule(index, Rule { ..rule, copies: 0 })
+  rule.copies > 0
 }
 
 // The items that the next round will hold.
@@ -150,6 +152,8 @@ pub fn Bag.draw(edit self) -> Draw<T>? {
     @history == (old self).upcoming_history() + [some(deal.index)]
       and @dealt == if (old self).is_between_rounds() { [deal] } else { old @dealt + [deal] }
   }
+
+  claim if not (old self).is_between_rounds() { @goes_on_from(old self, 1) }
 
   // A cooldown is broken only if every item that's left is cooling down too.
   claim if result is some(draw) and draw.broke_cooldown() {
@@ -206,6 +210,7 @@ pub fn Bag.put_back(edit self) -> ignorable Draw<T>? {
     identical(result, some(@describe(deal)))
       and @dealt + [deal] == old @dealt
       and @history + [some(deal.index)] == old @history
+      and identical(@labels, old @labels)
   } else {
     identical(self, old self)
   }
@@ -247,6 +252,8 @@ fn Bag.draws_from_a_copy(self, count: Size) -> List<Draw<T>> {
 }
 
 fn Bag.describe(self, deal: Deal) -> Draw<T> {
+  proved require deal.index < @labels.size
+
   Draw {
     item: @labels[deal.index],
     round: deal.round,

@@ -12,52 +12,92 @@ pub data Slot { rule: Rule, next_rule: Rule, left: Size, dealt_at: Int? }
 
 // `clock` counts draws, and `round` is 0 until the first one. A refill waits for the draw that
 // needs it, so that an edit made after a round's last draw is still in time for the next round.
-pub data Stock { slots: List<Slot> = [], clock: Int = 0, round: Int = 0 }
+pub type Stock { pub readonly slots: List<Slot>, pub readonly clock: Int, pub readonly round: Int }
+  claim are_sound(@slots, @clock)
 
 // One draw. `early_by` is how many draws of the item's cooldown were still to pass, and
 // `dealt_before` is the slot's `dealt_at` that this draw replaced.
 pub data Deal { index: Size, round: Int, ends_round: Bool, early_by: Size, dealt_before: Int? }
 
-pub fn Slot.unused() -> Slot {
-  absent = Rule { copies: 0, cooldown: 0 }
-  Slot { rule: absent, next_rule: absent, left: 0, dealt_at: none }
-}
-
 // Whether the slot holds nothing that a later draw depends on, so that another item can have it.
-pub fn Slot.is_vacant(self) -> Bool {
+internal fn Slot.is_vacant(self) -> Bool {
   @rule.copies == 0 and @next_rule.copies == 0 and @dealt_at is none
 }
 
 // How many more draws have to pass before the item's cooldown is over.
-pub fn Slot.cooling(self, clock: Int) -> Size {
+internal fn Slot.cooling(self, clock: Int) -> Size {
+  proved require @was_dealt_before(clock)
+  claim result == @still_to_cool(clock)
+
   dealt_at = @dealt_at else return 0
   passed = clock - dealt_at - 1
   max(@rule.cooldown - passed, 0)
 }
 
 // How many of this slot's copies have the given number of draws left to cool.
-pub fn Slot.copies_cooling_for(self, draws: Size, clock: Int) -> Size {
+internal fn Slot.copies_cooling_for(self, draws: Size, clock: Int) -> Size {
+  proved require @was_dealt_before(clock)
+  claim result == @weight(draws, clock)
+
   if @cooling(clock) == draws { @left } else { 0 }
 }
 
-pub fn Stock.draws_left(self) -> Int { @slots.sum(slot => slot.left) }
+internal fn Stock.new(take slots: List<Slot> = [], clock: Int = 0) -> Stock {
+  proved require are_sound(slots, clock)
 
-pub fn Stock.next_round_size(self) -> Int { @slots.sum(slot => slot.next_rule.copies) }
+  Stock { slots, clock, round: 0 }
+}
 
-pub fn Stock.others_left(self, index: Size) -> Int { @draws_left() - @slots[index].left }
+internal fn Stock.into_slots(take self) -> List<Slot> { take @slots }
 
-pub fn Stock.others_next_round(self, index: Size) -> Int {
+internal fn Stock.add_slot(edit self) {
+  absent = Rule { copies: 0, cooldown: 0 }
+  @slots.push(Slot { rule: absent, next_rule: absent, left: 0, dealt_at: none })
+}
+
+internal fn Stock.set_next_rule(edit self, index: Size, rule: Rule) {
+  proved require index < @slots.size
+  proved require @total_next() - @slots[index].next_rule.copies + rule.copies <= Size.largest()
+
+  @slots[index].next_rule = rule
+}
+
+internal fn Stock.draws_left(self) -> Int {
+  claim result == @total_left() and 0 <= result <= Size.largest()
+  claim never panics
+
+  @slots.sum(slot => slot.left)
+}
+
+internal fn Stock.next_round_size(self) -> Int {
+  claim result == @total_next() and 0 <= result <= Size.largest()
+  claim never panics
+
+  @slots.sum(slot => slot.next_rule.copies)
+}
+
+internal fn Stock.others_left(self, index: Size) -> Int {
+  proved require index < @slots.size
+
+  @draws_left() - @slots[index].left
+}
+
+internal fn Stock.others_next_round(self, index: Size) -> Int {
+  proved require index < @slots.size
+
   @next_round_size() - @slots[index].next_rule.copies
 }
 
 // How many draws it takes to use up every other copy that could come before this item's next one.
-pub fn Stock.deadline(self, index: Size) -> Int {
+internal fn Stock.deadline(self, index: Size) -> Int {
+  proved require index < @slots.size
+
   @others_left(index) + if @slots[index].left > 0 { 0 } else { @others_next_round(index) }
 }
 
 // Deals one copy, after a refill if the round is over. Returns none if there's nothing to refill
 // with.
-pub fn Stock.draw(edit self, edit rng: Rng) -> Deal? {
+internal fn Stock.draw(edit self, edit rng: Rng) -> Deal? {
   claim (result is none) == ((old self).is_between_rounds() and (old self).will_run_dry())
   claim if result is some(deal) { is_draw(old self, deal, self) } else { self == old self }
   claim @total_next() == (old self).total_next()
@@ -77,17 +117,24 @@ pub fn Stock.draw(edit self, edit rng: Rng) -> Deal? {
 }
 
 // Undoes the latest draw, but not a refill that came before it.
-pub fn Stock.take_back(edit self, deal: Deal) {
+internal fn Stock.take_back(edit self, deal: Deal) {
+  proved require deal.index < @slots.size
+    and @slots[deal.index].left < @slots[deal.index].rule.copies
+  proved require @clock > 0 and if deal.dealt_before is some(at) { 0 <= at < @clock - 1 }
+  proved require every index, slot in @slots {
+    index == deal.index or slot.was_dealt_before(@clock - 1)
+  }
+
   @slots[deal.index].left += 1
   @slots[deal.index].dealt_at = deal.dealt_before
   @clock -= 1
 }
 
-pub fn Stock.refill_if_empty(edit self) {
+internal fn Stock.refill_if_empty(edit self) {
   if @draws_left() == 0 and @next_round_size() > 0 { @refill() }
 }
 
-pub fn Stock.refill(edit self) {
+internal fn Stock.refill(edit self) {
   claim @slots.size == old @slots.size and @clock == old @clock and @round == old @round + 1
   claim every index, slot in old @slots { @slots[index] == slot.refilled(@clock) }
   claim @total_next() == (old self).total_next() and @total_left() == @total_next()
@@ -108,9 +155,15 @@ pub fn Stock.refill(edit self) {
 // as possible.
 fn Stock.least_cooling(self) -> Size {
   claim every slot in @slots { slot.left == 0 or result <= slot.still_to_cool(@clock) }
+  claim @is_between_rounds()
+    or any slot in @slots { slot.left > 0 and slot.still_to_cool(@clock) == result }
 
   var least = Size.largest()
-  for slot in @slots {
+  for at, slot in @slots {
+    invariant every done in @slots[..at] { done.left == 0 or least <= done.still_to_cool(@clock) }
+    invariant least == Size.largest()
+      or any done in @slots { done.left > 0 and done.still_to_cool(@clock) == least }
+
     if slot.left > 0 { least = min(least, slot.cooling(@clock)) }
   }
 
@@ -118,10 +171,18 @@ fn Stock.least_cooling(self) -> Size {
 }
 
 // The slots that this round's next draw could come from.
-pub fn Stock.choices(self) -> List<Size> {
+internal fn Stock.choices(self) -> List<Size> {
+  claim every choice in result { choice < @slots.size and @slots[choice].left > 0 }
+  claim result.is_empty() == @is_between_rounds()
+
   cooling = @least_cooling()
   var choices = List<Size>()
   for index, slot in @slots {
+    invariant every choice in choices { choice < index and @slots[choice].left > 0 }
+    invariant every done in 0..index {
+      if @slots[done].weight(cooling, @clock) > 0 { choices.has(done) }
+    }
+
     if slot.copies_cooling_for(cooling, @clock) > 0 { choices.push(index) }
   }
 
@@ -130,26 +191,51 @@ pub fn Stock.choices(self) -> List<Size> {
 
 // Picks one of the copies that have `cooling` draws left to cool, each equally likely.
 fn Stock.pick(self, cooling: Size, edit rng: Rng) -> Size {
+  proved require any slot in @slots { slot.left > 0 and slot.still_to_cool(@clock) == cooling }
   claim result < @slots.size and @slots[result].left > 0
   claim @slots[result].still_to_cool(@clock) == cooling
 
+  spec total = @slots.sum(slot => slot.weight(cooling, @clock))
+  prove 1 <= total <= Size.largest()
+  prove every n in 0..=@slots.size {
+    @slots[..n].sum(slot => slot.weight(cooling, @clock)) <= total
+  }
+
   var ticket = rng.below(@slots.sum(slot => slot.copies_cooling_for(cooling, @clock)))
   for index, slot in @slots {
+    invariant 0 <= ticket < @slots[index..].sum(each => each.weight(cooling, @clock))
+
     copies = slot.copies_cooling_for(cooling, @clock)
     if ticket < copies { return index }
     ticket -= copies
   }
 
-  panic("a ticket is below the total of the copies")
+  never
 }
 
-pub fn Stock.deal(edit self, index: Size) {
+internal fn Stock.deal(edit self, index: Size) {
+  proved require index < @slots.size and @slots[index].left > 0
+
   @slots[index].left -= 1
   @slots[index].dealt_at = @clock
   @clock += 1
 }
 
 // The claims above are written in terms of these definitions, which are never compiled.
+
+// No round holds more copies than a Size can count, and no item was dealt in the future.
+pub spec fn are_sound(slots: [Slot], clock: Int) -> Bool {
+  clock >= 0
+    and slots.sum(slot => slot.rule.copies) <= Size.largest()
+    and slots.sum(slot => slot.next_rule.copies) <= Size.largest()
+    and every slot in slots {
+      slot.left <= slot.rule.copies and slot.was_dealt_before(clock)
+    }
+}
+
+pub spec fn Slot.was_dealt_before(self, clock: Int) -> Bool {
+  if @dealt_at is some(at) { 0 <= at < clock }
+}
 
 pub spec fn Stock.total_left(self) -> Int { @slots.sum(slot => slot.left) }
 
@@ -163,8 +249,16 @@ pub spec fn Stock.will_run_dry(self) -> Bool {
   every slot in @slots { slot.next_rule.copies == 0 }
 }
 
+pub spec fn Stock.has_next_round(self, index: Int) -> Bool {
+  0 <= index < @slots.size and @slots[index].next_rule.copies > 0
+}
+
 pub spec fn Slot.still_to_cool(self, clock: Int) -> Int {
   if @dealt_at is some(at) { max(at + @rule.cooldown + 1 - clock, 0) } else { 0 }
+}
+
+pub spec fn Slot.weight(self, cooling: Int, clock: Int) -> Int {
+  if @still_to_cool(clock) == cooling { @left } else { 0 }
 }
 
 pub spec fn Slot.refilled(self, clock: Int) -> Slot {

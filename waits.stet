@@ -13,14 +13,18 @@ pub data Wait { draws: Int, is_exact: Bool }
 
 // A wait can't be longer than if the item's copies all come first in one round and last in the
 // next. Cooldowns may rule that order out, but they never allow a worse one.
-pub fn limit(stock: Stock, index: Size) -> Int {
+internal fn limit(stock: Stock, index: Size) -> Int {
+  proved require stock.has_next_round(index)
+
   others_next = stock.others_next_round(index)
   max(stock.others_left(index), others_next) + others_next
 }
 
 // A bag with many items has too many futures to search, but also so much freedom that one unlucky
 // order usually reaches the ceiling, which settles the matter. Tight bags need the search.
-pub fn longest(stock: Stock, index: Size, effort: Size) -> Wait {
+internal fn longest(stock: Stock, index: Size, effort: Size) -> Wait {
+  proved require stock.has_next_round(index)
+
   most = ceiling(stock, index)
   if is_reached(stock, index, most, effort) { return Wait { draws: most, is_exact: true } }
 
@@ -32,6 +36,8 @@ pub fn longest(stock: Stock, index: Size, effort: Size) -> Wait {
 
 // This is `limit`, less the draws that the item's own cooldown puts between its copies.
 fn ceiling(stock: Stock, index: Size) -> Int {
+  proved require stock.has_next_round(index)
+
   var next_round = copy stock
   next_round.refill()
   tail = max(longest_tail(stock, index), longest_tail(next_round, index))
@@ -41,6 +47,9 @@ fn ceiling(stock: Stock, index: Size) -> Int {
 // At most this many of the round's remaining draws come after the item's last copy. Either its
 // copies are a full cooldown apart, or one is dealt early, when all that's left is cooling.
 fn longest_tail(stock: Stock, index: Size) -> Int {
+  proved require stock.has_next_round(index)
+  claim 0 <= result <= Size.largest()
+
   slot = stock.slots[index]
   others = stock.others_left(index)
   between_copies = i128(max(slot.left - 1, 0)) * slot.rule.cooldown
@@ -50,19 +59,44 @@ fn longest_tail(stock: Stock, index: Size) -> Int {
 // At most this many copies of other items are cooling at once. Each such item was one of the last
 // few draws, so there are no more of them than the longest cooldown.
 fn most_others_cooling(stock: Stock, index: Size) -> Int {
+  proved require stock.has_next_round(index)
+  claim 0 <= result <= Size.largest()
+
   var others = copy stock.slots
   _ = others.swap_remove(index)
+  spec all_others = others
   others.retain(slot => slot.left > 0 and slot.rule.cooldown > 0)
   longest_cooldown = others.map(slot => slot.rule.cooldown).max() else return 0
-  others.map(slot => slot.left).sorted().last_items(longest_cooldown).sum()
+  prove others.sum(slot => slot.left) <= Size.largest() by {
+    filter_sum(all_others, slot => slot.left > 0 and slot.rule.cooldown > 0, slot => slot.left)
+    prove all_others.sum(slot => slot.left) <= stock.total_left() <= Size.largest()
+  }
+
+  sum_of_largest(others.map(slot => slot.left), longest_cooldown)
+}
+
+fn sum_of_largest(take copies: List<Size>, count: Size) -> Int {
+  proved require copies.sum() <= Size.largest()
+  claim 0 <= result <= Size.largest()
+  claim never panics
+
+  copies.sort()
+  spec from = max(copies.size - count, 0)
+  prove copies.sum() <= Size.largest()
+  prove copies[..from].sum() >= 0 and copies[from..].sum() <= copies.sum()
+  copies.last_items(count).sum()
 }
 
 // Whether `target` is reached by dealing the item as early as it can be in one round, and as late
 // in the next. A long cooldown may take several rounds to move it to the front.
 fn is_reached(stock: Stock, index: Size, target: Int, effort: Size) -> Bool {
+  proved require stock.has_next_round(index)
+
   var hurried = copy stock, longest = -1
   var draws_to_spend = effort * slots_per_effort / stock.slots.size
   loop {
+    decreases draws_to_spend
+
     draws_to_spend -= hurried.draws_left() + hurried.next_round_size()
     if draws_to_spend < 0 { return false }
 
@@ -77,8 +111,13 @@ fn is_reached(stock: Stock, index: Size, target: Int, effort: Size) -> Bool {
 
 // Finishes the round, dealing the item whenever it may be. Returns the draws since its last copy.
 fn hurry(edit stock: Stock, index: Size) -> Int {
+  proved require stock.has_next_round(index)
+
   var waited = 0
-  for _ in 0..stock.draws_left() {
+  spec total = stock.total_left()
+  for done in 0..stock.draws_left() {
+    invariant stock.has_next_round(index) and stock.total_left() == total - done
+
     choices = stock.choices()
     next = if choices.has(index) { index } else { most_pressing(stock, choices) else never }
     stock.deal(next)
@@ -90,8 +129,11 @@ fn hurry(edit stock: Stock, index: Size) -> Int {
 
 // Deals other items for as long as it may, and returns how many it dealt.
 fn stall(take stock: Stock, index: Size) -> Int {
+  proved require stock.has_next_round(index)
+
   var waited = 0
-  while most_pressing(stock, stock.choices().filter(choice => choice != index)) is some(next) {
+  for _ in 0..stock.draws_left() {
+    next = most_pressing(stock, stock.choices().filter(choice => choice != index)) else break
     stock.deal(next)
     waited += 1
   }
@@ -102,6 +144,9 @@ fn stall(take stock: Stock, index: Size) -> Int {
 // The choice whose copies will take longest to deal, which is the likeliest to be left cooling at
 // the end of the round.
 fn most_pressing(stock: Stock, choices: [Size]) -> Size? {
+  proved require every choice in choices { choice < stock.slots.size }
+  claim if result is some(choice) { choices.has(choice) } else { choices.is_empty() }
+
   choices.max_by(choice => {
     slot = stock.slots[choice]
     i128(slot.left - 1) * (slot.rule.cooldown + 1)

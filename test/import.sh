@@ -1,0 +1,33 @@
+#!/bin/sh
+# Adds the package to a new program, and releases and runs that. A `must` line in the package, or a
+# `proved require` on a `pub` function, would have this release prove the package again for the
+# program's own type of item, which can fail even though `stet prove` passes here.
+set -eu
+
+package=$PWD
+program=$(mktemp -d)
+trap 'rm -rf "$program"' EXIT
+cd "$program"
+
+stet new . tool empty
+stet add "$package" games/shufflebag
+cat > src/main.stet <<'EOF'
+import random
+import games/shufflebag { Bag }
+
+data Sound { file: Text, pitch: F64 }
+
+fn main() {
+  step = Sound { file: "step.wav", pitch: 1.5 }
+  var sounds = Bag<Sound>.new(random.new(1))
+  sounds.set(step, cooldown: 1)
+  sounds.set(Sound { ..step, pitch: 2.0 }, cooldown: 1)
+  _ = sounds.draw()
+  sounds.put_back()
+  wait = sounds.longest_wait(step) else return
+  Console.print("{sounds.peek(3).size} {wait.draws} {wait.is_exact}")
+}
+EOF
+
+stet release
+test "$(out/main)" = "3 1 true"
