@@ -5,7 +5,9 @@
 // make each program that imports the package prove them all again.
 must only panic explicitly
 
+import ./odds { holds_ticket, tickets_before }
 import ./shufflebag { Bag }
+import ./stock { Stock }
 
 // Deals a whole round, and counts the draws of one item.
 pub fn copies_in_a_round(edit bag: Bag<Int>, item: Int) -> Int {
@@ -132,5 +134,27 @@ pub fn every_call_ends(edit bag: Bag<Int>, item: Int, copies: Size, cooldown: Si
     1 => bag.remove(item)
     2 => _ = bag.draw()
     else => bag.put_back()
+  }
+}
+
+// A draw deals the slot that holds a random ticket. So it can deal each slot that `choices` lists,
+// with a chance in proportion to its copies, and no other. An exact wait relies on that.
+pub proof fn choices_hold_the_tickets(stock: Stock, index: Size) {
+  require index < stock.slots.size
+
+  spec slots = stock.slots
+  spec first = tickets_before(slots, stock.clock, index)
+  spec count = if stock.choices().has(index) { slots[index].left } else { 0 }
+
+  claim 0 <= first and first + count <= tickets_before(slots, stock.clock, slots.size)
+  claim (count > 0) == stock.choices().has(index)
+  claim every ticket: Int {
+    holds_ticket(slots, stock.clock, index, ticket) == (first <= ticket < first + count)
+  }
+
+  claim every ticket in first..first + count {
+    every other in 0..slots.size {
+      holds_ticket(slots, stock.clock, other, ticket) == (other == index)
+    }
   }
 }

@@ -5,6 +5,7 @@ pub module
 
 import random { Rng }
 import ./history { History }
+import ./odds
 import ./stock { Deal, Stock }
 import ./waits
 
@@ -145,6 +146,11 @@ pub fn Bag.draw(edit self) -> Draw<T>? {
       and identical(draw, @describe(deal))
   } else {
     @stock == old @stock
+  }
+
+  // Each copy that may be dealt is equally likely, if the random numbers are.
+  claim if result is not none and @dealt.last() is some(deal) {
+    odds.is_fair(old @stock, old @rng, deal.index, @rng)
   }
 
   // The draw joins those that stand.

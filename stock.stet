@@ -1,6 +1,7 @@
 // What a bag holds, and how it deals. Items are known here only by the index of their slot.
 
 import random { Rng }
+import ./odds { is_fair, is_lottery, may_deal, tickets_before, tickets_of }
 
 // How many times an item is dealt in each round, and how many other draws should pass before it
 // returns.
@@ -100,6 +101,7 @@ internal fn Stock.deadline(self, index: Size) -> Int {
 internal fn Stock.draw(edit self, edit rng: Rng) -> Deal? {
   claim (result is none) == ((old self).is_between_rounds() and (old self).will_run_dry())
   claim if result is some(deal) { is_draw(old self, deal, self) } else { self == old self }
+  claim if result is some(deal) { is_fair(old self, old rng, deal.index, rng) }
   claim @total_next() == (old self).total_next()
   claim if result is not none {
     @total_left() + 1
@@ -109,6 +111,7 @@ internal fn Stock.draw(edit self, edit rng: Rng) -> Deal? {
   @refill_if_empty()
   if @draws_left() == 0 { return none }
 
+  prove @slots == (old self).upcoming_slots()
   early_by = @least_cooling()
   index = @pick(early_by, edit rng)
   dealt_before = @slots[index].dealt_at
@@ -173,12 +176,16 @@ fn Stock.least_cooling(self) -> Size {
 // The slots that this round's next draw could come from.
 internal fn Stock.choices(self) -> List<Size> {
   claim every choice in result { choice < @slots.size and @slots[choice].left > 0 }
+  claim every index, slot in @slots { result.has(index) == may_deal(@slots, @clock, slot) }
   claim result.is_empty() == @is_between_rounds()
 
   cooling = @least_cooling()
   var choices = List<Size>()
   for index, slot in @slots {
-    invariant every choice in choices { choice < index and @slots[choice].left > 0 }
+    invariant every choice in choices {
+      choice < index and @slots[choice].weight(cooling, @clock) > 0
+    }
+
     invariant every done in 0..index {
       if @slots[done].weight(cooling, @clock) > 0 { choices.has(done) }
     }
@@ -192,7 +199,9 @@ internal fn Stock.choices(self) -> List<Size> {
 // Picks one of the copies that have `cooling` draws left to cool, each equally likely.
 fn Stock.pick(self, cooling: Size, edit rng: Rng) -> Size {
   proved require any slot in @slots { slot.left > 0 and slot.still_to_cool(@clock) == cooling }
+  proved require every slot in @slots { slot.left == 0 or cooling <= slot.still_to_cool(@clock) }
   claim result < @slots.size and @slots[result].left > 0
+  claim is_lottery(@slots, @clock, old rng, result, rng)
   claim @slots[result].still_to_cool(@clock) == cooling
 
   spec total = @slots.sum(slot => slot.weight(cooling, @clock))
@@ -201,9 +210,25 @@ fn Stock.pick(self, cooling: Size, edit rng: Rng) -> Size {
     @slots[..n].sum(slot => slot.weight(cooling, @clock)) <= total
   }
 
+  prove every slot in @slots {
+    slot.weight(cooling, @clock) == tickets_of(@slots, @clock, slot)
+  }
+
+  prove every n in 0..=@slots.size {
+    tickets_before(@slots, @clock, n) == @slots[..n].sum(slot => slot.weight(cooling, @clock))
+  } by {
+    sum_same(
+      @slots[..n],
+      slot => slot.weight(cooling, @clock),
+      slot => tickets_of(@slots, @clock, slot),
+    )
+  }
+
   var ticket = rng.below(@slots.sum(slot => slot.copies_cooling_for(cooling, @clock)))
+  spec drawn = ticket
   for index, slot in @slots {
     invariant 0 <= ticket < @slots[index..].sum(each => each.weight(cooling, @clock))
+    invariant ticket + @slots[..index].sum(each => each.weight(cooling, @clock)) == drawn
 
     copies = slot.copies_cooling_for(cooling, @clock)
     if ticket < copies { return index }
@@ -297,3 +322,5 @@ pub spec fn is_draw(before: Stock, deal: Deal, after: Stock) -> Bool {
       }
     }
 }
+
+pub spec fn Stock.upcoming_slots(self) -> [Slot] { @slots.map(slot => @upcoming(slot)) }
