@@ -58,7 +58,7 @@ These are proved for bags of Int, and for calls that return. The laws about seve
 - Every completed round holds exactly the stated copies of each item, whatever is edited or put back along the way.
 - A cooldown is broken only when every item left in the round is cooling down. Over any run of draws and refills, a repeat reports exactly how early it is.
 - A draw takes one number from the generator, and each copy that may be dealt wins on just one of its values.
-- No item waits longer than `wait_limit` said.
+- No item waits longer than `wait_limit` said, or than `longest_wait` said in an answer that isn't exact.
 - `peek` returns what that many draws would. It can't change the bag, since it only reads it.
 - Each cooldown counts from its item's latest draw that wasn't put back, and counts only such draws. Putting back any number of a round's draws restores the copies left and every cooldown, whatever was edited in between. If they include its first draw, the refill stays, and the round's items have the cooldowns that they had before it.
 - An edit changes only its own item, leaves the round that's under way alone, and takes effect at the next refill.

@@ -6,6 +6,7 @@
 must only panic explicitly
 
 import ./odds { holds_ticket, tickets_before }
+import ./outlook { Path, can_wait, draw_is_a_step, follow, path_shows_wait }
 import ./shufflebag { Bag }
 import ./stock { Stock }
 
@@ -67,6 +68,41 @@ pub fn no_wait_passes_the_limit(edit bag: Bag<Int>, item: Int, draws: Size) -> B
     draw = bag.draw() else return false
     waited = if draw.item == item { 0 } else { waited + 1 }
     if waited > limit { return false }
+  }
+
+  true
+}
+
+// The same for the wait that `longest_wait` states, with any effort.
+pub fn no_wait_passes_the_stated_one(
+  edit bag: Bag<Int>,
+  item: Int,
+  effort: Size,
+  draws: Size,
+) -> Bool {
+  claim result
+
+  stated = bag.longest_wait(item, effort) else return bag.next_rule(item) is none
+  if stated.is_exact { return true }
+  spec start = bag.outlook(item)
+  spec index = bag.slot_of(item)
+  spec var path = Path { choices: [] }
+  var waited = 0
+  for _ in 0..draws {
+    invariant bag.next_rule(item) is not none and bag.slot_of(item) == index
+    invariant follow(start, path.choices) is some(future)
+      and future.piles == bag.outlook(item)
+      and future.waited == waited
+
+    spec before = bag.stock_now()
+    draw = bag.draw() else return false
+    waited = if draw.item == item { 0 } else { waited + 1 }
+
+    spec deal = bag.latest_deal() else never
+    proof draw_is_a_step(before, deal, bag.stock_now(), index)
+    spec path = Path { choices: path.choices + [deal.index] }
+    proof if waited > stated.draws { path_shows_wait(start, path, stated.draws + 1) }
+    if waited > stated.draws { return false }
   }
 
   true

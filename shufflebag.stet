@@ -6,6 +6,7 @@ pub module
 import random { Rng }
 import ./history { History }
 import ./odds
+import ./outlook { Pile, can_wait, outlook_of }
 import ./stock { Deal, Stock }
 import ./waits
 
@@ -275,6 +276,11 @@ fn Bag.describe(self, deal: Deal) -> Draw<T> {
 // Cooldowns make this a search, whose time and memory are in proportion to `effort` at most. If
 // that isn't enough, the answer is still never exceeded, but it isn't marked as exact.
 pub fn Bag.longest_wait(self, item: T, effort: Size = default_effort) -> Wait? {
+  claim (result is none) == (@next_rule(item) is none)
+  claim if result is some(wait) and not wait.is_exact {
+    not can_wait(@outlook(item), wait.draws + 1)
+  }
+
   waits.longest(@stock, try @index_in_next_round(item), effort)
 }
 
@@ -346,6 +352,16 @@ internal spec fn Bag.goes_on_from(self, earlier: Bag<T>, more: Int) -> Bool {
 spec fn Bag.upcoming_history(self) -> [Size?] {
   if @is_between_rounds() { history.after_refill(@history, @stock.slots) } else { @history }
 }
+
+internal spec fn Bag.outlook(self, item: T) -> [Pile] { outlook_of(@stock, @slot_of(item)) }
+
+internal spec fn Bag.slot_of(self, item: T) -> Int {
+  if @index_of(item) is some(index) { index } else { -1 }
+}
+
+internal spec fn Bag.stock_now(self) -> Stock { @stock }
+
+internal spec fn Bag.latest_deal(self) -> Deal? { @dealt.last() }
 
 internal spec fn Bag.deadline(self, item: T) -> Int {
   @others_left(item) + if @copies_left(item) > 0 { 0 } else { @others_next_round(item) }

@@ -278,6 +278,14 @@ pub spec fn Stock.has_next_round(self, index: Int) -> Bool {
   0 <= index < @slots.size and @slots[index].next_rule.copies > 0
 }
 
+pub spec fn Stock.has_distinct_draws(self) -> Bool {
+  every i in 0..@slots.size {
+    every j in 0..i {
+      @slots[i].dealt_at is none or @slots[i].dealt_at != @slots[j].dealt_at
+    }
+  }
+}
+
 pub spec fn Slot.still_to_cool(self, clock: Int) -> Int {
   if @dealt_at is some(at) { max(at + @rule.cooldown + 1 - clock, 0) } else { 0 }
 }

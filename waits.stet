@@ -2,8 +2,14 @@
 // Everything here is about an item that has copies in the next round, since any other waits
 // forever.
 
+part proofs/ceiling
+
 import ./futures
-import ./stock { Stock }
+import ./outlook {
+  Future, Path, Pile, can_wait, dealt, follow, is_choice, is_over, outlook_of, pile_of, piles_of,
+  ready, refilled,
+}
+import ./stock { Slot, Stock }
 
 // Following one order looks at about this many slots in the time that the search takes for one.
 const slots_per_effort = 16
@@ -23,7 +29,8 @@ internal fn limit(stock: Stock, index: Size) -> Int {
 // A bag with many items has too many futures to search, but also so much freedom that one unlucky
 // order usually reaches the ceiling, which settles the matter. Tight bags need the search.
 internal fn longest(stock: Stock, index: Size, effort: Size) -> Wait {
-  proved require stock.has_next_round(index)
+  proved require stock.has_next_round(index) and stock.has_distinct_draws()
+  claim result.is_exact or not can_wait(outlook_of(stock, index), result.draws + 1)
 
   most = ceiling(stock, index)
   if is_reached(stock, index, most, effort) { return Wait { draws: most, is_exact: true } }
@@ -36,12 +43,15 @@ internal fn longest(stock: Stock, index: Size, effort: Size) -> Wait {
 
 // This is `limit`, less the draws that the item's own cooldown puts between its copies.
 fn ceiling(stock: Stock, index: Size) -> Int {
-  proved require stock.has_next_round(index)
+  proved require stock.has_next_round(index) and stock.has_distinct_draws()
+  claim not can_wait(outlook_of(stock, index), result + 1)
 
   var next_round = copy stock
   next_round.refill()
   tail = max(longest_tail(stock, index), longest_tail(next_round, index))
-  max(stock.others_left(index), tail + stock.others_next_round(index))
+  most = max(stock.others_left(index), tail + stock.others_next_round(index))
+  proof tails_make_a_ceiling(stock, next_round, index, tail, most)
+  most
 }
 
 // At most this many of the round's remaining draws come after the item's last copy. Either its
@@ -49,7 +59,9 @@ fn ceiling(stock: Stock, index: Size) -> Int {
 fn longest_tail(stock: Stock, index: Size) -> Int {
   proved require stock.has_next_round(index)
   claim 0 <= result <= Size.largest()
+  claim tail_stays_within(piles_of(stock.slots, stock.clock, index), index, result)
 
+  proof others_agree(stock, index)
   slot = stock.slots[index]
   others = stock.others_left(index)
   between_copies = i128(max(slot.left - 1, 0)) * slot.rule.cooldown
@@ -61,26 +73,31 @@ fn longest_tail(stock: Stock, index: Size) -> Int {
 fn most_others_cooling(stock: Stock, index: Size) -> Int {
   proved require stock.has_next_round(index)
   claim 0 <= result <= Size.largest()
+  claim crowd_stays_within(piles_of(stock.slots, stock.clock, index), result)
 
   var others = copy stock.slots
   _ = others.swap_remove(index)
   spec all_others = others
   others.retain(slot => slot.left > 0 and slot.rule.cooldown > 0)
-  longest_cooldown = others.map(slot => slot.rule.cooldown).max() else return 0
+  longest_cooldown = others.map(slot => slot.rule.cooldown).max() else 0
   prove others.sum(slot => slot.left) <= Size.largest() by {
     filter_sum(all_others, slot => slot.left > 0 and slot.rule.cooldown > 0, slot => slot.left)
     prove all_others.sum(slot => slot.left) <= stock.total_left() <= Size.largest()
   }
 
-  sum_of_largest(others.map(slot => slot.left), longest_cooldown)
+  most = sum_of_largest(others.map(slot => slot.left), longest_cooldown)
+  proof largest_bound_the_crowd(stock, index, others, longest_cooldown, most)
+  most
 }
 
 fn sum_of_largest(take copies: List<Size>, count: Size) -> Int {
   proved require copies.sum() <= Size.largest()
   claim 0 <= result <= Size.largest()
+  claim covers_largest(old copies, count, result)
   claim never panics
 
   copies.sort()
+  proof last_are_largest(old copies, copies, count)
   spec from = max(copies.size - count, 0)
   prove copies.sum() <= Size.largest()
   prove copies[..from].sum() >= 0 and copies[from..].sum() <= copies.sum()

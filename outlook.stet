@@ -1,0 +1,124 @@
+// What it means for a wait to be possible. These definitions are only for claims, and
+// `draw_is_a_step` ties them to the real draws.
+
+import ./stock { Deal, Slot, Stock }
+
+// All of a slot that its future depends on. `cooling` is how many draws it has yet to cool, and
+// `next_cooling` is how many it would have by the next round's rule. The watched pile is that of
+// the item whose wait is in question.
+pub spec data Pile {
+  is_watched: Bool,
+  left: Int,
+  cooldown: Int,
+  cooling: Int,
+  next_copies: Int,
+  next_cooldown: Int,
+  next_cooling: Int,
+}
+
+pub spec fn pile_of(slot: Slot, clock: Int) -> Pile {
+  Pile {
+    is_watched: false,
+    left: slot.left,
+    cooldown: slot.rule.cooldown,
+    cooling: slot.still_to_cool(clock),
+    next_copies: slot.next_rule.copies,
+    next_cooldown: slot.next_rule.cooldown,
+    next_cooling: Slot { ..slot, rule: slot.next_rule }.still_to_cool(clock),
+  }
+}
+
+pub spec fn piles_of(slots: [Slot], clock: Int, watched: Int) -> [Pile] {
+  claim result.size == slots.size
+  claim every at in 0..slots.size {
+    result[at] == Pile { ..pile_of(slots[at], clock), is_watched: at == watched }
+  }
+
+  range_list(0, slots.size)
+    .map(at => Pile { ..pile_of(slots[at], clock), is_watched: at == watched })
+}
+
+// A stock's piles as its next draw will find them.
+pub spec fn outlook_of(stock: Stock, watched: Int) -> [Pile] {
+  ready(piles_of(stock.slots, stock.clock, watched))
+}
+
+pub spec fn Pile.cooled(self) -> Pile {
+  Pile { ..self, cooling: max(@cooling - 1, 0), next_cooling: max(@next_cooling - 1, 0) }
+}
+
+pub spec fn Pile.drawn(self) -> Pile {
+  Pile { ..self, left: @left - 1, cooling: @cooldown, next_cooling: @next_cooldown }
+}
+
+pub spec fn Pile.refilled(self) -> Pile {
+  Pile { ..self, left: @next_copies, cooldown: @next_cooldown, cooling: @next_cooling }
+}
+
+pub spec fn refilled(piles: [Pile]) -> [Pile] { piles.map(pile => pile.refilled()) }
+
+pub spec fn is_over(piles: [Pile]) -> Bool {
+  every pile in piles { pile.left == 0 }
+}
+
+pub spec fn ready(piles: [Pile]) -> [Pile] {
+  if is_over(piles) { refilled(piles) } else { piles }
+}
+
+pub spec fn is_choice(piles: [Pile], choice: Int) -> Bool {
+  0 <= choice < piles.size
+    and piles[choice].left > 0
+    and every pile in piles { pile.left == 0 or piles[choice].cooling <= pile.cooling }
+}
+
+pub spec fn dealt(piles: [Pile], choice: Int) -> [Pile] {
+  require 0 <= choice < piles.size
+
+  piles.map(pile => pile.cooled()).with_item_at(choice, piles[choice].drawn())
+}
+
+// The piles after some draws, and how many of the latest draws in a row weren't the watched one's.
+pub spec data Future { piles: List<Pile>, waited: Int }
+
+pub spec fn Future.then(self, choice: Int) -> Future {
+  require 0 <= choice < @piles.size
+
+  Future {
+    piles: ready(dealt(@piles, choice)),
+    waited: if @piles[choice].is_watched { 0 } else { @waited + 1 },
+  }
+}
+
+// Where these draws lead, or none if one of them isn't allowed.
+pub spec fn follow(piles: [Pile], choices: [Int]) -> Future? {
+  choice = choices.last() else return Future { piles, waited: 0 }
+  before = try follow(piles, choices[..choices.size - 1])
+  if is_choice(before.piles, choice) { before.then(choice) } else { none }
+}
+
+pub spec data Path { choices: List<Int> }
+
+// Whether some run of allowed draws has a wait of at least this many.
+pub spec fn can_wait(piles: [Pile], draws: Int) -> Bool {
+  opaque
+  any path: Path {
+    follow(piles, path.choices) is some(future) and future.waited >= draws
+  }
+}
+
+pub proof fn draw_is_a_step(before: Stock, deal: Deal, after: Stock, watched: Int) {
+  require stock.is_draw(before, deal, after)
+  claim is_choice(outlook_of(before, watched), deal.index)
+  claim outlook_of(before, watched)[deal.index].is_watched == (deal.index == watched)
+  claim outlook_of(after, watched) == ready(dealt(outlook_of(before, watched), deal.index))
+
+  prove is_over(piles_of(before.slots, before.clock, watched)) == before.is_between_rounds()
+  prove outlook_of(before, watched) == piles_of(before.upcoming_slots(), before.clock, watched)
+  prove piles_of(after.slots, after.clock, watched)
+    == dealt(outlook_of(before, watched), deal.index)
+}
+
+pub proof fn path_shows_wait(piles: [Pile], path: Path, draws: Int) {
+  require follow(piles, path.choices) is some(future) and future.waited >= draws
+  claim can_wait(piles, draws)
+}
