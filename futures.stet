@@ -1,6 +1,14 @@
 // Finds an item's longest wait exactly, by visiting every state that a stock can reach. The number
 // of states can grow exponentially with the number of items, so the search has a budget.
 
+part proofs/search
+
+import ./odds
+import ./outlook {
+  Path, Pile, can_wait, choice_is_allowed, deal_is_a_step, dealt, follow, is_choice, outlook_of,
+  pile_of, piles_of, ready, refill_is_foreseen,
+}
+import ./proofs/alike { are_alike, live, twin }
 import ./stock { Slot, Stock, are_sound }
 
 // Every state's clock is set to this, which leaves room before it for the longest cooldown.
@@ -9,10 +17,19 @@ const normal_clock = Size.largest()
 // Returns none if the search would look at more than `effort` slots.
 internal fn longest_wait(stock: Stock, index: Size, effort: Size) -> Int? {
   proved require stock.has_next_round(index)
+  claim if result is some(draws) { not can_wait(outlook_of(stock, index), draws + 1) }
 
   var slots = copy stock.slots
   slots.swap(0, index)
-  longest_run(try explore(Stock.new(slots, stock.clock), effort))
+  start = Stock.new(slots, stock.clock)
+  proof swap_is_alike(stock, index, start)
+  spec swapped = outlook_of(start, 0)
+  graph = try explore(start, effort)
+  proof alike.alike_in_turn(outlook_of(stock, index), swapped, view(graph, 0))
+  runs = longest_runs(graph)
+  longest = runs.max() else never
+  proof no_wait_is_longer(outlook_of(stock, index), graph, runs, longest)
+  longest
 }
 
 // Maps each state to those that follow it, by position, when an item other than the one in slot 0
@@ -21,29 +38,42 @@ type Graph = Map<Stock, List<Size>>
 
 fn explore(take start: Stock, effort: Size) -> Graph? {
   proved require start.has_next_round(0)
-  claim if result is some(graph) { is_well_formed(graph) }
+  claim if result is some(graph) { is_well_formed(graph) and is_complete(graph, graph.size) }
+  claim if result is some(graph) {
+    graph.size > 0 and are_alike(outlook_of(old start, 0), view(graph, 0))
+  }
 
   var graph = Graph(), spent = 0, at = 0
   graph[normalized(start)] = []
+  spec first = state_at(graph, 0)
   while at < graph.size {
-    invariant is_well_formed(graph)
-    invariant 0 <= spent <= effort and 0 <= at <= graph.size <= spent + 1
+    invariant 0 <= spent <= effort and 0 <= at <= graph.size and 0 < graph.size <= spent + 1
+    invariant is_well_formed(graph) and is_complete(graph, at) and state_at(graph, 0) == first
     decreases effort + 1 - at
 
     state = copy graph.key_at(at)
-    for choice in state.choices() {
-      invariant is_well_formed(graph)
+    choices = state.choices()
+    for done, choice in choices {
       invariant 0 <= spent <= effort and at < graph.size <= spent + 1
+      invariant is_well_formed(graph) and is_complete(graph, at) and state_at(graph, 0) == first
+      invariant state_at(graph, at) == state
+      invariant every k in 0..done { covers(graph, at, choices[k]) }
 
       // Equal slots lie side by side, and dealing either one leads to the same state.
-      if choice > 1 and state.slots[choice] == state.slots[choice - 1] { continue }
+      if choice > 1 and state.slots[choice] == state.slots[choice - 1] {
+        prove choices.has(choice - 1)
+        prove covers(graph, at, choice - 1)
+        proof equal_slots_are_covered(graph, at, choice)
+        continue
+      }
 
       spent += state.slots.size
       if spent > effort { return none }
-      var after = copy state
-      after.deal(choice)
-      next = graph.position_or_insert(normalized(after), [])
-      if choice != 0 { graph.value_at(at).push(next) }
+      add_step(edit graph, at, choice, after_dealing(state, choice))
+    }
+
+    prove every choice in 0..state.slots.size {
+      if is_allowed(state, choice) { choices.has(choice) }
     }
 
     at += 1
@@ -52,14 +82,55 @@ fn explore(take start: Stock, effort: Size) -> Graph? {
   graph
 }
 
+fn add_step(edit graph: Graph, at: Size, choice: Size, take after: Stock) {
+  proved require is_well_formed(graph) and at < graph.size
+  proved require is_step(state_at(graph, at), choice, after)
+  claim is_well_formed(graph) and old graph.size <= graph.size <= old graph.size + 1
+  claim extends(old graph, graph) and covers(graph, at, choice)
+
+  spec before = graph
+  spec target = after
+  next = graph.position_or_insert(after, [])
+  prove extends(before, graph) and state_at(graph, next) == target
+  prove is_well_formed(graph)
+  spec between = graph
+  if choice != 0 { graph.value_at(at).push(next) }
+  prove every p in 0..graph.size {
+    state_at(graph, p) == state_at(between, p)
+      and edges(graph, p)
+        == if p == at and choice != 0 { edges(between, p) + [next] } else { edges(between, p) }
+  }
+
+  prove leads_to(state_at(graph, at), choice, state_at(graph, next))
+}
+
+fn after_dealing(state: Stock, choice: Size) -> Stock {
+  proved require is_normal(state) and choice < state.slots.size and state.slots[choice].left > 0
+  claim is_step(state, choice, result)
+
+  var after = copy state
+  after.deal(choice)
+  proof deal_is_a_step(state, choice, after, 0)
+  prove choice == 0 or after.to_deadline(0) < state.to_deadline(0)
+  next = normalized(after)
+  proof unfold leads_to(state, choice, next)
+  next
+}
+
 // Drops whatever makes no difference to the first slot's future, so that such states become equal:
 // the count of draws and rounds, items that are gone for good, draws too old for any cooldown, and
 // the other slots' order.
 fn normalized(take stock: Stock) -> Stock {
   proved require stock.has_next_round(0)
-  claim result.has_next_round(0)
+  claim is_normal(result) and result.to_deadline(0) == (old stock).to_deadline(0)
+  claim are_alike(outlook_of(old stock, 0), outlook_of(result, 0))
 
+  spec given = stock
   stock.refill_if_empty()
+  prove stock.slots == given.upcoming_slots()
+  proof refill_is_foreseen(given, stock, 0)
+  prove not stock.is_between_rounds() and stock.to_deadline(0) == given.to_deadline(0)
+  spec ready_stock = stock
   clock = stock.clock
   var slots = stock.into_slots()
   slots.retain(slot => slot.left > 0 or slot.next_rule.copies > 0)
@@ -75,13 +146,18 @@ fn normalized(take stock: Stock) -> Stock {
 
   prove slots == kept.map(slot => at_normal_clock(slot, clock))
   prove are_sound(slots, normal_clock)
+  spec unsorted = slots
   slots[1..].sort_by(sort_key)
-  Stock.new(slots, normal_clock)
+  prove slots[0] == unsorted[0] and is_permutation(slots, unsorted)
+  normal = Stock.new(slots, normal_clock)
+  proof normal_is_alike(ready_stock, kept, unsorted, normal)
+  normal
 }
 
 fn at_normal_clock(slot: Slot, clock: Int) -> Slot {
   proved require slot.was_dealt_before(clock)
   claim result.was_dealt_before(normal_clock)
+  claim pile_of(result, normal_clock) == pile_of(slot, clock)
 
   age = clock - (slot.dealt_at else return slot)
   is_recent = age <= max(slot.rule.cooldown, slot.next_rule.cooldown)
@@ -99,28 +175,35 @@ fn sort_key(slot: Slot) -> [Int; 6] {
   ]
 }
 
-// The length of the graph's longest path. Every step brings the first slot's deadline nearer, so
-// in order of that, a state comes after all that follow it.
-fn longest_run(graph: Graph) -> Int {
+// The length of the longest path from each state. Every step brings the first slot's deadline
+// nearer, so in order of that, a state comes after all that follow it.
+fn longest_runs(graph: Graph) -> List<Int> {
   proved require is_well_formed(graph)
+  claim are_longest_runs(graph, result)
 
   deadlines = List.filled_by(graph.size, at => graph.key_at(at).deadline(0))
-  var order = List.filled_by(graph.size, at => at), runs = List.filled(graph.size, 0), longest = 0
+  var order = List.filled_by(graph.size, at => at), runs = List.filled(graph.size, 0)
+  prove every at in 0..graph.size { order[at] == at }
   order.sort_by_int(at => deadlines[at])
+  prove every at in 0..graph.size { order.has(at) }
   for done, at in order {
     invariant runs.size == graph.size and every run in runs { 0 <= run <= done }
+    invariant every earlier in 0..done {
+      is_longest_run(edges(graph, order[earlier]), runs, order[earlier])
+    }
 
     var run = 0
-    for next in graph.value_at(at) { run = max(run, runs[next] + 1) }
+    for seen, next in graph.value_at(at) {
+      invariant 0 <= run <= done + 1
+      invariant every k in 0..seen { run > runs[edges(graph, at)[k]] }
+      invariant run == 0 or any each in edges(graph, at) { run == runs[each] + 1 }
+
+      run = max(run, runs[next] + 1)
+    }
+
+    prove every earlier in 0..=done { not edges(graph, order[earlier]).has(at) }
     runs[at] = run
-    longest = max(longest, run)
   }
 
-  longest
-}
-
-spec fn is_well_formed(graph: Graph) -> Bool {
-  every entry in graph.entry_list() {
-    entry.key.has_next_round(0) and every next in entry.value { next < graph.size }
-  }
+  runs
 }

@@ -1,6 +1,7 @@
 // What it means for a wait to be possible. These definitions are only for claims, and
 // `draw_is_a_step` ties them to the real draws.
 
+import ./odds
 import ./stock { Deal, Slot, Stock }
 
 // All of a slot that its future depends on. `cooling` is how many draws it has yet to cool, and
@@ -121,4 +122,34 @@ pub proof fn draw_is_a_step(before: Stock, deal: Deal, after: Stock, watched: In
 pub proof fn path_shows_wait(piles: [Pile], path: Path, draws: Int) {
   require follow(piles, path.choices) is some(future) and future.waited >= draws
   claim can_wait(piles, draws)
+}
+
+// The same for `choices` and `deal`, with which `longest_wait` tries out futures.
+pub proof fn choice_is_allowed(stock: Stock, choice: Int, watched: Int) {
+  require not stock.is_between_rounds(), 0 <= choice < stock.slots.size
+  claim outlook_of(stock, watched) == piles_of(stock.slots, stock.clock, watched)
+  claim is_choice(outlook_of(stock, watched), choice)
+    == odds.may_deal(stock.slots, stock.clock, stock.slots[choice])
+
+  prove is_over(piles_of(stock.slots, stock.clock, watched)) == stock.is_between_rounds()
+}
+
+pub proof fn deal_is_a_step(before: Stock, choice: Int, after: Stock, watched: Int) {
+  require stock.is_deal(before, choice, after)
+  claim outlook_of(before, watched).size == before.slots.size
+  claim outlook_of(after, watched) == ready(dealt(outlook_of(before, watched), choice))
+
+  choice_is_allowed(before, choice, watched)
+  prove piles_of(after.slots, after.clock, watched) == dealt(outlook_of(before, watched), choice)
+}
+
+pub proof fn refill_is_foreseen(before: Stock, after: Stock, watched: Int) {
+  require after.clock == before.clock, after.slots == before.upcoming_slots()
+  claim piles_of(after.slots, after.clock, watched) == outlook_of(before, watched)
+  claim outlook_of(after, watched) == outlook_of(before, watched)
+
+  spec piles = piles_of(before.slots, before.clock, watched)
+  prove is_over(piles) == before.is_between_rounds()
+  prove piles_of(after.slots, after.clock, watched) == ready(piles)
+  prove refilled(refilled(piles)) == refilled(piles)
 }

@@ -83,7 +83,6 @@ pub fn no_wait_passes_the_stated_one(
   claim result
 
   stated = bag.longest_wait(item, effort) else return bag.next_rule(item) is none
-  if stated.is_exact { return true }
   spec start = bag.outlook(item)
   spec index = bag.slot_of(item)
   spec var path = Path { choices: [] }

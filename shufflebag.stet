@@ -277,9 +277,7 @@ fn Bag.describe(self, deal: Deal) -> Draw<T> {
 // that isn't enough, the answer is still never exceeded, but it isn't marked as exact.
 pub fn Bag.longest_wait(self, item: T, effort: Size = default_effort) -> Wait? {
   claim (result is none) == (@next_rule(item) is none)
-  claim if result is some(wait) and not wait.is_exact {
-    not can_wait(@outlook(item), wait.draws + 1)
-  }
+  claim if result is some(wait) { not can_wait(@outlook(item), wait.draws + 1) }
 
   waits.longest(@stock, try @index_in_next_round(item), effort)
 }

@@ -92,6 +92,7 @@ internal fn Stock.others_next_round(self, index: Size) -> Int {
 // How many draws it takes to use up every other copy that could come before this item's next one.
 internal fn Stock.deadline(self, index: Size) -> Int {
   proved require index < @slots.size
+  claim result == @to_deadline(index)
 
   @others_left(index) + if @slots[index].left > 0 { 0 } else { @others_next_round(index) }
 }
@@ -177,6 +178,7 @@ fn Stock.least_cooling(self) -> Size {
 internal fn Stock.choices(self) -> List<Size> {
   claim every choice in result { choice < @slots.size and @slots[choice].left > 0 }
   claim every index, slot in @slots { result.has(index) == may_deal(@slots, @clock, slot) }
+  claim result.sorted((a, b) => a < b)
   claim result.is_empty() == @is_between_rounds()
 
   cooling = @least_cooling()
@@ -186,6 +188,7 @@ internal fn Stock.choices(self) -> List<Size> {
       choice < index and @slots[choice].weight(cooling, @clock) > 0
     }
 
+    invariant choices.sorted((a, b) => a < b)
     invariant every done in 0..index {
       if @slots[done].weight(cooling, @clock) > 0 { choices.has(done) }
     }
@@ -240,6 +243,7 @@ fn Stock.pick(self, cooling: Size, edit rng: Rng) -> Size {
 
 internal fn Stock.deal(edit self, index: Size) {
   proved require index < @slots.size and @slots[index].left > 0
+  claim is_deal(old self, index, self)
 
   @slots[index].left -= 1
   @slots[index].dealt_at = @clock
@@ -329,6 +333,24 @@ pub spec fn is_draw(before: Stock, deal: Deal, after: Stock) -> Bool {
         now == slot and (slot.left == 0 or slot.still_to_cool(before.clock) >= deal.early_by)
       }
     }
+}
+
+pub spec fn is_deal(before: Stock, index: Int, after: Stock) -> Bool {
+  0 <= index < before.slots.size
+    and before.slots[index].left > 0
+    and after.clock == before.clock + 1
+    and after.slots == before.slots.with_item_at(index, Slot {
+      ..before.slots[index],
+      left: before.slots[index].left - 1,
+      dealt_at: before.clock,
+    })
+}
+
+pub spec fn Stock.to_deadline(self, index: Int) -> Int {
+  require 0 <= index < @slots.size
+
+  slot = @slots[index]
+  @total_left() - slot.left + if slot.left > 0 { 0 } else { @total_next() - slot.next_rule.copies }
 }
 
 pub spec fn Stock.upcoming_slots(self) -> [Slot] { @slots.map(slot => @upcoming(slot)) }

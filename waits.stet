@@ -30,7 +30,7 @@ internal fn limit(stock: Stock, index: Size) -> Int {
 // order usually reaches the ceiling, which settles the matter. Tight bags need the search.
 internal fn longest(stock: Stock, index: Size, effort: Size) -> Wait {
   proved require stock.has_next_round(index) and stock.has_distinct_draws()
-  claim result.is_exact or not can_wait(outlook_of(stock, index), result.draws + 1)
+  claim not can_wait(outlook_of(stock, index), result.draws + 1)
 
   most = ceiling(stock, index)
   if is_reached(stock, index, most, effort) { return Wait { draws: most, is_exact: true } }

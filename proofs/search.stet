@@ -1,0 +1,260 @@
+// Why the search finds the longest wait.
+
+part of futures
+
+spec fn state_at(graph: Graph, at: Int) -> Stock {
+  require 0 <= at < graph.size
+
+  graph.entry_list()[at].key
+}
+
+spec fn edges(graph: Graph, at: Int) -> [Size] {
+  require 0 <= at < graph.size
+
+  graph.entry_list()[at].value
+}
+
+spec fn view(graph: Graph, at: Int) -> [Pile] {
+  require 0 <= at < graph.size
+
+  outlook_of(state_at(graph, at), 0)
+}
+
+spec fn is_normal(state: Stock) -> Bool {
+  state.has_next_round(0) and not state.is_between_rounds()
+}
+
+spec fn is_allowed(state: Stock, choice: Int) -> Bool {
+  0 <= choice < state.slots.size and odds.may_deal(state.slots, state.clock, state.slots[choice])
+}
+
+spec fn leads_to(state: Stock, choice: Int, next: Stock) -> Bool {
+  opaque
+  piles = outlook_of(state, 0)
+  0 <= choice < piles.size and are_alike(ready(dealt(piles, choice)), outlook_of(next, 0))
+}
+
+spec fn is_nearer(next: Stock, state: Stock) -> Bool {
+  next.slots.size > 0 and state.slots.size > 0 and next.to_deadline(0) < state.to_deadline(0)
+}
+
+spec fn is_step(state: Stock, choice: Int, next: Stock) -> Bool {
+  is_normal(next) and leads_to(state, choice, next) and (choice == 0 or is_nearer(next, state))
+}
+
+spec fn is_well_formed(graph: Graph) -> Bool {
+  every at in 0..graph.size {
+    is_normal(state_at(graph, at)) and every next in edges(graph, at) {
+      next < graph.size and is_nearer(state_at(graph, next), state_at(graph, at))
+    }
+  }
+}
+
+spec fn extends(graph: Graph, larger: Graph) -> Bool {
+  graph.size <= larger.size and every at in 0..graph.size {
+    state_at(larger, at) == state_at(graph, at)
+      and every next in edges(graph, at) { edges(larger, at).has(next) }
+  }
+}
+
+// Whether the graph has the state that this choice leads to, and the edge if the wait goes on.
+spec fn covers(graph: Graph, at: Int, choice: Int) -> Bool {
+  0 <= at < graph.size and any next in 0..graph.size {
+    leads_to(state_at(graph, at), choice, state_at(graph, next))
+      and (choice == 0 or edges(graph, at).has(next))
+  }
+}
+
+// Whether every choice is covered, in the first `count` states.
+spec fn is_complete(graph: Graph, count: Int) -> Bool {
+  count <= graph.size and every at in 0..count {
+    every choice in 0..state_at(graph, at).slots.size {
+      if is_allowed(state_at(graph, at), choice) { covers(graph, at, choice) }
+    }
+  }
+}
+
+spec fn is_longest_run(following: [Size], runs: [Int], at: Int) -> Bool {
+  0 <= at < runs.size
+    and runs[at] >= 0
+    and (every next in following { next < runs.size and runs[at] > runs[next] })
+    and (runs[at] == 0 or any next in following { runs[at] == runs[next] + 1 })
+}
+
+spec fn are_longest_runs(graph: Graph, runs: [Int]) -> Bool {
+  runs.size == graph.size
+    and every at in 0..graph.size { is_longest_run(edges(graph, at), runs, at) }
+}
+
+proof fn swap_is_alike(stock: Stock, index: Int, swapped: Stock) {
+  require 0 <= index < stock.slots.size
+  require swapped.clock == stock.clock, swapped.slots == stock.slots.swapped(0, index)
+  claim are_alike(outlook_of(stock, index), outlook_of(swapped, 0))
+
+  spec piles = piles_of(stock.slots, stock.clock, index)
+  spec moved = piles_of(swapped.slots, swapped.clock, 0)
+  prove moved == piles.swapped(0, index)
+  permutation_swapped(piles, 0, index)
+  alike.alike_if_reordered(piles, moved)
+  alike.alike_when_ready(piles, moved)
+}
+
+proof fn normal_is_alike(stock: Stock, kept: [Slot], unsorted: [Slot], normal: Stock) {
+  require is_normal(stock)
+  require kept == stock.slots.filter(slot => slot.left > 0 or slot.next_rule.copies > 0)
+  require unsorted.size == kept.size
+  require every at, slot in kept {
+    pile_of(unsorted[at], normal.clock) == pile_of(slot, stock.clock)
+  }
+
+  require normal.slots.size > 0,
+    unsorted.size > 0,
+    normal.slots[0] == unsorted[0],
+    is_permutation(normal.slots, unsorted)
+  claim is_normal(normal) and normal.to_deadline(0) == stock.to_deadline(0)
+  claim are_alike(outlook_of(stock, 0), outlook_of(normal, 0))
+
+  spec before = stock.slots.map(slot => pile_of(slot, stock.clock))
+  spec between = unsorted.map(slot => pile_of(slot, normal.clock))
+  spec after = normal.slots.map(slot => pile_of(slot, normal.clock))
+  spec watched = Pile { ..before[0], is_watched: true }
+
+  prove kept[0] == stock.slots[0]
+  prove before[0] == after[0]
+  prove between == kept.map(slot => pile_of(slot, stock.clock))
+  kept_are_live(stock.slots, stock.clock)
+  prove between == live(before)
+  permutation_map(unsorted, normal.slots, slot => pile_of(slot, normal.clock))
+  alike.alike_to_the_live(before, after)
+  prove normal.total_left() == stock.total_left() by {
+    prove normal.total_left() == after.sum(pile => pile.left)
+    prove stock.total_left() == before.sum(pile => pile.left)
+  }
+
+  prove normal.total_next() == stock.total_next() by {
+    prove normal.total_next() == after.sum(pile => pile.next_copies)
+    prove stock.total_next() == before.sum(pile => pile.next_copies)
+  }
+
+  alike.alike_if_replaced(before, after, 0, 0, watched)
+  prove piles_of(stock.slots, stock.clock, 0) == before.with_item_at(0, watched)
+  prove piles_of(normal.slots, normal.clock, 0) == after.with_item_at(0, watched)
+  alike.alike_when_ready(
+    piles_of(stock.slots, stock.clock, 0),
+    piles_of(normal.slots, normal.clock, 0),
+  )
+}
+
+proof fn kept_are_live(slots: [Slot], clock: Int) {
+  claim slots
+      .filter(slot => slot.left > 0 or slot.next_rule.copies > 0)
+      .map(slot => pile_of(slot, clock))
+    == live(slots.map(slot => pile_of(slot, clock)))
+
+  if slots.size > 0 { kept_are_live(slots[..slots.size - 1], clock) }
+}
+
+proof fn equal_slots_are_covered(graph: Graph, at: Int, choice: Int) {
+  require 0 <= at < graph.size, is_normal(state_at(graph, at))
+  require 1 < choice < state_at(graph, at).slots.size
+  require state_at(graph, at).slots[choice] == state_at(graph, at).slots[choice - 1]
+  require covers(graph, at, choice - 1)
+  claim covers(graph, at, choice)
+
+  spec state = state_at(graph, at)
+  spec piles = view(graph, at)
+  choice_is_allowed(state, choice, 0)
+  alike.alike_to_itself(piles)
+  alike.alike_after_a_draw(piles, piles, choice, choice - 1)
+  prove every next in 0..graph.size {
+    if leads_to(state, choice - 1, state_at(graph, next)) {
+      leads_to(state, choice, state_at(graph, next))
+    }
+  } by {
+    unfold leads_to(state, choice - 1, state_at(graph, next))
+    unfold leads_to(state, choice, state_at(graph, next))
+    alike.alike_in_turn(
+      ready(dealt(piles, choice)),
+      ready(dealt(piles, choice - 1)),
+      view(graph, next),
+    )
+  }
+}
+
+// Whether a future is alike to one of the states, from which its wait can't come to more than
+// `most`.
+spec fn is_charted(graph: Graph, runs: [Int], most: Int, future: outlook.Future) -> Bool {
+  runs.size == graph.size and any at in 0..graph.size {
+    are_alike(future.piles, view(graph, at)) and future.waited + runs[at] <= most
+  }
+}
+
+proof fn draw_stays_charted(
+  graph: Graph,
+  runs: [Int],
+  most: Int,
+  future: outlook.Future,
+  choice: Int,
+  at: Int,
+) {
+  require is_well_formed(graph), is_complete(graph, graph.size), are_longest_runs(graph, runs)
+  require every run in runs { run <= most }
+  require 0 <= at < graph.size,
+    are_alike(future.piles, view(graph, at)),
+    future.waited + runs[at] <= most
+  require is_choice(future.piles, choice)
+  claim is_charted(graph, runs, most, future.then(choice))
+
+  spec state = state_at(graph, at)
+  spec piles = view(graph, at)
+  spec same = twin(piles, future.piles[choice])
+  alike.has_a_twin(future.piles, piles, choice)
+  choice_is_allowed(state, same, 0)
+  prove future.piles[choice].is_watched == (same == 0)
+  prove is_allowed(state, same)
+  prove covers(graph, at, same)
+  alike.alike_after_a_draw(future.piles, piles, choice, same)
+  prove every next in 0..graph.size {
+    if leads_to(state, same, state_at(graph, next)) {
+      are_alike(future.then(choice).piles, view(graph, next))
+    }
+  } by {
+    unfold leads_to(state, same, state_at(graph, next))
+    alike.alike_in_turn(future.then(choice).piles, ready(dealt(piles, same)), view(graph, next))
+  }
+}
+
+proof fn path_stays_charted(piles: [Pile], graph: Graph, runs: [Int], most: Int, choices: [Int]) {
+  require is_well_formed(graph), is_complete(graph, graph.size), are_longest_runs(graph, runs)
+  require graph.size > 0, are_alike(piles, view(graph, 0)), every run in runs { run <= most }
+  claim if follow(piles, choices) is some(future) { is_charted(graph, runs, most, future) }
+
+  if choices.last() is some(choice) {
+    path_stays_charted(piles, graph, runs, most, choices[..choices.size - 1])
+    if follow(piles, choices[..choices.size - 1]) is some(before)
+        and is_choice(before.piles, choice) {
+      prove every at in 0..graph.size {
+        if are_alike(before.piles, view(graph, at)) and before.waited + runs[at] <= most {
+          is_charted(graph, runs, most, before.then(choice))
+        }
+      } by {
+        draw_stays_charted(graph, runs, most, before, choice, at)
+      }
+    }
+  }
+}
+
+proof fn no_wait_is_longer(piles: [Pile], graph: Graph, runs: [Int], most: Int) {
+  require is_well_formed(graph), is_complete(graph, graph.size), are_longest_runs(graph, runs)
+  require graph.size > 0, are_alike(piles, view(graph, 0)), every run in runs { run <= most }
+  claim not can_wait(piles, most + 1)
+
+  prove every run in runs { run >= 0 }
+  prove every path: Path {
+    if follow(piles, path.choices) is some(future) { future.waited <= most }
+  } by {
+    path_stays_charted(piles, graph, runs, most, path.choices)
+  }
+
+  unfold can_wait(piles, most + 1)
+}
