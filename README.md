@@ -58,7 +58,7 @@ These are proved for bags of Int, and for calls that return. The laws about seve
 - Every completed round holds exactly the stated copies of each item, whatever is edited or put back along the way.
 - A cooldown is broken only when every item left in the round is cooling down. Over any run of draws and refills, a repeat reports exactly how early it is.
 - A draw takes one number from the generator, and each copy that may be dealt wins on just one of its values.
-- No item waits longer than `wait_limit` or `longest_wait` said.
+- No item waits longer than `wait_limit` or `longest_wait` said. If `longest_wait` says that it's exact, some random numbers give that wait.
 - `peek` returns what that many draws would. It can't change the bag, since it only reads it.
 - Each cooldown counts from its item's latest draw that wasn't put back, and counts only such draws. Putting back any number of a round's draws restores the copies left and every cooldown, whatever was edited in between. If they include its first draw, the refill stays, and the round's items have the cooldowns that they had before it.
 - An edit changes only its own item, leaves the round that's under way alone, and takes effect at the next refill.
@@ -66,5 +66,5 @@ These are proved for bags of Int, and for calls that return. The laws about seve
 
 ## What's only tested
 
-- That `longest_wait` is exact when it says so. It's compared with a plain model that follows every future of a bag of up to four items, and with larger cases that were worked out by hand.
+- How often `longest_wait` is exact. It's compared with a plain model that follows every future of a bag of up to four items, and with larger cases that were worked out by hand.
 - The odds of a draw, with and without cooldowns, and that the slots of removed items are reused.

@@ -9,6 +9,7 @@ import ./outlook {
   pile_of, piles_of, ready, refill_is_foreseen,
 }
 import ./proofs/alike { are_alike, live, twin }
+import ./proofs/reaching { reaches }
 import ./stock { Slot, Stock, are_sound }
 
 // Every state's clock is set to this, which leaves room before it for the longest cooldown.
@@ -18,6 +19,7 @@ const normal_clock = Size.largest()
 internal fn longest_wait(stock: Stock, index: Size, effort: Size) -> Int? {
   proved require stock.has_next_round(index)
   claim if result is some(draws) { not can_wait(outlook_of(stock, index), draws + 1) }
+  claim if result is some(draws) { can_wait(outlook_of(stock, index), draws) }
 
   var slots = copy stock.slots
   slots.swap(0, index)
@@ -29,6 +31,7 @@ internal fn longest_wait(stock: Stock, index: Size, effort: Size) -> Int? {
   runs = longest_runs(graph)
   longest = runs.max() else never
   proof no_wait_is_longer(outlook_of(stock, index), graph, runs, longest)
+  proof longest_can_happen(outlook_of(stock, index), graph, runs, longest)
   longest
 }
 
@@ -39,6 +42,7 @@ type Graph = Map<Stock, List<Size>>
 fn explore(take start: Stock, effort: Size) -> Graph? {
   proved require start.has_next_round(0)
   claim if result is some(graph) { is_well_formed(graph) and is_complete(graph, graph.size) }
+  claim if result is some(graph) { has_only_real_steps(graph) }
   claim if result is some(graph) {
     graph.size > 0 and are_alike(outlook_of(old start, 0), view(graph, 0))
   }
@@ -49,6 +53,7 @@ fn explore(take start: Stock, effort: Size) -> Graph? {
   while at < graph.size {
     invariant 0 <= spent <= effort and 0 <= at <= graph.size and 0 < graph.size <= spent + 1
     invariant is_well_formed(graph) and is_complete(graph, at) and state_at(graph, 0) == first
+    invariant has_only_real_steps(graph)
     decreases effort + 1 - at
 
     state = copy graph.key_at(at)
@@ -56,7 +61,7 @@ fn explore(take start: Stock, effort: Size) -> Graph? {
     for done, choice in choices {
       invariant 0 <= spent <= effort and at < graph.size <= spent + 1
       invariant is_well_formed(graph) and is_complete(graph, at) and state_at(graph, 0) == first
-      invariant state_at(graph, at) == state
+      invariant has_only_real_steps(graph) and state_at(graph, at) == state
       invariant every k in 0..done { covers(graph, at, choices[k]) }
 
       // Equal slots lie side by side, and dealing either one leads to the same state.
@@ -84,12 +89,19 @@ fn explore(take start: Stock, effort: Size) -> Graph? {
 
 fn add_step(edit graph: Graph, at: Size, choice: Size, take after: Stock) {
   proved require is_well_formed(graph) and at < graph.size
-  proved require is_step(state_at(graph, at), choice, after)
+  proved require has_only_real_steps(graph) and is_step(state_at(graph, at), choice, after)
+  claim has_only_real_steps(graph)
   claim is_well_formed(graph) and old graph.size <= graph.size <= old graph.size + 1
   claim extends(old graph, graph) and covers(graph, at, choice)
 
   spec before = graph
   spec target = after
+  prove follows(state_at(graph, at), target, min(choice, 1))
+      and follows(state_at(graph, at), target, 0) by {
+    unfold follows(state_at(graph, at), target, min(choice, 1))
+    unfold follows(state_at(graph, at), target, 0)
+  }
+
   next = graph.position_or_insert(after, [])
   prove extends(before, graph) and state_at(graph, next) == target
   prove is_well_formed(graph)
@@ -105,7 +117,7 @@ fn add_step(edit graph: Graph, at: Size, choice: Size, take after: Stock) {
 }
 
 fn after_dealing(state: Stock, choice: Size) -> Stock {
-  proved require is_normal(state) and choice < state.slots.size and state.slots[choice].left > 0
+  proved require is_normal(state) and is_allowed(state, choice)
   claim is_step(state, choice, result)
 
   var after = copy state

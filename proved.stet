@@ -6,7 +6,7 @@
 must only panic explicitly
 
 import ./odds { holds_ticket, tickets_before }
-import ./outlook { Path, can_wait, draw_is_a_step, follow, path_shows_wait }
+import ./outlook { Path, can_wait, draw_is_a_step, follow, is_choice, outlook_of, path_shows_wait }
 import ./shufflebag { Bag }
 import ./stock { Stock }
 
@@ -192,4 +192,23 @@ pub proof fn choices_hold_the_tickets(stock: Stock, index: Size) {
       holds_ticket(slots, stock.clock, other, ticket) == (other == index)
     }
   }
+}
+
+// The other half of `draw_is_a_step`: any choice that an outlook allows is the real draw for some
+// random number, so a wait that's possible there can really happen.
+pub proof fn allowed_choices_hold_tickets(stock: Stock, watched: Size, choice: Size) {
+  require is_choice(outlook_of(stock, watched), choice)
+
+  spec slots = stock.upcoming_slots()
+  spec ticket = tickets_before(slots, stock.clock, choice)
+
+  claim 0 <= ticket < tickets_before(slots, stock.clock, slots.size)
+  claim every index in 0..slots.size {
+    holds_ticket(slots, stock.clock, index, ticket) == (index == choice)
+  }
+
+  prove outlook.is_over(outlook.piles_of(stock.slots, stock.clock, watched))
+    == stock.is_between_rounds()
+  prove outlook_of(stock, watched) == outlook.piles_of(slots, stock.clock, watched)
+  prove odds.may_deal(slots, stock.clock, slots[choice])
 }

@@ -9,6 +9,8 @@ import ./outlook {
   Future, Path, Pile, can_wait, dealt, follow, is_choice, is_over, outlook_of, pile_of, piles_of,
   ready, refilled,
 }
+import ./proofs/alike
+import ./proofs/reaching { reaches }
 import ./stock { Slot, Stock }
 
 // Following one order looks at about this many slots in the time that the search takes for one.
@@ -31,6 +33,7 @@ internal fn limit(stock: Stock, index: Size) -> Int {
 internal fn longest(stock: Stock, index: Size, effort: Size) -> Wait {
   proved require stock.has_next_round(index) and stock.has_distinct_draws()
   claim not can_wait(outlook_of(stock, index), result.draws + 1)
+  claim if result.is_exact { can_wait(outlook_of(stock, index), result.draws) }
 
   most = ceiling(stock, index)
   if is_reached(stock, index, most, effort) { return Wait { draws: most, is_exact: true } }
@@ -108,18 +111,29 @@ fn sum_of_largest(take copies: List<Size>, count: Size) -> Int {
 // in the next. A long cooldown may take several rounds to move it to the front.
 fn is_reached(stock: Stock, index: Size, target: Int, effort: Size) -> Bool {
   proved require stock.has_next_round(index)
+  claim if result { can_wait(outlook_of(stock, index), target) }
+
+  spec start = outlook_of(stock, index)
+  proof {
+    alike.alike_to_itself(start)
+    reaching.reaches_the_start(start, start)
+  }
 
   var hurried = copy stock, longest = -1
   var draws_to_spend = effort * slots_per_effort / stock.slots.size
   loop {
+    invariant hurried.has_next_round(index) and reaches(start, outlook_of(hurried, index), 0)
     decreases draws_to_spend
 
     draws_to_spend -= hurried.draws_left() + hurried.next_round_size()
     if draws_to_spend < 0 { return false }
 
-    tail = hurry(edit hurried, index)
+    tail = hurry(edit hurried, index, proof_only(start))
+    spec emptied = hurried
     hurried.refill()
-    wait = tail + stall(copy hurried, index)
+    proof outlook.refill_is_foreseen(emptied, hurried, index)
+    proof reaching.reached_wait_can_happen(start, outlook_of(hurried, index), tail)
+    wait = stall(copy hurried, index, tail, proof_only(start))
     if wait == target { return true }
     if wait <= longest { return false }
     longest = wait
@@ -127,34 +141,45 @@ fn is_reached(stock: Stock, index: Size, target: Int, effort: Size) -> Bool {
 }
 
 // Finishes the round, dealing the item whenever it may be. Returns the draws since its last copy.
-fn hurry(edit stock: Stock, index: Size) -> Int {
-  proved require stock.has_next_round(index)
+fn hurry(edit stock: Stock, index: Size, start: ProofOnly<List<Pile>>) -> Int {
+  proved require stock.has_next_round(index) and reaches(start, outlook_of(stock, index), 0)
+  claim stock.has_next_round(index) and stock.is_between_rounds()
+  claim 0 <= result <= Size.largest() and reaches(start, outlook_of(stock, index), result)
 
   var waited = 0
   spec total = stock.total_left()
   for done in 0..stock.draws_left() {
     invariant stock.has_next_round(index) and stock.total_left() == total - done
+    invariant 0 <= waited <= done and reaches(start, outlook_of(stock, index), waited)
 
     choices = stock.choices()
     next = if choices.has(index) { index } else { most_pressing(stock, choices) else never }
+    spec before = stock
     stock.deal(next)
+    proof reaching.deal_reaches(start, before, next, stock, index, waited)
     waited = if next == index { 0 } else { waited + 1 }
   }
 
   waited
 }
 
-// Deals other items for as long as it may, and returns how many it dealt.
-fn stall(take stock: Stock, index: Size) -> Int {
-  proved require stock.has_next_round(index)
+// Deals other items for as long as it may, and returns the wait that began with `tail` draws.
+fn stall(take stock: Stock, index: Size, tail: Int, start: ProofOnly<List<Pile>>) -> Int {
+  proved require 0 <= tail <= Size.largest() and reaches(start, outlook_of(stock, index), tail)
+  claim can_wait(start, result)
 
-  var waited = 0
-  for _ in 0..stock.draws_left() {
+  var waited = tail
+  for done in 0..stock.draws_left() {
+    invariant waited == tail + done and reaches(start, outlook_of(stock, index), waited)
+
     next = most_pressing(stock, stock.choices().filter(choice => choice != index)) else break
+    spec before = stock
     stock.deal(next)
+    proof reaching.deal_reaches(start, before, next, stock, index, waited)
     waited += 1
   }
 
+  proof reaching.reached_wait_can_happen(start, outlook_of(stock, index), waited)
   waited
 }
 

@@ -39,7 +39,10 @@ spec fn is_nearer(next: Stock, state: Stock) -> Bool {
 }
 
 spec fn is_step(state: Stock, choice: Int, next: Stock) -> Bool {
-  is_normal(next) and leads_to(state, choice, next) and (choice == 0 or is_nearer(next, state))
+  is_allowed(state, choice)
+    and is_normal(next)
+    and leads_to(state, choice, next)
+    and (choice == 0 or is_nearer(next, state))
 }
 
 spec fn is_well_formed(graph: Graph) -> Bool {
@@ -72,6 +75,26 @@ spec fn is_complete(graph: Graph, count: Int) -> Bool {
       if is_allowed(state_at(graph, at), choice) { covers(graph, at, choice) }
     }
   }
+}
+
+// Whether some allowed choice, from slot `lowest` on, leads from one state to the other.
+spec fn follows(state: Stock, next: Stock, lowest: Int) -> Bool {
+  opaque
+  any choice in lowest..state.slots.size {
+    is_allowed(state, choice) and leads_to(state, choice, next)
+  }
+}
+
+// Whether each state follows an earlier one, and each edge is a draw of some other item.
+spec fn has_only_real_steps(graph: Graph) -> Bool {
+  (every at in 1..graph.size {
+    any earlier in 0..at { follows(state_at(graph, earlier), state_at(graph, at), 0) }
+  })
+    and every at in 0..graph.size {
+      every next in edges(graph, at) {
+        next < graph.size and follows(state_at(graph, at), state_at(graph, next), 1)
+      }
+    }
 }
 
 spec fn is_longest_run(following: [Size], runs: [Int], at: Int) -> Bool {
@@ -257,4 +280,75 @@ proof fn no_wait_is_longer(piles: [Pile], graph: Graph, runs: [Int], most: Int) 
   }
 
   unfold can_wait(piles, most + 1)
+}
+
+proof fn step_is_reached(start: [Pile], state: Stock, next: Stock, lowest: Int, waited: Int) {
+  require is_normal(state),
+    follows(state, next, lowest),
+    reaches(start, outlook_of(state, 0), waited)
+
+  spec longer = if lowest > 0 { waited + 1 } else { 0 }
+  claim reaches(start, outlook_of(next, 0), longer)
+
+  unfold follows(state, next, lowest)
+  prove every choice in lowest..state.slots.size {
+    if is_allowed(state, choice) and leads_to(state, choice, next) {
+      reaches(start, outlook_of(next, 0), longer)
+    }
+  } by {
+    unfold leads_to(state, choice, next)
+    choice_is_allowed(state, choice, 0)
+    reaching.reaches_the_next(start, outlook_of(state, 0), waited, choice, outlook_of(next, 0))
+    reaching.reached_wait_can_happen(
+      start,
+      outlook_of(next, 0),
+      if choice == 0 { 0 } else { waited + 1 },
+    )
+  }
+}
+
+proof fn state_is_reached(start: [Pile], graph: Graph, at: Int) {
+  require is_well_formed(graph),
+    has_only_real_steps(graph),
+    0 <= at < graph.size,
+    are_alike(start, view(graph, 0))
+  decreases at
+  claim reaches(start, view(graph, at), 0)
+
+  reaching.reaches_the_start(start, view(graph, 0))
+  prove every earlier in 0..at {
+    if follows(state_at(graph, earlier), state_at(graph, at), 0) {
+      reaches(start, view(graph, at), 0)
+    }
+  } by {
+    state_is_reached(start, graph, earlier)
+    step_is_reached(start, state_at(graph, earlier), state_at(graph, at), 0, 0)
+  }
+}
+
+proof fn run_can_happen(start: [Pile], graph: Graph, runs: [Int], at: Int, waited: Int) {
+  require is_well_formed(graph), has_only_real_steps(graph), are_longest_runs(graph, runs)
+  require 0 <= at < graph.size, reaches(start, view(graph, at), waited)
+  decreases runs[at]
+  claim can_wait(start, waited + runs[at])
+
+  reaching.reached_wait_can_happen(start, view(graph, at), waited)
+  prove is_longest_run(edges(graph, at), runs, at)
+  prove every next in edges(graph, at) {
+    if runs[at] == runs[next] + 1 { can_wait(start, waited + runs[at]) }
+  } by {
+    step_is_reached(start, state_at(graph, at), state_at(graph, next), 1, waited)
+    run_can_happen(start, graph, runs, next, waited + 1)
+  }
+}
+
+proof fn longest_can_happen(start: [Pile], graph: Graph, runs: [Int], longest: Int) {
+  require is_well_formed(graph), has_only_real_steps(graph), are_longest_runs(graph, runs)
+  require graph.size > 0, are_alike(start, view(graph, 0)), runs.has(longest)
+  claim can_wait(start, longest)
+
+  if runs.find(longest) is some(at) {
+    state_is_reached(start, graph, at)
+    run_can_happen(start, graph, runs, at, 0)
+  }
 }
