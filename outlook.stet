@@ -119,6 +119,14 @@ pub proof fn draw_is_a_step(before: Stock, deal: Deal, after: Stock, watched: In
     == dealt(outlook_of(before, watched), deal.index)
 }
 
+pub proof fn shorter_waits_happen(piles: [Pile], draws: Int, fewer: Int) {
+  require can_wait(piles, draws), fewer <= draws
+  claim can_wait(piles, fewer)
+
+  unfold can_wait(piles, draws)
+  unfold can_wait(piles, fewer)
+}
+
 pub proof fn path_shows_wait(piles: [Pile], path: Path, draws: Int) {
   require follow(piles, path.choices) is some(future) and future.waited >= draws
   claim can_wait(piles, draws)

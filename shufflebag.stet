@@ -279,6 +279,7 @@ pub fn Bag.longest_wait(self, item: T, effort: Size = default_effort) -> Wait? {
   claim (result is none) == (@next_rule(item) is none)
   claim if result is some(wait) { not can_wait(@outlook(item), wait.draws + 1) }
   claim if result is some(wait) and wait.is_exact { can_wait(@outlook(item), wait.draws) }
+  claim if result is some(wait) { @wait_limit(item) is some(limit) and wait.draws <= limit }
 
   waits.longest(@stock, try @index_in_next_round(item), effort)
 }

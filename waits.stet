@@ -34,12 +34,19 @@ internal fn longest(stock: Stock, index: Size, effort: Size) -> Wait {
   proved require stock.has_next_round(index) and stock.has_distinct_draws()
   claim not can_wait(outlook_of(stock, index), result.draws + 1)
   claim if result.is_exact { can_wait(outlook_of(stock, index), result.draws) }
+  claim result.draws <= limit(stock, index)
 
   most = ceiling(stock, index)
   if is_reached(stock, index, most, effort) { return Wait { draws: most, is_exact: true } }
 
   match futures.longest_wait(stock, index, effort) {
-    some(draws) => Wait { draws, is_exact: true }
+    some(draws) => {
+      proof if draws > most {
+        outlook.shorter_waits_happen(outlook_of(stock, index), draws, most + 1)
+      }
+
+      Wait { draws, is_exact: true }
+    }
     none => Wait { draws: most, is_exact: false }
   }
 }
@@ -48,6 +55,7 @@ internal fn longest(stock: Stock, index: Size, effort: Size) -> Wait {
 fn ceiling(stock: Stock, index: Size) -> Int {
   proved require stock.has_next_round(index) and stock.has_distinct_draws()
   claim not can_wait(outlook_of(stock, index), result + 1)
+  claim result <= limit(stock, index)
 
   var next_round = copy stock
   next_round.refill()
@@ -61,7 +69,7 @@ fn ceiling(stock: Stock, index: Size) -> Int {
 // copies are a full cooldown apart, or one is dealt early, when all that's left is cooling.
 fn longest_tail(stock: Stock, index: Size) -> Int {
   proved require stock.has_next_round(index)
-  claim 0 <= result <= Size.largest()
+  claim 0 <= result <= stock.total_left() - stock.slots[index].left
   claim tail_stays_within(piles_of(stock.slots, stock.clock, index), index, result)
 
   proof others_agree(stock, index)
@@ -75,7 +83,7 @@ fn longest_tail(stock: Stock, index: Size) -> Int {
 // few draws, so there are no more of them than the longest cooldown.
 fn most_others_cooling(stock: Stock, index: Size) -> Int {
   proved require stock.has_next_round(index)
-  claim 0 <= result <= Size.largest()
+  claim 0 <= result <= stock.total_left() - stock.slots[index].left
   claim crowd_stays_within(piles_of(stock.slots, stock.clock, index), result)
 
   var others = copy stock.slots
@@ -83,11 +91,12 @@ fn most_others_cooling(stock: Stock, index: Size) -> Int {
   spec all_others = others
   others.retain(slot => slot.left > 0 and slot.rule.cooldown > 0)
   longest_cooldown = others.map(slot => slot.rule.cooldown).max() else 0
-  prove others.sum(slot => slot.left) <= Size.largest() by {
+  prove others.sum(slot => slot.left) <= stock.total_left() - stock.slots[index].left by {
+    sum_swapped_out(stock.slots, index, slot => slot.left)
     filter_sum(all_others, slot => slot.left > 0 and slot.rule.cooldown > 0, slot => slot.left)
-    prove all_others.sum(slot => slot.left) <= stock.total_left() <= Size.largest()
   }
 
+  prove stock.total_left() <= Size.largest()
   most = sum_of_largest(others.map(slot => slot.left), longest_cooldown)
   proof largest_bound_the_crowd(stock, index, others, longest_cooldown, most)
   most
@@ -95,7 +104,7 @@ fn most_others_cooling(stock: Stock, index: Size) -> Int {
 
 fn sum_of_largest(take copies: List<Size>, count: Size) -> Int {
   proved require copies.sum() <= Size.largest()
-  claim 0 <= result <= Size.largest()
+  claim 0 <= result <= (old copies).sum()
   claim covers_largest(old copies, count, result)
   claim never panics
 
