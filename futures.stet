@@ -25,9 +25,7 @@ internal fn longest_wait(stock: Stock, index: Size, effort: Size) -> Int? {
   slots.swap(0, index)
   start = Stock.new(slots, stock.clock)
   proof swap_is_alike(stock, index, start)
-  spec swapped = outlook_of(start, 0)
   graph = try explore(start, effort)
-  proof alike.alike_in_turn(outlook_of(stock, index), swapped, view(graph, 0))
   runs = longest_runs(graph)
   longest = runs.max() else never
   proof no_wait_is_longer(outlook_of(stock, index), graph, runs, longest)
@@ -87,6 +85,7 @@ fn explore(take start: Stock, effort: Size) -> Graph? {
   graph
 }
 
+// Records that a choice in the state at `at` leads to `after`, which may be a new state.
 fn add_step(edit graph: Graph, at: Size, choice: Size, take after: Stock) {
   proved require is_well_formed(graph) and at < graph.size
   proved require has_only_real_steps(graph) and is_step(state_at(graph, at), choice, after)
@@ -97,10 +96,7 @@ fn add_step(edit graph: Graph, at: Size, choice: Size, take after: Stock) {
   spec before = graph
   spec target = after
   prove follows(state_at(graph, at), target, min(choice, 1))
-      and follows(state_at(graph, at), target, 0) by {
-    unfold follows(state_at(graph, at), target, min(choice, 1))
-    unfold follows(state_at(graph, at), target, 0)
-  }
+    and follows(state_at(graph, at), target, 0)
 
   next = graph.position_or_insert(after, [])
   prove extends(before, graph) and state_at(graph, next) == target
@@ -123,10 +119,7 @@ fn after_dealing(state: Stock, choice: Size) -> Stock {
   var after = copy state
   after.deal(choice)
   proof deal_is_a_step(state, choice, after, 0)
-  prove choice == 0 or after.to_deadline(0) < state.to_deadline(0)
-  next = normalized(after)
-  proof unfold leads_to(state, choice, next)
-  next
+  normalized(after)
 }
 
 // Drops whatever makes no difference to the first slot's future, so that such states become equal:
@@ -166,6 +159,7 @@ fn normalized(take stock: Stock) -> Stock {
   normal
 }
 
+// Restates a slot's latest draw by the normal clock, or drops it if it's too old for any cooldown.
 fn at_normal_clock(slot: Slot, clock: Int) -> Slot {
   proved require slot.was_dealt_before(clock)
   claim result.was_dealt_before(normal_clock)
@@ -195,7 +189,6 @@ fn longest_runs(graph: Graph) -> List<Int> {
 
   deadlines = List.filled_by(graph.size, at => graph.key_at(at).deadline(0))
   var order = List.filled_by(graph.size, at => at), runs = List.filled(graph.size, 0)
-  prove every at in 0..graph.size { order[at] == at }
   order.sort_by_int(at => deadlines[at])
   prove every at in 0..graph.size { order.has(at) }
   for done, at in order {
@@ -206,14 +199,12 @@ fn longest_runs(graph: Graph) -> List<Int> {
 
     var run = 0
     for seen, next in graph.value_at(at) {
-      invariant 0 <= run <= done + 1
       invariant every k in 0..seen { run > runs[edges(graph, at)[k]] }
       invariant run == 0 or any each in edges(graph, at) { run == runs[each] + 1 }
 
       run = max(run, runs[next] + 1)
     }
 
-    prove every earlier in 0..=done { not edges(graph, order[earlier]).has(at) }
     runs[at] = run
   }
 

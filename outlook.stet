@@ -107,29 +107,21 @@ pub spec fn can_wait(piles: [Pile], draws: Int) -> Bool {
   }
 }
 
+pub proof fn path_shows_wait(piles: [Pile], path: Path, draws: Int) {
+  require follow(piles, path.choices) is some(future) and future.waited >= draws
+  claim can_wait(piles, draws)
+}
+
+// Every real draw is one of the outlook's choices, and changes the outlook as that choice does.
 pub proof fn draw_is_a_step(before: Stock, deal: Deal, after: Stock, watched: Int) {
   require stock.is_draw(before, deal, after)
   claim is_choice(outlook_of(before, watched), deal.index)
   claim outlook_of(before, watched)[deal.index].is_watched == (deal.index == watched)
   claim outlook_of(after, watched) == ready(dealt(outlook_of(before, watched), deal.index))
 
-  prove is_over(piles_of(before.slots, before.clock, watched)) == before.is_between_rounds()
   prove outlook_of(before, watched) == piles_of(before.upcoming_slots(), before.clock, watched)
   prove piles_of(after.slots, after.clock, watched)
     == dealt(outlook_of(before, watched), deal.index)
-}
-
-pub proof fn shorter_waits_happen(piles: [Pile], draws: Int, fewer: Int) {
-  require can_wait(piles, draws), fewer <= draws
-  claim can_wait(piles, fewer)
-
-  unfold can_wait(piles, draws)
-  unfold can_wait(piles, fewer)
-}
-
-pub proof fn path_shows_wait(piles: [Pile], path: Path, draws: Int) {
-  require follow(piles, path.choices) is some(future) and future.waited >= draws
-  claim can_wait(piles, draws)
 }
 
 // The same for `choices` and `deal`, with which `longest_wait` tries out futures.
@@ -138,8 +130,6 @@ pub proof fn choice_is_allowed(stock: Stock, choice: Int, watched: Int) {
   claim outlook_of(stock, watched) == piles_of(stock.slots, stock.clock, watched)
   claim is_choice(outlook_of(stock, watched), choice)
     == odds.may_deal(stock.slots, stock.clock, stock.slots[choice])
-
-  prove is_over(piles_of(stock.slots, stock.clock, watched)) == stock.is_between_rounds()
 }
 
 pub proof fn deal_is_a_step(before: Stock, choice: Int, after: Stock, watched: Int) {
@@ -147,7 +137,6 @@ pub proof fn deal_is_a_step(before: Stock, choice: Int, after: Stock, watched: I
   claim outlook_of(before, watched).size == before.slots.size
   claim outlook_of(after, watched) == ready(dealt(outlook_of(before, watched), choice))
 
-  choice_is_allowed(before, choice, watched)
   prove piles_of(after.slots, after.clock, watched) == dealt(outlook_of(before, watched), choice)
 }
 
@@ -155,9 +144,4 @@ pub proof fn refill_is_foreseen(before: Stock, after: Stock, watched: Int) {
   require after.clock == before.clock, after.slots == before.upcoming_slots()
   claim piles_of(after.slots, after.clock, watched) == outlook_of(before, watched)
   claim outlook_of(after, watched) == outlook_of(before, watched)
-
-  spec piles = piles_of(before.slots, before.clock, watched)
-  prove is_over(piles) == before.is_between_rounds()
-  prove piles_of(after.slots, after.clock, watched) == ready(piles)
-  prove refilled(refilled(piles)) == refilled(piles)
 }

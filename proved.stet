@@ -67,6 +67,9 @@ pub fn no_wait_passes_the_limit(edit bag: Bag<Int>, item: Int, draws: Size) -> B
 
     draw = bag.draw() else return false
     waited = if draw.item == item { 0 } else { waited + 1 }
+
+    // The proof is much quicker with this step.
+    prove bag.deadline(item) >= 0 and waited + bag.deadline(item) <= limit
     if waited > limit { return false }
   }
 
@@ -207,8 +210,5 @@ pub proof fn allowed_choices_hold_tickets(stock: Stock, watched: Size, choice: S
     holds_ticket(slots, stock.clock, index, ticket) == (index == choice)
   }
 
-  prove outlook.is_over(outlook.piles_of(stock.slots, stock.clock, watched))
-    == stock.is_between_rounds()
-  prove outlook_of(stock, watched) == outlook.piles_of(slots, stock.clock, watched)
   prove odds.may_deal(slots, stock.clock, slots[choice])
 }

@@ -17,7 +17,7 @@ pub type Wait = waits.Wait
 pub const default_effort: Size = 1_000_000
 
 // `labels[i]` is the item that the stock's slot i stands for. `dealt` is the latest round's draws,
-// in order, without those that were put back.
+// in order, without those that were put back. `history` is only for proofs.
 pub type Bag<T: Owned + Copy + Equal> {
   labels: List<T>,
   stock: Stock,

@@ -163,8 +163,7 @@ fn Stock.least_cooling(self) -> Size {
     or any slot in @slots { slot.left > 0 and slot.still_to_cool(@clock) == result }
 
   var least = Size.largest()
-  for at, slot in @slots {
-    invariant every done in @slots[..at] { done.left == 0 or least <= done.still_to_cool(@clock) }
+  for slot in @slots {
     invariant least == Size.largest()
       or any done in @slots { done.left > 0 and done.still_to_cool(@clock) == least }
 
@@ -188,11 +187,6 @@ internal fn Stock.choices(self) -> List<Size> {
       choice < index and @slots[choice].weight(cooling, @clock) > 0
     }
 
-    invariant choices.sorted((a, b) => a < b)
-    invariant every done in 0..index {
-      if @slots[done].weight(cooling, @clock) > 0 { choices.has(done) }
-    }
-
     if slot.copies_cooling_for(cooling, @clock) > 0 { choices.push(index) }
   }
 
@@ -213,18 +207,8 @@ fn Stock.pick(self, cooling: Size, edit rng: Rng) -> Size {
     @slots[..n].sum(slot => slot.weight(cooling, @clock)) <= total
   }
 
-  prove every slot in @slots {
-    slot.weight(cooling, @clock) == tickets_of(@slots, @clock, slot)
-  }
-
   prove every n in 0..=@slots.size {
     tickets_before(@slots, @clock, n) == @slots[..n].sum(slot => slot.weight(cooling, @clock))
-  } by {
-    sum_same(
-      @slots[..n],
-      slot => slot.weight(cooling, @clock),
-      slot => tickets_of(@slots, @clock, slot),
-    )
   }
 
   var ticket = rng.below(@slots.sum(slot => slot.copies_cooling_for(cooling, @clock)))
@@ -278,10 +262,12 @@ pub spec fn Stock.will_run_dry(self) -> Bool {
   every slot in @slots { slot.next_rule.copies == 0 }
 }
 
+// Whether the slot has copies in the next round.
 pub spec fn Stock.has_next_round(self, index: Int) -> Bool {
   0 <= index < @slots.size and @slots[index].next_rule.copies > 0
 }
 
+// No two items were dealt by the same draw. A Bag's history shows this.
 pub spec fn Stock.has_distinct_draws(self) -> Bool {
   every i in 0..@slots.size {
     every j in 0..i {
@@ -294,6 +280,7 @@ pub spec fn Slot.still_to_cool(self, clock: Int) -> Int {
   if @dealt_at is some(at) { max(at + @rule.cooldown + 1 - clock, 0) } else { 0 }
 }
 
+// What `copies_cooling_for` returns.
 pub spec fn Slot.weight(self, cooling: Int, clock: Int) -> Int {
   if @still_to_cool(clock) == cooling { @left } else { 0 }
 }

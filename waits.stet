@@ -9,7 +9,6 @@ import ./outlook {
   Future, Path, Pile, can_wait, dealt, follow, is_choice, is_over, outlook_of, pile_of, piles_of,
   ready, refilled,
 }
-import ./proofs/alike
 import ./proofs/reaching { reaches }
 import ./stock { Slot, Stock }
 
@@ -40,13 +39,7 @@ internal fn longest(stock: Stock, index: Size, effort: Size) -> Wait {
   if is_reached(stock, index, most, effort) { return Wait { draws: most, is_exact: true } }
 
   match futures.longest_wait(stock, index, effort) {
-    some(draws) => {
-      proof if draws > most {
-        outlook.shorter_waits_happen(outlook_of(stock, index), draws, most + 1)
-      }
-
-      Wait { draws, is_exact: true }
-    }
+    some(draws) => Wait { draws, is_exact: true }
     none => Wait { draws: most, is_exact: false }
   }
 }
@@ -123,10 +116,7 @@ fn is_reached(stock: Stock, index: Size, target: Int, effort: Size) -> Bool {
   claim if result { can_wait(outlook_of(stock, index), target) }
 
   spec start = outlook_of(stock, index)
-  proof {
-    alike.alike_to_itself(start)
-    reaching.reaches_the_start(start, start)
-  }
+  proof reaching.reaches_the_start(start, start)
 
   var hurried = copy stock, longest = -1
   var draws_to_spend = effort * slots_per_effort / stock.slots.size
@@ -141,7 +131,6 @@ fn is_reached(stock: Stock, index: Size, target: Int, effort: Size) -> Bool {
     spec emptied = hurried
     hurried.refill()
     proof outlook.refill_is_foreseen(emptied, hurried, index)
-    proof reaching.reached_wait_can_happen(start, outlook_of(hurried, index), tail)
     wait = stall(copy hurried, index, tail, proof_only(start))
     if wait == target { return true }
     if wait <= longest { return false }
@@ -150,6 +139,7 @@ fn is_reached(stock: Stock, index: Size, target: Int, effort: Size) -> Bool {
 }
 
 // Finishes the round, dealing the item whenever it may be. Returns the draws since its last copy.
+// `start` is the outlook that these draws go on from.
 fn hurry(edit stock: Stock, index: Size, start: ProofOnly<List<Pile>>) -> Int {
   proved require stock.has_next_round(index) and reaches(start, outlook_of(stock, index), 0)
   claim stock.has_next_round(index) and stock.is_between_rounds()
@@ -188,7 +178,6 @@ fn stall(take stock: Stock, index: Size, tail: Int, start: ProofOnly<List<Pile>>
     waited += 1
   }
 
-  proof reaching.reached_wait_can_happen(start, outlook_of(stock, index), waited)
   waited
 }
 

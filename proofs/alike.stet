@@ -15,72 +15,26 @@ pub spec fn are_alike(a: [Pile], b: [Pile]) -> Bool {
 // Where a pile stands among some that are alike to its own.
 pub spec fn twin(piles: [Pile], pile: Pile) -> Int { piles.find(pile) else 0 }
 
-pub proof fn alike_to_itself(piles: [Pile]) {
-  claim are_alike(piles, piles)
-
-  unfold are_alike(piles, piles)
-}
+pub proof fn alike_to_itself(piles: [Pile]) { claim are_alike(piles, piles) }
 
 pub proof fn alike_both_ways(a: [Pile], b: [Pile]) {
   require are_alike(a, b)
   claim are_alike(b, a)
-
-  unfold are_alike(a, b)
-  unfold are_alike(b, a)
 }
 
 pub proof fn alike_in_turn(a: [Pile], b: [Pile], c: [Pile]) {
   require are_alike(a, b), are_alike(b, c)
   claim are_alike(a, c)
-
-  unfold are_alike(a, b)
-  unfold are_alike(b, c)
-  unfold are_alike(a, c)
-  permutation_transitive(live(a), live(b), live(c))
 }
 
 pub proof fn alike_if_reordered(a: [Pile], b: [Pile]) {
   require is_permutation(a, b)
   claim are_alike(a, b)
-
-  permutation_filter(a, b, pile => is_live(pile))
-  unfold are_alike(a, b)
-}
-
-proof fn live_count(piles: [Pile], pile: Pile) {
-  claim live(piles).count_of(pile) == if is_live(pile) { piles.count_of(pile) } else { 0 }
-}
-
-proof fn same_counts(a: [Pile], b: [Pile], pile: Pile) {
-  require are_alike(a, b), is_live(pile)
-  claim a.count_of(pile) == b.count_of(pile)
-  claim a.has(pile) == b.has(pile)
-
-  unfold are_alike(a, b)
-  permutation_count_of(live(a), live(b), pile)
-  live_count(a, pile)
-  live_count(b, pile)
-  count_of_positive(a, pile)
-  count_of_positive(b, pile)
 }
 
 pub proof fn alike_if_replaced(a: [Pile], b: [Pile], i: Int, j: Int, new: Pile) {
   require are_alike(a, b), 0 <= i < a.size, 0 <= j < b.size, a[i] == b[j]
   claim are_alike(a.with_item_at(i, new), b.with_item_at(j, new))
-
-  spec next_a = a.with_item_at(i, new)
-  spec next_b = b.with_item_at(j, new)
-  prove every pile in live(next_a) + live(next_b) {
-    live(next_a).count_of(pile) == live(next_b).count_of(pile)
-  } by {
-    live_count(next_a, pile)
-    live_count(next_b, pile)
-    count_of_with(a, i, new, pile)
-    count_of_with(b, j, new, pile)
-    if is_live(pile) { same_counts(a, b, pile) }
-  }
-
-  unfold are_alike(next_a, next_b)
 }
 
 proof fn gone_stay_gone(piles: [Pile]) {
@@ -94,16 +48,11 @@ pub proof fn alike_when_ready(a: [Pile], b: [Pile]) {
   require are_alike(a, b)
   claim are_alike(ready(a), ready(b))
 
-  prove every pile in a { pile.left == 0 or b.has(pile) } by { same_counts(a, b, pile) }
-  prove every pile in b { pile.left == 0 or a.has(pile) } by { same_counts(a, b, pile) }
   prove is_over(a) == is_over(b)
   prove are_alike(refilled(a), refilled(b)) by {
-    unfold are_alike(a, b)
     gone_stay_gone(a)
     gone_stay_gone(b)
     permutation_map(live(a), live(b), pile => pile.refilled())
-    permutation_filter(refilled(live(a)), refilled(live(b)), pile => is_live(pile))
-    unfold are_alike(refilled(a), refilled(b))
   }
 }
 
@@ -111,8 +60,7 @@ pub proof fn has_a_twin(a: [Pile], b: [Pile], choice: Int) {
   require are_alike(a, b), is_choice(a, choice)
   claim is_choice(b, twin(b, a[choice])) and b[twin(b, a[choice])] == a[choice]
 
-  same_counts(a, b, a[choice])
-  prove every pile in b { pile.left == 0 or a.has(pile) } by { same_counts(a, b, pile) }
+  prove every pile in b { pile.left == 0 or a.has(pile) }
 }
 
 pub proof fn alike_after_a_draw(a: [Pile], b: [Pile], i: Int, j: Int) {
@@ -122,11 +70,9 @@ pub proof fn alike_after_a_draw(a: [Pile], b: [Pile], i: Int, j: Int) {
   spec cooled_a = a.map(pile => pile.cooled())
   spec cooled_b = b.map(pile => pile.cooled())
   prove are_alike(cooled_a, cooled_b) by {
-    unfold are_alike(a, b)
     gone_stay_gone(a)
     gone_stay_gone(b)
     permutation_map(live(a), live(b), pile => pile.cooled())
-    unfold are_alike(cooled_a, cooled_b)
   }
 
   alike_if_replaced(cooled_a, cooled_b, i, j, a[i].drawn())
@@ -139,9 +85,6 @@ pub proof fn alike_to_the_live(a: [Pile], b: [Pile]) {
   claim a.sum(pile => pile.left) == b.sum(pile => pile.left)
   claim a.sum(pile => pile.next_copies) == b.sum(pile => pile.next_copies)
 
-  permutation_filter(live(a), b, pile => is_live(pile))
-  prove live(live(a)) == live(a)
-  unfold are_alike(a, b)
   prove live(a).sum(pile => pile.left) == a.sum(pile => pile.left)
   prove live(a).sum(pile => pile.next_copies) == a.sum(pile => pile.next_copies)
 }

@@ -131,11 +131,6 @@ spec fn is_under_ceiling(piles: [Pile], waited: Int, index: Int, tail: Int, most
 proof fn refill_stays_under(piles: [Pile], waited: Int, index: Int, tail: Int, most: Int) {
   require is_under_ceiling(piles, waited, index, tail, most)
   claim is_under_ceiling(ready(piles), waited, index, tail, most)
-
-  prove refilled(refilled(piles)) == refilled(piles)
-  prove others_left(piles) >= 0
-
-  cases is_over(piles)
 }
 
 proof fn draw_keeps_staggered(piles: [Pile], choice: Int) {
@@ -211,12 +206,7 @@ proof fn ceiling_holds(piles: [Pile], index: Int, tail: Int, most: Int) {
     if follow(ready(piles), path.choices) is some(future) { future.waited <= most }
   } by {
     path_stays_under(ready(piles), path.choices, index, tail, most)
-    if follow(ready(piles), path.choices) is some(future) {
-      prove others_left(future.piles) >= 0 and others_left(refilled(future.piles)) >= 0
-    }
   }
-
-  unfold can_wait(ready(piles), most + 1)
 }
 
 spec fn tail_stays_within(piles: [Pile], index: Int, most: Int) -> Bool {
@@ -283,9 +273,7 @@ proof fn last_are_largest(numbers: [Size], sorted: [Size], count: Size) {
   excess_over_floor(sorted[from..], floor)
   prove sorted.sum(number => max(number - floor, 0))
     == sorted[from..].sum(number => max(number - floor, 0))
-  prove is_floor(numbers, count, sorted[from..].sum(), floor) by {
-    unfold is_floor(numbers, count, sorted[from..].sum(), floor)
-  }
+  prove is_floor(numbers, count, sorted[from..].sum(), floor)
 }
 
 proof fn excess_over_floor(numbers: [Size], floor: Int) {
@@ -309,17 +297,9 @@ proof fn largest_bound_the_crowd(stock: Stock, index: Int, others: [Slot], count
     slot.left == 0 or slot.rule.cooldown <= count
   }
 
-  prove every at, slot in stock.slots {
-    at == index or slot.left == 0 or slot.rule.cooldown <= count
-  } by {
-    prove stock.slots.swap_removed(index)[if at == stock.slots.size - 1 { index } else { at }]
-      == slot
-  }
-
   prove every floor: Size {
     if is_floor(copies, count, most, floor) { crowd_stays_within(piles, most) }
   } by {
-    unfold is_floor(copies, count, most, floor)
     excess_agrees(stock, index, floor)
     crowd_is_small(piles, count, floor, most)
   }
@@ -329,15 +309,6 @@ proof fn others_agree(stock: Stock, index: Int) {
   require 0 <= index < stock.slots.size
   claim others_left(piles_of(stock.slots, stock.clock, index))
     == stock.total_left() - stock.slots[index].left
-
-  spec piles = piles_of(stock.slots, stock.clock, index)
-  prove piles.sum(pile => pile.left) == stock.total_left()
-  sum_differs_at(
-    piles,
-    index,
-    pile => pile.left,
-    pile => if pile.is_watched { 0 } else { pile.left },
-  )
 }
 
 proof fn excess_agrees(stock: Stock, index: Int, floor: Int) {

@@ -17,19 +17,9 @@ spec fn is_way(start: [Pile], path: Path, piles: [Pile], waited: Int) -> Bool {
     and future.waited >= max(waited, 0)
 }
 
-proof fn way_reaches(start: [Pile], path: Path, piles: [Pile], waited: Int) {
-  require is_way(start, path, piles, waited)
-  claim reaches(start, piles, waited)
-
-  unfold reaches(start, piles, waited)
-}
-
 pub proof fn reaches_the_start(start: [Pile], piles: [Pile]) {
   require are_alike(start, piles)
   claim reaches(start, piles, 0)
-
-  alike.alike_both_ways(start, piles)
-  way_reaches(start, Path { choices: [] }, piles, 0)
 }
 
 pub proof fn reaches_the_next(
@@ -46,7 +36,6 @@ pub proof fn reaches_the_next(
   spec longer = if piles[choice].is_watched { 0 } else { waited + 1 }
   claim reaches(start, next, longer)
 
-  unfold reaches(start, piles, waited)
   prove every path: Path {
     if is_way(start, path, piles, waited) { reaches(start, next, longer) }
   } by {
@@ -55,10 +44,8 @@ pub proof fn reaches_the_next(
       spec further = Path { choices: path.choices + [same] }
       alike.has_a_twin(piles, future.piles, choice)
       alike.alike_after_a_draw(piles, future.piles, choice, same)
-      alike.alike_both_ways(ready(dealt(piles, choice)), next)
       alike.alike_in_turn(next, ready(dealt(piles, choice)), ready(dealt(future.piles, same)))
       prove follow(start, further.choices) == some(future.then(same))
-      way_reaches(start, further, next, longer)
     }
   }
 }
@@ -66,14 +53,6 @@ pub proof fn reaches_the_next(
 pub proof fn reached_wait_can_happen(start: [Pile], piles: [Pile], waited: Int) {
   require reaches(start, piles, waited)
   claim can_wait(start, waited) and reaches(start, piles, 0)
-
-  unfold reaches(start, piles, waited)
-  prove every path: Path {
-    if is_way(start, path, piles, waited) { can_wait(start, waited) and reaches(start, piles, 0) }
-  } by {
-    outlook.path_shows_wait(start, path, waited)
-    way_reaches(start, path, piles, 0)
-  }
 }
 
 // The same step, for a stock that deals one of its `choices`.
@@ -89,8 +68,6 @@ pub proof fn deal_reaches(
   require odds.may_deal(before.slots, before.clock, before.slots[choice])
   claim reaches(start, outlook_of(after, watched), if choice == watched { 0 } else { waited + 1 })
 
-  outlook.choice_is_allowed(before, choice, watched)
   outlook.deal_is_a_step(before, choice, after, watched)
-  alike.alike_to_itself(outlook_of(after, watched))
   reaches_the_next(start, outlook_of(before, watched), waited, choice, outlook_of(after, watched))
 }

@@ -118,7 +118,6 @@ proof fn swap_is_alike(stock: Stock, index: Int, swapped: Stock) {
   spec moved = piles_of(swapped.slots, swapped.clock, 0)
   prove moved == piles.swapped(0, index)
   permutation_swapped(piles, 0, index)
-  alike.alike_if_reordered(piles, moved)
   alike.alike_when_ready(piles, moved)
 }
 
@@ -187,15 +186,12 @@ proof fn equal_slots_are_covered(graph: Graph, at: Int, choice: Int) {
   spec state = state_at(graph, at)
   spec piles = view(graph, at)
   choice_is_allowed(state, choice, 0)
-  alike.alike_to_itself(piles)
   alike.alike_after_a_draw(piles, piles, choice, choice - 1)
   prove every next in 0..graph.size {
     if leads_to(state, choice - 1, state_at(graph, next)) {
       leads_to(state, choice, state_at(graph, next))
     }
   } by {
-    unfold leads_to(state, choice - 1, state_at(graph, next))
-    unfold leads_to(state, choice, state_at(graph, next))
     alike.alike_in_turn(
       ready(dealt(piles, choice)),
       ready(dealt(piles, choice - 1)),
@@ -233,8 +229,6 @@ proof fn draw_stays_charted(
   spec same = twin(piles, future.piles[choice])
   alike.has_a_twin(future.piles, piles, choice)
   choice_is_allowed(state, same, 0)
-  prove future.piles[choice].is_watched == (same == 0)
-  prove is_allowed(state, same)
   prove covers(graph, at, same)
   alike.alike_after_a_draw(future.piles, piles, choice, same)
   prove every next in 0..graph.size {
@@ -242,7 +236,6 @@ proof fn draw_stays_charted(
       are_alike(future.then(choice).piles, view(graph, next))
     }
   } by {
-    unfold leads_to(state, same, state_at(graph, next))
     alike.alike_in_turn(future.then(choice).piles, ready(dealt(piles, same)), view(graph, next))
   }
 }
@@ -272,14 +265,11 @@ proof fn no_wait_is_longer(piles: [Pile], graph: Graph, runs: [Int], most: Int) 
   require graph.size > 0, are_alike(piles, view(graph, 0)), every run in runs { run <= most }
   claim not can_wait(piles, most + 1)
 
-  prove every run in runs { run >= 0 }
   prove every path: Path {
     if follow(piles, path.choices) is some(future) { future.waited <= most }
   } by {
     path_stays_charted(piles, graph, runs, most, path.choices)
   }
-
-  unfold can_wait(piles, most + 1)
 }
 
 proof fn step_is_reached(start: [Pile], state: Stock, next: Stock, lowest: Int, waited: Int) {
@@ -290,20 +280,12 @@ proof fn step_is_reached(start: [Pile], state: Stock, next: Stock, lowest: Int, 
   spec longer = if lowest > 0 { waited + 1 } else { 0 }
   claim reaches(start, outlook_of(next, 0), longer)
 
-  unfold follows(state, next, lowest)
   prove every choice in lowest..state.slots.size {
     if is_allowed(state, choice) and leads_to(state, choice, next) {
       reaches(start, outlook_of(next, 0), longer)
     }
   } by {
-    unfold leads_to(state, choice, next)
-    choice_is_allowed(state, choice, 0)
     reaching.reaches_the_next(start, outlook_of(state, 0), waited, choice, outlook_of(next, 0))
-    reaching.reached_wait_can_happen(
-      start,
-      outlook_of(next, 0),
-      if choice == 0 { 0 } else { waited + 1 },
-    )
   }
 }
 
@@ -315,7 +297,6 @@ proof fn state_is_reached(start: [Pile], graph: Graph, at: Int) {
   decreases at
   claim reaches(start, view(graph, at), 0)
 
-  reaching.reaches_the_start(start, view(graph, 0))
   prove every earlier in 0..at {
     if follows(state_at(graph, earlier), state_at(graph, at), 0) {
       reaches(start, view(graph, at), 0)
@@ -332,8 +313,6 @@ proof fn run_can_happen(start: [Pile], graph: Graph, runs: [Int], at: Int, waite
   decreases runs[at]
   claim can_wait(start, waited + runs[at])
 
-  reaching.reached_wait_can_happen(start, view(graph, at), waited)
-  prove is_longest_run(edges(graph, at), runs, at)
   prove every next in edges(graph, at) {
     if runs[at] == runs[next] + 1 { can_wait(start, waited + runs[at]) }
   } by {
