@@ -128,6 +128,8 @@ pub fn Bag.remove(edit self, item: T) -> ignorable Bool {
 
 // The items that the next round will hold.
 pub fn Bag.items(self) -> List<T> {
+  claim every item: T { result.has(item) == (@next_rule(item) is not none) }
+
   var items = List<T>()
   for index, slot in @stock.slots {
     if slot.next_rule.copies > 0 { items.push(@labels[index]) }
@@ -205,6 +207,7 @@ pub fn Bag.draw(edit self) -> Draw<T>? {
 // draw, as far as the start of the latest round, and then returns none.
 pub fn Bag.put_back(edit self) -> ignorable Draw<T>? {
   claim (result is none) == (old @dealt).is_empty()
+  claim identical(@rng, old @rng)
   claim every item: T {
     @rule(item) == (old self).rule(item)
       and @next_rule(item) == (old self).next_rule(item)
@@ -261,6 +264,10 @@ fn Bag.draws_from_a_copy(self, count: Size) -> List<Draw<T>> {
 fn Bag.describe(self, deal: Deal) -> Draw<T> {
   proved require deal.index < @labels.size
 
+  // The claims of `draw` and `put_back` call this too, so they wouldn't notice a slip here.
+  claim identical(result.item, @labels[deal.index]) and result.round == deal.round
+  claim result.ends_round == deal.ends_round and result.early_by == deal.early_by
+
   Draw {
     item: @labels[deal.index],
     round: deal.round,
@@ -276,6 +283,7 @@ fn Bag.describe(self, deal: Deal) -> Draw<T> {
 // Cooldowns make this a search, whose time and memory are in proportion to `effort` at most. If
 // that isn't enough, the answer is still never exceeded, but it isn't marked as exact.
 pub fn Bag.longest_wait(self, item: T, effort: Size = default_effort) -> Wait? {
+  // proved.stet shows that the waits that `can_wait` allows are just those of real draws.
   claim (result is none) == (@next_rule(item) is none)
   claim if result is some(wait) { not can_wait(@outlook(item), wait.draws + 1) }
   claim if result is some(wait) and wait.is_exact { can_wait(@outlook(item), wait.draws) }
