@@ -89,8 +89,8 @@ fn explore(take start: Stock, effort: Size) -> Graph? {
 fn add_step(edit graph: Graph, at: Size, choice: Size, take after: Stock) {
   proved require is_well_formed(graph) and at < graph.size
   proved require has_only_real_steps(graph) and is_step(state_at(graph, at), choice, after)
-  claim has_only_real_steps(graph)
-  claim is_well_formed(graph) and old graph.size <= graph.size <= old graph.size + 1
+  claim old graph.size <= graph.size <= old graph.size + 1
+  claim is_well_formed(graph) and has_only_real_steps(graph)
   claim extends(old graph, graph) and covers(graph, at, choice)
 
   spec before = graph

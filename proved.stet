@@ -165,6 +165,9 @@ pub fn putting_back_leaves_no_trace(edit bag: Bag<Int>, calls: [Call]) {
 pub fn every_call_ends(edit bag: Bag<Int>, item: Int, copies: Size, cooldown: Size, count: Size) {
   claim terminates
 
+  // The `must` line above leaves these two only their counts of draws and rounds.
+  claim never panics except [Stock.deal, Stock.refill]
+
   _ = (bag.peek(count), bag.longest_wait(item, effort: count), bag.wait_limit(item))
   _ = (bag.items(), bag.rule(item), bag.next_rule(item), bag.copies_left(item), bag.draws_left())
   match count % 4 {

@@ -122,7 +122,7 @@ fn is_reached(stock: Stock, index: Size, target: Int, effort: Size) -> Bool {
   var draws_to_spend = effort * slots_per_effort / stock.slots.size
   loop {
     invariant hurried.has_next_round(index) and reaches(start, outlook_of(hurried, index), 0)
-    decreases draws_to_spend
+    decreases target - longest
 
     draws_to_spend -= hurried.draws_left() + hurried.next_round_size()
     if draws_to_spend < 0 { return false }
@@ -132,7 +132,7 @@ fn is_reached(stock: Stock, index: Size, target: Int, effort: Size) -> Bool {
     hurried.refill()
     proof outlook.refill_is_foreseen(emptied, hurried, index)
     wait = stall(copy hurried, index, tail, proof_only(start))
-    if wait == target { return true }
+    if wait >= target { return wait == target }
     if wait <= longest { return false }
     longest = wait
   }
