@@ -53,18 +53,30 @@ A draw or an edit takes time in proportion to the number of different items, how
 
 ## What's proved
 
-These are proved for bags of Int, and for calls that return. The laws about several calls are in proved.stet.
+These are proved for bags of Int, with any number of items and any random numbers. The laws about several calls are in proved.stet. The claims use the terms in stock.stet, history.stet, odds.stet and outlook.stet, and proofs/ has the longer arguments.
 
 - Every completed round holds exactly the stated copies of each item, whatever is edited or put back along the way.
-- A cooldown is broken only when every item left in the round is cooling down. Over any run of draws and refills, a repeat reports exactly how early it is.
-- A draw takes one number from the generator, and each copy that may be dealt wins on just one of its values.
-- No item waits longer than `wait_limit` or `longest_wait` said. If `longest_wait` says that it's exact, some random numbers give that wait.
+- A cooldown is broken only when every item left in the round is cooling down, and then by as little as it can be. Over any run of draws and refills, a repeat reports exactly how early it is.
+- After any mix of calls, a cooldown counts from its item's latest draw that wasn't put back, and counts only such draws. Only an item that a refill leaves out, and whose cooldown has passed, is forgotten.
+- Putting back any number of a round's draws restores the copies left and every cooldown, whatever was edited in between. If they include the round's first draw, the refill stays: the round is whole again, and its items' cooldowns count from the same draws as before.
+- A draw asks the generator for one number below the count of copies that may be dealt, and each of those copies wins on just one value. So they're equally likely if the generator's numbers are.
+- No item waits longer than `longest_wait` said, with any effort, and that's never more than `wait_limit`.
+- If `longest_wait` says that it's exact, some run of random numbers gives a wait just that long. That needn't be a run that your seed, or any seed, produces.
 - `peek` returns what that many draws would. It can't change the bag, since it only reads it.
-- Each cooldown counts from its item's latest draw that wasn't put back, and counts only such draws. Putting back any number of a round's draws restores the copies left and every cooldown, whatever was edited in between. If they include its first draw, the refill stays, and the round's items have the cooldowns that they had before it.
 - An edit changes only its own item, leaves the round that's under way alone, and takes effect at the next refill.
-- Every call ends, and no index, sum or conversion in the package can panic, short of 2^63 draws or rounds.
+- Every call ends, and none panics, unless the count of draws or rounds reaches 2^63. A call can still run out of memory, as a huge `peek` or `effort` would.
+
+The proofs take the claims of Stet's own libraries as given, such as those on sorting and on `Rng.below`.
 
 ## What's only tested
 
-- How often `longest_wait` is exact. It's compared with a plain model that follows every future of a bag of up to four items, and with larger cases that were worked out by hand.
-- The odds of a draw, with and without cooldowns, and that the slots of removed items are reused.
+- That `longest_wait` finds the exact wait, and doesn't just give a safe limit. It's compared with a plain model that follows every future of a bag of up to four items, and with larger cases that were worked out by hand.
+- That draws from the real generator come out at about the right odds, with and without cooldowns.
+- Items of other types, such as Chars and records that hold floats. The demo's proof also covers the calls that it makes on a bag of Text.
+- That the slots of removed items are reused.
+
+The times and memory above were measured by hand, and nothing checks them.
+
+## What's checked at run time
+
+Some indexes and arithmetic keep their run-time checks, so `stet add` reports about 50 unproved guards, and that the package's claims may rule them out. For bags of Int they do, apart from those two counts. The package doesn't ask your build to prove that again for your own type of item, since that can fail even when no guard could.
