@@ -50,6 +50,22 @@ test "removing an item and adding it again doesn't cut its cooldown short" {
   expect last.item == 'a' and last.early_by == 1
 }
 
+test "an item that sits out a round keeps its cooldown, however it was left out" (seed: Int) {
+  var bag = bag_of(seed, [('a', 1, 10)])
+  _ = bag.draw()
+  if each(false, true) {
+    bag.set('a', copies: 0)
+  } else {
+    bag.set('a', copies: 2)
+    bag.remove('a')
+  }
+
+  bag.set('b')
+  _ = bag.draw()
+  bag.set('a', 1, 10)
+  expect deal(edit bag, 2).map(draw => (draw.item, draw.early_by)) == [('b', 0), ('a', 8)]
+}
+
 test "while one item cools, each copy of the others is about equally likely" {
   var bag = bag_of(1, [('a', 1, 0), ('b', 3, 0), ('c', 2, 5), ('d', 2, 0)])
   var seen = Map<Char, Int>()
