@@ -161,6 +161,41 @@ pub fn putting_back_leaves_no_trace(edit bag: Bag<Int>, calls: [Call]) {
   bag.put_back()
 }
 
+// Draws an item, and then makes any calls that leave that draw standing, until the item returns.
+// Returns whether a repeat within the cooldown that it was dealt with is reported truly, however
+// the item was edited, left out or added again in between.
+pub fn no_edit_hides_a_repeat(edit bag: Bag<Int>, calls: [Call]) -> Bool {
+  claim result
+
+  first = bag.draw() else return true
+  cooldown = bag.rule(first.item)?.cooldown else return false
+  spec start = bag.clock()
+  var between = 0
+  for call in calls {
+    invariant 0 <= between < cooldown or cooldown == 0
+    invariant bag.clock() == start + between and bag.dealt_at(first.item) == start - 1
+    invariant bag.copies_left(first.item) > 0 or bag.cooldown_in_force(first.item) >= cooldown
+
+    match call {
+      :set(item, copies, wanted) => bag.set(item, copies, wanted) catch _ {}
+      :remove(item) => bag.remove(item)
+      :put_back => if between > 0 and bag.put_back() is not none { between -= 1 }
+      :draw => if bag.draw() is some(draw) {
+        if draw.item == first.item {
+          rule = bag.rule(draw.item) else return false
+          return draw.early_by == max(rule.cooldown - between, 0)
+        }
+
+        between += 1
+      }
+    }
+
+    if between >= cooldown { return true }
+  }
+
+  true
+}
+
 // Makes each of the package's calls, on any bag and with any arguments.
 pub fn every_call_ends(edit bag: Bag<Int>, item: Int, copies: Size, cooldown: Size, count: Size) {
   claim terminates

@@ -40,6 +40,11 @@ pub type Bag<T: Owned + Copy + Equal> {
   claim @stock.clock == @history.size and history.explains_slots(@history, @stock.slots)
   claim history.ends_with_deals(@history, @dealt)
 
+  // No item is left out with a shorter cooldown than it has now, and so forgotten too soon.
+  claim every slot in @stock.slots {
+    slot.next_rule.copies > 0 or slot.next_rule.cooldown >= slot.rule.cooldown
+  }
+
 pub data Draw<T: Owned> {
   item: T,
   round: Int,  // The first round is 1.
@@ -387,4 +392,8 @@ internal spec fn Bag.clock(self) -> Int { @stock.clock }
 
 internal spec fn Bag.dealt_at(self, item: T) -> Int? {
   if @index_of(item) is some(index) { @stock.slots[index].dealt_at } else { none }
+}
+
+internal spec fn Bag.cooldown_in_force(self, item: T) -> Int {
+  if @index_of(item) is some(index) { @stock.slots[index].rule.cooldown } else { 0 }
 }
