@@ -18,5 +18,5 @@
 - A round begins at its first draw. So an edit made after one round's last draw is in time for the next.
 - Each draw is equally likely to be any copy that's left of an item that's ready. If none is ready, it's a copy of an item that's closest to ready.
 - A changed cooldown counts from the item's latest draw, even if that was in the round before.
-- A removed item, or one set to 0 copies, is forgotten at the first refill at which its cooldown has run out. If it's added after that, it starts out ready, whatever its new cooldown is.
+- A removed item, or one set to 0 copies, is forgotten at the first refill at which its cooldown has run out. Leaving it out never shortens that cooldown: it keeps the longest of this round's, the next round's and any that's passed with the 0 copies. If it's added after that, it starts out ready, whatever its new cooldown is.
 - Draws are put back latest first, and only those of the latest round. Putting back a round's last draw reopens that round. Putting back its first draw doesn't undo the refill, so later edits still wait for the round after.

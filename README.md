@@ -57,6 +57,7 @@ These are proved for bags of Int, with any number of items and any random number
 
 - Every completed round holds exactly the stated copies of each item, whatever is edited or put back along the way.
 - A cooldown is broken only when every item left in the round is cooling down, and then by as little as it can be. Over any run of draws and refills, a repeat reports exactly how early it is.
+- So does a repeat within the cooldown that the item was dealt with, whatever was edited in between, even if the item sat out some rounds.
 - After any mix of calls, a cooldown counts from its item's latest draw that wasn't put back, and counts only such draws. Only an item that a refill leaves out, and whose cooldown has passed, is forgotten.
 - Putting back any number of a round's draws restores the copies left and every cooldown, whatever was edited in between. If they include the round's first draw, the refill stays: the round is whole again, and its items' cooldowns count from the same draws as before.
 - A draw asks the generator for one number below the count of copies that may be dealt, and each of those copies wins on just one value. So they're equally likely if the generator's numbers are.

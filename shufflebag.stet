@@ -77,7 +77,7 @@ pub fn Bag.new(take rng: Rng) -> Bag<T> {
 
 // Adds an item, or changes one that's already there. `cooldown` is the number of other draws that
 // should pass before the item returns. The edit begins with the next round, and with no copies
-// the item is left out of it.
+// the item is left out of it, as by `remove`.
 pub fn Bag.set(edit self, take item: T, copies: Size = 1, cooldown: Size = 0) fails BadEdit {
   spec others = old @stock.total_next() - ((old self).next_rule(old item)?.copies else 0)
 
@@ -126,9 +126,9 @@ pub fn Bag.remove(edit self, item: T) -> ignorable Bool {
   claim @next_rule(item) is none and result == ((old self).next_rule(item) is not none)
 
   index = @index_of(item) else return false
-  rule = @stock.slots[index].next_rule
-  @stock.set_next_rule(index, Rule { ..rule, copies: 0 })
-  rule.copies > 0
+  copies = @stock.slots[index].next_rule.copies
+  @stock.set_next_rule(index, Rule { copies: 0, cooldown: 0 })
+  copies > 0
 }
 
 // The items that the next round will hold.

@@ -60,7 +60,15 @@ internal fn Stock.set_next_rule(edit self, index: Size, rule: Rule) {
   proved require index < @slots.size
   proved require @total_next() - @slots[index].next_rule.copies + rule.copies <= Size.largest()
 
-  @slots[index].next_rule = rule
+  edit slot = @slots[index]
+  var cooldown = rule.cooldown
+
+  // An item that's left out is remembered for as long as it cools, so this never shortens that.
+  if rule.copies == 0 {
+    cooldown = max(cooldown, max(slot.rule.cooldown, slot.next_rule.cooldown))
+  }
+
+  slot.next_rule = Rule { ..rule, cooldown }
 }
 
 internal fn Stock.draws_left(self) -> Int {

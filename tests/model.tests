@@ -12,12 +12,12 @@ pub data Model {
 }
 
 pub fn Model.set(edit self, item: Char, copies: Int, cooldown: Int) {
-  @next_entries[item] = Entry { copies, cooldown }
+  known = [cooldown, @entries.get(item)?.cooldown else 0, @next_entries.get(item)?.cooldown else 0]
+  longest = known.max() else 0
+  @next_entries[item] = Entry { copies, cooldown: if copies > 0 { cooldown } else { longest } }
 }
 
-pub fn Model.remove(edit self, item: Char) {
-  if edit @next_entries.get(item) is some(entry) { entry.copies = 0 }
-}
+pub fn Model.remove(edit self, item: Char) { @set(item, 0, 0) }
 
 pub fn Model.refill_if_empty(edit self) {
   if not @left.is_empty() or @next_entries.all((_, entry) => entry.copies == 0) { return }
