@@ -29,3 +29,36 @@ test "a question that's long gone doesn't come back in place of a new one" {
   bag.set(Question { id: 1, text: "new" })
   expect bag.peek(2).map(draw => draw.item.text).sorted() == ["kept", "new"]
 }
+
+type Id = Int where 0 <= it < 3
+type Copies = Int where 0 <= it <= 2
+type Cooldown = Int where 0 <= it <= 4
+type Count = Int where 1 <= it <= 5
+type Step = set(Id, Copies, Cooldown) | remove(Id) | draw(Count) | put_back(Count)
+
+test "every call shows a value as it was set for that round" (seed: Int, steps: List<Step>) {
+  var bag = Bag<Question>.new(random.new(seed)), round = 0
+
+  // Each id's text in the latest round, and in the next.
+  var texts = Map<Int, Text>(), next_texts = Map<Int, Text>()
+  for at, step in steps {
+    match step {
+      :set(id, copies, cooldown) => {
+        bag.set(Question { id, text: "from step {at}" }, copies, cooldown)
+        next_texts[id] = "from step {at}"
+      }
+      :remove(id) => bag.remove(Question { id, text: "only to find it by" })
+      :draw(count) => for peeked in bag.peek(count) {
+        draw = bag.draw() else panic("a peek comes true")
+        if draw.round > round { texts = next_texts }
+        round = draw.round
+        expect draw.item.text == texts[draw.item.id] and peeked.item.text == draw.item.text
+      }
+      :put_back(count) => for _ in 0..count {
+        if bag.put_back() is some(draw) { expect draw.item.text == texts[draw.item.id] }
+      }
+    }
+
+    for item in bag.items() { expect item.text == next_texts[item.id] }
+  }
+}
