@@ -29,7 +29,7 @@ An item's `copies` is how often it's dealt in each round, and its `cooldown` is 
 
 | Call | What it does |
 |-|-|
-| `set(item, copies = 1, cooldown = 0)` | Adds or changes an item, from the next round on. It fails if a round would hold more than 2^56 copies, or if the item isn't equal to itself, like a NaN. |
+| `set(item, copies = 1, cooldown = 0)` | Adds or changes an item, from the next round on. If the bag has an equal item, such as a question with the same id, this value replaces it then, and its cooldown goes on counting. It fails if a round would hold more than 2^56 copies, or if the item isn't equal to itself, like a NaN. |
 | `remove(item)` | Leaves an item out, from the next round on. |
 | `draw()` | Deals an item, after a refill if the round is over. Returns none if there's nothing to refill with. |
 | `peek(count = 1)` | Returns the next draws without making them. They come true unless you edit the bag or put a draw back first. |
@@ -74,6 +74,7 @@ The proofs take the claims of Stet's own libraries as given, such as those on so
 - That `longest_wait` finds the exact wait, and doesn't just give a safe limit. It's compared with a plain model that follows every future of a bag of up to four items, and with larger cases that were worked out by hand.
 - That draws from the real generator come out at about the right odds, with and without cooldowns.
 - Items of other types, such as Chars and records that hold floats. The demo's proof also covers the calls that it makes on a bag of Text.
+- Which value is dealt when `set` is given one that's equal to an earlier one, but not the same.
 - That the slots of removed items are reused.
 
 The times and memory above were measured by hand, and nothing checks them.

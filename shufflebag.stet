@@ -16,10 +16,12 @@ pub type Wait = waits.Wait
 // Lets `longest_wait` use up to about a quarter of a second and 150 MB.
 pub const default_effort: Size = 1_000_000
 
-// `labels[i]` is the item that the stock's slot i stands for. `dealt` is the latest round's draws,
-// in order, without those that were put back. `history` is only for proofs.
+// `labels[i]` is the item that the stock's slot i stands for, and `replacements` has any value that
+// takes its place at the refill. `dealt` is the latest round's draws, in order, without those that
+// were put back. `history` is only for proofs.
 pub type Bag<T: Owned + Copy + Equal> {
   labels: List<T>,
+  replacements: Map<Int, T>,
   stock: Stock,
   dealt: List<Deal>,
   rng: Rng,
@@ -29,6 +31,7 @@ pub type Bag<T: Owned + Copy + Equal> {
   claim every i in 0..@labels.size {
     every j in 0..i { @labels[i] != @labels[j] }
   }
+  claim every index, item in @replacements { 0 <= index < @labels.size and item == @labels[index] }
   claim every deal in @dealt { deal.index < @labels.size }
 
   // Each of the round's copies is either dealt or left, so a completed round has dealt them all.
@@ -72,12 +75,20 @@ BadEdit is Shown {
 pub fn Bag.new(take rng: Rng) -> Bag<T> {
   claim result.is_between_rounds() and every item: T { result.next_rule(item) is none }
 
-  Bag { labels: [], stock: Stock.new(), dealt: [], rng, history: proof_only([]) }
+  Bag {
+    labels: [],
+    replacements: Map(),
+    stock: Stock.new(),
+    dealt: [],
+    rng,
+    history: proof_only([]),
+  }
 }
 
 // Adds an item, or changes one that's already there. `cooldown` is the number of other draws that
 // should pass before the item returns. The edit begins with the next round, and with no copies
-// the item is left out of it, as by `remove`.
+// the item is left out of it, as by `remove`. If the bag has an item that's equal to this one, such
+// as a question with the same id, this value is dealt in its place from that round on.
 pub fn Bag.set(edit self, take item: T, copies: Size = 1, cooldown: Size = 0) fails BadEdit {
   spec others = old @stock.total_next() - ((old self).next_rule(old item)?.copies else 0)
 
@@ -97,8 +108,15 @@ pub fn Bag.set(edit self, take item: T, copies: Size = 1, cooldown: Size = 0) fa
   other_copies = @stock.next_round_size() - (@next_rule(item)?.copies else 0)
   if copies > Size.largest() - other_copies { fail :round_too_large }
 
-  index = @index_of(item) else { @add_slot(item) }
+  index = @store(item)
   @stock.set_next_rule(index, Rule { copies, cooldown })
+}
+
+// Keeps this value for the next round, and returns its slot.
+fn Bag.store(edit self, take item: T) -> Size {
+  index = @index_of(item) else return @add_slot(item)
+  @replacements[index] = item
+  index
 }
 
 // Vacant slots are reused, so that a bag whose items come and go doesn't keep growing.
@@ -107,6 +125,7 @@ fn Bag.add_slot(edit self, take item: T) -> Size {
 
   if @stock.slots.find_where(slot => slot.is_vacant()) is some(index) {
     @labels[index] = item
+    _ = @replacements.swap_remove(index)
     return index
   }
 
@@ -137,7 +156,7 @@ pub fn Bag.items(self) -> List<T> {
 
   var items = List<T>()
   for index, slot in @stock.slots {
-    if slot.next_rule.copies > 0 { items.push(@labels[index]) }
+    if slot.next_rule.copies > 0 { items.push(@next_label(index)) }
   }
 
   items
@@ -146,7 +165,7 @@ pub fn Bag.items(self) -> List<T> {
 // Deals the next item, and first refills the bag if the round is over. Returns none only if the
 // next round would be empty too.
 pub fn Bag.draw(edit self) -> Draw<T>? {
-  claim identical(@labels, old @labels)
+  claim @labels == old @labels
   claim (result is none) == (old @stock.is_between_rounds() and old @stock.will_run_dry())
   claim if result is some(draw) {
     @dealt.last() is some(deal)
@@ -201,10 +220,24 @@ pub fn Bag.draw(edit self) -> Draw<T>? {
   spec earlier = @upcoming_history()
   begins_round = @stock.draws_left() == 0
   deal = try @stock.draw(edit @rng)
-  if begins_round { @dealt.clear() }
+  if begins_round {
+    @dealt.clear()
+    replace_labels(edit @labels, replace(edit @replacements, Map()))
+  }
+
   @dealt.push(deal)
   @history = proof_only(earlier + [some(deal.index)])
   @describe(deal)
+}
+
+fn replace_labels<T: Owned + Copy + Equal>(edit labels: List<T>, take replacements: Map<Int, T>) {
+  proved require every index, item in replacements {
+    0 <= index < labels.size and item == labels[index]
+  }
+
+  claim labels == old labels
+
+  for index, item in take replacements { labels[index] = item }
 }
 
 // Returns the latest draw to the bag, and sets every cooldown back to what it was before that
@@ -244,7 +277,7 @@ pub fn Bag.peek(self, count: Size = 1) -> List<Draw<T>> {
   var ahead = copy @stock, rng = copy @rng, draws = List<Draw<T>>()
   for at in 0..count {
     invariant identical(draws, Bag.draws_from_a_copy<T>.after(at).draws)
-    invariant identical(@labels, Bag.draws_from_a_copy<T>.after(at).bag.labels)
+    invariant @labels == Bag.draws_from_a_copy<T>.after(at).bag.labels
     invariant ahead == Bag.draws_from_a_copy<T>.after(at).bag.stock
     invariant identical(rng, Bag.draws_from_a_copy<T>.after(at).bag.rng)
 
@@ -270,11 +303,12 @@ fn Bag.describe(self, deal: Deal) -> Draw<T> {
   proved require deal.index < @labels.size
 
   // The claims of `draw` and `put_back` call this too, so they wouldn't notice a slip here.
-  claim identical(result.item, @labels[deal.index]) and result.round == deal.round
+  claim result.item == @labels[deal.index] and result.round == deal.round
   claim result.ends_round == deal.ends_round and result.early_by == deal.early_by
 
+  // A peek can describe a draw from a round that hasn't begun.
   Draw {
-    item: @labels[deal.index],
+    item: if deal.round > @stock.round { @next_label(deal.index) } else { @labels[deal.index] },
     round: deal.round,
     ends_round: deal.ends_round,
     early_by: deal.early_by,
@@ -328,6 +362,12 @@ pub fn Bag.next_rule(self, item: T) -> Rule? {
 fn Bag.index_in_next_round(self, item: T) -> Size? {
   index = try @index_of(item)
   if @stock.slots[index].next_rule.copies > 0 { index } else { none }
+}
+
+fn Bag.next_label(self, index: Size) -> T {
+  proved require index < @labels.size
+
+  @replacements.get(index) else @labels[index]
 }
 
 fn Bag.index_of(self, item: T) -> Size? { @labels.find_where(each => each == item) }
