@@ -72,6 +72,19 @@ test "a large bag with room to spare gets an exact wait, before and during a rou
   expect bag.longest_wait(2) == Wait { draws: 297 - 6 + 297, is_exact: true }
 }
 
+test "a bag whose items were all replaced gets an exact wait, like a new one" {
+  set_time_limit(120s)
+  var bag = large_bag(1000, item => 1 + item % 5, item => 1 + item % 7)
+  _ = bag.draw()
+  for item in 0..1000 {
+    bag.remove(item)
+    bag.set(1000 + item, 1 + item % 5, 1 + item % 7)
+  }
+
+  for _ in 0..bag.draws_left() + 3000 { _ = bag.draw() }
+  expect bag.longest_wait(1002) == Wait { draws: 2997 - 6 + 2997, is_exact: true }
+}
+
 test "a cooldown of most of a round still allows the first to become the last" {
   var bag = large_bag(40, _ => 1, _ => 35)
   for _ in 0..40 { _ = bag.draw() }
