@@ -140,3 +140,27 @@ test "no wait in a crowded bag passes the stated one" (size: Crowd, rules: Rules
       and longest_seen(dealt, item) <= wait.draws
   }
 }
+
+type Gone = Int where 1 <= it <= 200
+type Effort = Int where 0 <= it <= 3000
+
+test "items that are gone make no difference to a stated wait" (
+  gone: Gone,
+  size: Crowd,
+  rules: Rules,
+  effort: Effort,
+) {
+  set_time_limit(120s)
+  var fresh = Bag<Int>.new(random.new(1)), used = Bag<Int>.new(random.new(1))
+
+  // The other items come first, and some of them are still cooling when they go.
+  for item in -gone..0 { used.set(item, cooldown: Sim.below(400)) }
+  _ = used.draw()
+  for item in -gone..0 { used.remove(item) }
+  set_crowd(edit used, size, rules)
+  for _ in 0..used.draws_left() { _ = used.draw() }
+
+  set_crowd(edit fresh, size, rules)
+  item = Sim.below(size)
+  expect used.longest_wait(item, effort) == fresh.longest_wait(item, effort)
+}
