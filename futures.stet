@@ -138,7 +138,7 @@ fn normalized(take stock: Stock) -> Stock {
   spec ready_stock = stock
   clock = stock.clock
   var slots = stock.into_slots()
-  slots.retain(slot => slot.left > 0 or slot.next_rule.copies > 0)
+  slots.retain(slot => slot.is_live())
   spec kept = slots
   prove are_sound(kept, clock) and kept.size > 0 and kept[0].next_rule.copies > 0
   for at, edit slot in slots {

@@ -25,6 +25,9 @@ internal fn Slot.is_vacant(self) -> Bool {
   @rule.copies == 0 and @next_rule.copies == 0 and @dealt_at is none
 }
 
+// Whether the item has a copy to come, in this round or the next.
+internal fn Slot.is_live(self) -> Bool { @left > 0 or @next_rule.copies > 0 }
+
 // How many more draws have to pass before the item's cooldown is over.
 internal fn Slot.cooling(self, clock: Int) -> Size {
   proved require @was_dealt_before(clock)

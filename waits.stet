@@ -9,6 +9,7 @@ import ./outlook {
   Future, Path, Pile, can_wait, dealt, follow, is_choice, is_over, outlook_of, pile_of, piles_of,
   ready, refilled,
 }
+import ./proofs/alike
 import ./proofs/reaching { reaches }
 import ./stock { Slot, Stock }
 
@@ -116,22 +117,26 @@ fn is_reached(stock: Stock, index: Size, target: Int, effort: Size) -> Bool {
   claim if result { can_wait(outlook_of(stock, index), target) }
 
   spec start = outlook_of(stock, index)
-  proof reaching.reaches_the_start(start, start)
 
-  var hurried = copy stock, longest = -1
-  var draws_to_spend = effort * slots_per_effort / stock.slots.size
+  // Items that are gone would use up the effort, and make no difference.
+  var hurried = Stock.new(stock.slots.filter(slot => slot.is_live()), stock.clock), longest = -1
+  at = stock.slots[..index].count(slot => slot.is_live())
+  proof alike.live_slots_are_alike(stock, index, hurried, at)
+  proof reaching.reaches_the_start(start, outlook_of(hurried, at))
+
+  var draws_to_spend = effort * slots_per_effort / hurried.slots.size
   loop {
-    invariant hurried.has_next_round(index) and reaches(start, outlook_of(hurried, index), 0)
+    invariant hurried.has_next_round(at) and reaches(start, outlook_of(hurried, at), 0)
     decreases target - longest
 
     draws_to_spend -= hurried.draws_left() + hurried.next_round_size()
     if draws_to_spend < 0 { return false }
 
-    tail = hurry(edit hurried, index, proof_only(start))
+    tail = hurry(edit hurried, at, proof_only(start))
     spec emptied = hurried
     hurried.refill()
-    proof outlook.refill_is_foreseen(emptied, hurried, index)
-    wait = stall(copy hurried, index, tail, proof_only(start))
+    proof outlook.refill_is_foreseen(emptied, hurried, at)
+    wait = stall(copy hurried, at, tail, proof_only(start))
     if wait >= target { return wait == target }
     if wait <= longest { return false }
     longest = wait

@@ -1,7 +1,10 @@
 // Piles have the same futures in any order, with or without those that are gone for good. The
 // search relies on that when it treats such states as one.
 
-import ../outlook { Pile, dealt, is_choice, is_over, ready, refilled }
+import ../outlook {
+  Pile, dealt, is_choice, is_over, outlook_of, pile_of, piles_of, ready, refilled,
+}
+import ../stock { Slot, Stock }
 
 pub spec fn is_live(pile: Pile) -> Bool { pile.left != 0 or pile.next_copies != 0 }
 
@@ -87,4 +90,43 @@ pub proof fn alike_to_the_live(a: [Pile], b: [Pile]) {
 
   prove live(a).sum(pile => pile.left) == a.sum(pile => pile.left)
   prove live(a).sum(pile => pile.next_copies) == a.sum(pile => pile.next_copies)
+}
+
+// `kept` is the stock's live slots, among which the watched one is at `at`.
+pub proof fn live_slots_are_alike(stock: Stock, index: Int, kept: Stock, at: Int) {
+  require stock.has_next_round(index), kept.clock == stock.clock
+  require kept.slots == stock.slots.filter(slot => slot.is_live())
+  require at == stock.slots[..index].count(slot => slot.is_live())
+  claim kept.has_next_round(at) and are_alike(outlook_of(stock, index), outlook_of(kept, at))
+
+  spec all = piles_of(stock.slots, stock.clock, index)
+  spec some_piles = piles_of(kept.slots, kept.clock, at)
+  live_piles_keep_their_order(stock.slots, stock.clock, index, at)
+  alike_to_the_live(all, some_piles)
+  alike_when_ready(all, some_piles)
+}
+
+proof fn live_piles_keep_their_order(slots: [Slot], clock: Int, index: Int, at: Int) {
+  require index >= 0
+  require if index < slots.size {
+    slots[index].is_live() and at == slots[..index].count(slot => slot.is_live())
+  } else {
+    at >= slots.count(slot => slot.is_live())
+  }
+
+  spec kept = slots.filter(slot => slot.is_live())
+  claim live(piles_of(slots, clock, index)) == piles_of(kept, clock, at)
+  claim if index < slots.size { 0 <= at < kept.size and kept[at] == slots[index] }
+
+  if slots.last() is some(last) {
+    spec front = slots[..slots.size - 1]
+    spec kept_front = front.filter(slot => slot.is_live())
+    spec pile = Pile { ..pile_of(last, clock), is_watched: index == front.size }
+    live_piles_keep_their_order(front, clock, index, at)
+    prove piles_of(slots, clock, index) == piles_of(front, clock, index) + [pile]
+    prove kept == if last.is_live() { kept_front + [last] } else { kept_front }
+    prove if last.is_live() {
+      piles_of(kept, clock, at) == piles_of(kept_front, clock, at) + [pile]
+    }
+  }
 }

@@ -123,7 +123,7 @@ proof fn swap_is_alike(stock: Stock, index: Int, swapped: Stock) {
 
 proof fn normal_is_alike(stock: Stock, kept: [Slot], unsorted: [Slot], normal: Stock) {
   require is_normal(stock)
-  require kept == stock.slots.filter(slot => slot.left > 0 or slot.next_rule.copies > 0)
+  require kept == stock.slots.filter(slot => slot.is_live())
   require unsorted.size == kept.size
   require every at, slot in kept {
     pile_of(unsorted[at], normal.clock) == pile_of(slot, stock.clock)
