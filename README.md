@@ -60,7 +60,7 @@ These are proved for bags of Int, with any number of items and any random number
 - So does a repeat within the cooldown that the item was dealt with, whatever was edited in between, even if the item sat out some rounds.
 - After any mix of calls, a cooldown counts from its item's latest draw that wasn't put back, and counts only such draws. Only an item that a refill leaves out, and whose cooldown has passed, is forgotten.
 - Putting back any number of a round's draws restores the copies left and every cooldown, whatever was edited in between. If they include the round's first draw, the refill stays: the round is whole again, and its items' cooldowns count from the same draws as before.
-- A draw asks the generator for one number below the count of copies that may be dealt, and each of those copies wins on just one value. So they're equally likely if the generator's numbers are.
+- Only a draw uses the generator that you gave. It asks for one number below the count of copies that may be dealt, and each of those copies wins on just one value. So they're equally likely if the generator's numbers are.
 - No item waits longer than `longest_wait` said, with any effort, and that's never more than `wait_limit`.
 - If `longest_wait` says that it's exact, some run of random numbers gives a wait just that long. That needn't be a run that your seed, or any seed, produces.
 - `peek` returns what that many draws would. It can't change the bag, since it only reads it.

@@ -74,6 +74,7 @@ BadEdit is Shown {
 // Makes an empty bag, which takes all of its random numbers from `rng`.
 pub fn Bag.new(take rng: Rng) -> Bag<T> {
   claim result.is_between_rounds() and every item: T { result.next_rule(item) is none }
+  claim identical(result.rng, old rng)
 
   Bag {
     labels: [],
@@ -94,6 +95,7 @@ pub fn Bag.set(edit self, take item: T, copies: Size = 1, cooldown: Size = 0) fa
 
   claim fails == (old item != old item or others + copies > 1 << 56)
   claim @has_same_round_as(old self) and @goes_on_from(old self, 0)
+  claim identical(@rng, old @rng)
   claim every other: T {
     other == old item or @next_rule(other) == (old self).next_rule(other)
   }
@@ -138,6 +140,7 @@ fn Bag.add_slot(edit self, take item: T) -> Size {
 // false if it wasn't going to be in the next round anyway.
 pub fn Bag.remove(edit self, item: T) -> ignorable Bool {
   claim @has_same_round_as(old self) and @goes_on_from(old self, 0)
+  claim identical(@rng, old @rng)
   claim every other: T {
     other == item or @next_rule(other) == (old self).next_rule(other)
   }
@@ -172,7 +175,7 @@ pub fn Bag.draw(edit self) -> Draw<T>? {
       and stock.is_draw(old @stock, deal, @stock)
       and identical(draw, @describe(deal))
   } else {
-    @stock == old @stock
+    @stock == old @stock and identical(@rng, old @rng)
   }
 
   // Each copy that may be dealt is equally likely, if the random numbers are.
@@ -337,7 +340,7 @@ pub fn Bag.wait_limit(self, item: T) -> Int? { waits.limit(@stock, try @index_in
 
 // The number of draws that are left in this round. It's 0 between rounds.
 pub fn Bag.draws_left(self) -> Int {
-  claim (result == 0) == @is_between_rounds()
+  claim result == @stock.total_left() and (result == 0) == @is_between_rounds()
 
   @stock.draws_left()
 }

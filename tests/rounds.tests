@@ -43,6 +43,18 @@ test "every order of a round is about equally likely" {
   expect seen.size == 12 and seen.all((_, count) => 880 <= count <= 1120)
 }
 
+test "each seed gives its own order, which an edit with no effect doesn't change" {
+  var orders = Set<List<Char>>()
+  for seed in 0..20 {
+    var bag = bag_of(seed, [('a', 20, 0), ('b', 20, 0), ('c', 1, 0)])
+    order = bag.peek(41).map(draw => draw.item)
+    bag.remove('c')
+    bag.set('c')
+    expect deal(edit bag, 41).map(draw => draw.item) == order
+    expect orders.add(order)
+  }
+}
+
 test "a round may be as large as a Size, and no larger" {
   var bag = bag_of(1, [('a', Size.largest(), 0)])
   expect bag.set('b') fails :round_too_large
