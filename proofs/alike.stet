@@ -102,7 +102,6 @@ pub proof fn live_slots_are_alike(stock: Stock, index: Int, kept: Stock, at: Int
   spec all = piles_of(stock.slots, stock.clock, index)
   spec some_piles = piles_of(kept.slots, kept.clock, at)
   live_piles_keep_their_order(stock.slots, stock.clock, index, at)
-  alike_to_the_live(all, some_piles)
   alike_when_ready(all, some_piles)
 }
 

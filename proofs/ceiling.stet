@@ -61,6 +61,8 @@ proof fn crowd_is_small(piles: [Pile], count: Int, floor: Int, most: Int) {
   } by {
     few_cool_at_once(later.piles, count)
     crowd_by_floor(piles, later.piles, floor)
+
+    // Fewer piles have fewer copies up to the floor.
     scaling_keeps_order(later.piles.count(pile => is_in_the_crowd(pile)), count, floor)
   }
 }
@@ -74,6 +76,8 @@ proof fn few_cool_at_once(piles: [Pile], count: Int) {
   claim piles.count(pile => is_in_the_crowd(pile)) <= count
 
   spec cooling = piles.filter(pile => is_in_the_crowd(pile))
+
+  // Each was dealt a different number of draws ago, and fewer than `count`.
   prove cooling.all_distinct(pile => pile.cooldown - pile.cooling)
   pigeonhole_in_range(cooling, pile => pile.cooldown - pile.cooling, 0, count)
 }
@@ -268,9 +272,9 @@ proof fn last_are_largest(numbers: [Size], sorted: [Size], count: Size) {
   claim covers_largest(numbers, count, sorted[from..].sum())
 
   spec floor: Size = if from > 0 { sorted[from - 1] } else { 0 }
-  permutation_sum(sorted, numbers, number => max(number - floor, 0))
-  sum_bounds(sorted[..from], number => max(number - floor, 0), 0, 0)
   excess_over_floor(sorted[from..], floor)
+
+  // Only the last numbers are above the floor.
   prove sorted.sum(number => max(number - floor, 0))
     == sorted[from..].sum(number => max(number - floor, 0))
   prove is_floor(numbers, count, sorted[from..].sum(), floor)

@@ -185,7 +185,6 @@ proof fn equal_slots_are_covered(graph: Graph, at: Int, choice: Int) {
 
   spec state = state_at(graph, at)
   spec piles = view(graph, at)
-  choice_is_allowed(state, choice, 0)
   alike.alike_after_a_draw(piles, piles, choice, choice - 1)
   prove every next in 0..graph.size {
     if leads_to(state, choice - 1, state_at(graph, next)) {
