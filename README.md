@@ -45,11 +45,13 @@ A draw has its `item`, its `round`, and `ends_round`. If every item left in the 
 
 A stated wait holds for any random numbers, from when you ask until the next edit or put-back. An item that isn't in the next round has none.
 
-`longest_wait` returns `draws`, which is never exceeded, and `is_exact`, which says that a wait of just that length can happen. The answer is usually exact for a handful of items, and for up to about a thousand whose cooldowns are short next to a round. For a bag that's larger, or has around ten items with long cooldowns, the search may give up, after at most about a quarter of a second and 150 MB. Pass a larger `effort` than the default of 1,000,000 to let it go further.
+`longest_wait` returns `draws`, which is never exceeded, and `is_exact`, which says that a wait of just that length can happen. The answer is usually exact for a handful of items, and for up to about a thousand whose cooldowns are short next to a round. For a bag that's larger, or has seven or more items with cooldowns near that number, the search may give up, after at most about a quarter of a second and 150 MB. `draws` may then be well above the real longest wait, such as 30 for 18. Pass a larger `effort` than the default of 1,000,000 to let it go further.
 
 ## Costs
 
-A draw or an edit takes time in proportion to the number of different items, however many copies they have. A draw takes about 6 µs with 1,000 items, and 90 µs with 10,000. The bag keeps the current round's draws, so that they can be put back.
+A draw or an edit takes time in proportion to the most different items that the bag has held at once, however many copies they have. A draw takes about 6 µs with 1,000 items, and 90 µs with 10,000. Filling a bag takes about 0.1 s for 10,000 items, and 4 s for 50,000.
+
+A removed item counts until it's forgotten, at the first refill after its cooldown has passed. A new item can then have its slot, but the bag never shrinks. The bag also keeps the current round's draws, so that they can be put back.
 
 ## What's proved
 
@@ -58,7 +60,7 @@ These are proved for bags of Int, with any number of items and any random number
 - Every completed round holds exactly the stated copies of each item, whatever is edited or put back along the way.
 - A cooldown is broken only when every item left in the round is cooling down, and then by as little as it can be. Over any run of draws and refills, a repeat reports exactly how early it is.
 - So does a repeat within the cooldown that the item was dealt with, whatever was edited in between, even if the item sat out some rounds.
-- After any mix of calls, a cooldown counts from its item's latest draw that wasn't put back, and counts only such draws. Only an item that a refill leaves out, and whose cooldown has passed, is forgotten.
+- After any mix of calls, a cooldown counts from its item's latest draw that wasn't put back, and counts only such draws. Only an item that a refill leaves out, and whose cooldown has passed, is forgotten. If it's added again, it starts out ready, even with a longer cooldown.
 - Putting back any number of a round's draws restores the copies left and every cooldown, whatever was edited in between. If they include the round's first draw, the refill stays: the round is whole again, and its items' cooldowns count from the same draws as before.
 - Only a draw uses the generator that you gave. It asks for one number below the count of copies that may be dealt, and each of those copies wins on just one value. So they're equally likely if the generator's numbers are.
 - No item waits longer than `longest_wait` said, with any effort, and that's never more than `wait_limit`.
@@ -71,7 +73,8 @@ The proofs take the claims of Stet's own libraries as given, such as those on so
 
 ## What's only tested
 
-- That `longest_wait` finds the exact wait, and doesn't just give a safe limit. It's compared with a plain model that follows every future of a bag of up to four items, and with larger cases that were worked out by hand.
+- That `longest_wait` finds the exact wait, and doesn't just give a safe limit. It's compared with a plain model that follows every future of a bag of up to four items, and with larger cases that were worked out by hand. Items that are gone make no difference to it.
+- That `wait_limit` is no higher than the copies call for.
 - That draws from the real generator come out at about the right odds, with and without cooldowns.
 - Items of other types, such as Chars and records that hold floats. The demo's proof also covers the calls that it makes on a bag of Text.
 - Which value is dealt when `set` is given one that's equal to an earlier one, but not the same.
