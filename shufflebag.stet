@@ -75,6 +75,7 @@ BadEdit is Shown {
 pub fn Bag.new(take rng: Rng) -> Bag<T> {
   claim result.is_between_rounds() and every item: T { result.next_rule(item) is none }
   claim identical(result.rng, old rng)
+  claim not result.is_planning() and not result.will_plan()
 
   Bag {
     labels: [],
@@ -95,7 +96,7 @@ pub fn Bag.set(edit self, take item: T, copies: Size = 1, cooldown: Size = 0) fa
 
   claim fails == (old item != old item or others + copies > 1 << 56)
   claim @has_same_round_as(old self) and @goes_on_from(old self, 0)
-  claim identical(@rng, old @rng)
+  claim identical(@rng, old @rng) and @will_plan() == (old self).will_plan()
   claim every other: T {
     other == old item or @next_rule(other) == (old self).next_rule(other)
   }
@@ -140,7 +141,7 @@ fn Bag.add_slot(edit self, take item: T) -> Size {
 // false if it wasn't going to be in the next round anyway.
 pub fn Bag.remove(edit self, item: T) -> ignorable Bool {
   claim @has_same_round_as(old self) and @goes_on_from(old self, 0)
-  claim identical(@rng, old @rng)
+  claim identical(@rng, old @rng) and @will_plan() == (old self).will_plan()
   claim every other: T {
     other == item or @next_rule(other) == (old self).next_rule(other)
   }
@@ -152,6 +153,22 @@ pub fn Bag.remove(edit self, item: T) -> ignorable Bool {
   @stock.set_next_rule(index, Rule { copies: 0, cooldown: 0 })
   copies > 0
 }
+
+// Turns planning on or off, from the next round on. A round that plans looks ahead to its end, so
+// as to keep the cooldowns that it can. It's off in a new bag.
+pub fn Bag.set_planning(edit self, is_on: Bool) {
+  claim @has_same_round_as(old self) and @goes_on_from(old self, 0)
+  claim identical(@rng, old @rng) and @will_plan() == is_on
+  claim every item: T { @next_rule(item) == (old self).next_rule(item) }
+
+  @stock.set_next_planning(is_on)
+}
+
+// Whether the latest round to begin plans ahead.
+pub fn Bag.is_planning(self) -> Bool { @stock.planning.this_round }
+
+// Whether the next round will plan ahead.
+pub fn Bag.will_plan(self) -> Bool { @stock.planning.next_round }
 
 // The items that the next round will hold.
 pub fn Bag.items(self) -> List<T> {
@@ -220,6 +237,14 @@ pub fn Bag.draw(edit self) -> Draw<T>? {
         }
   }
 
+  claim @will_plan() == (old self).will_plan()
+  claim @is_planning()
+    == if result is not none and (old self).is_between_rounds() {
+      (old self).will_plan()
+    } else {
+      (old self).is_planning()
+    }
+
   spec earlier = @upcoming_history()
   begins_round = @stock.draws_left() == 0
   deal = try @stock.draw(edit @rng)
@@ -248,7 +273,7 @@ fn replace_labels<T: Owned + Copy + Equal>(edit labels: List<T>, take replacemen
 // draw, as far as the start of the latest round, and then returns none.
 pub fn Bag.put_back(edit self) -> ignorable Draw<T>? {
   claim (result is none) == (old @dealt).is_empty()
-  claim identical(@rng, old @rng)
+  claim identical(@rng, old @rng) and @stock.planning == old @stock.planning
   claim every item: T {
     @rule(item) == (old self).rule(item)
       and @next_rule(item) == (old self).next_rule(item)
@@ -381,6 +406,7 @@ internal spec fn Bag.has_same_round_as(self, other: Bag<T>) -> Bool {
     and @history == other.history
     and @stock.clock == other.stock.clock
     and @stock.round == other.stock.round
+    and @is_planning() == other.is_planning()
     and every item: T {
       @rule(item) == other.rule(item)
         and @copies_left(item) == other.copies_left(item)
@@ -395,6 +421,7 @@ internal spec fn Bag.goes_on_from(self, earlier: Bag<T>, more: Int) -> Bool {
     and earlier.dealt.is_prefix_of(@dealt)
     and earlier.history.is_prefix_of(@history)
     and @stock.round == earlier.stock.round
+    and @is_planning() == earlier.is_planning()
     and @labels.size >= earlier.labels.size
     and (every index, slot in earlier.stock.slots {
       @stock.slots[index].rule == slot.rule

@@ -11,9 +11,17 @@ pub data Rule { copies: Size, cooldown: Size }
 // the stock's clock at the item's latest draw.
 pub data Slot { rule: Rule, next_rule: Rule, left: Size, dealt_at: Int? }
 
+// Whether the latest round plans ahead, and whether the next one will.
+pub data Planning { this_round: Bool = false, next_round: Bool = false }
+
 // `clock` counts draws, and `round` is 0 until the first one. A refill waits for the draw that
 // needs it, so that an edit made after a round's last draw is still in time for the next round.
-pub type Stock { pub readonly slots: List<Slot>, pub readonly clock: Int, pub readonly round: Int }
+pub type Stock {
+  pub readonly slots: List<Slot>,
+  pub readonly clock: Int,
+  pub readonly round: Int,
+  pub readonly planning: Planning,
+}
   claim are_sound(@slots, @clock)
 
 // One draw. `early_by` is how many draws of the item's cooldown were still to pass, and
@@ -46,10 +54,14 @@ internal fn Slot.copies_cooling_for(self, draws: Size, clock: Int) -> Size {
   if @cooling(clock) == draws { @left } else { 0 }
 }
 
-internal fn Stock.new(take slots: List<Slot> = [], clock: Int = 0) -> Stock {
+internal fn Stock.new(
+  take slots: List<Slot> = [],
+  clock: Int = 0,
+  planning: Planning = Planning {},
+) -> Stock {
   proved require are_sound(slots, clock)
 
-  Stock { slots, clock, round: 0 }
+  Stock { slots, clock, round: 0, planning }
 }
 
 internal fn Stock.into_slots(take self) -> List<Slot> { take @slots }
@@ -73,6 +85,8 @@ internal fn Stock.set_next_rule(edit self, index: Size, rule: Rule) {
 
   slot.next_rule = Rule { ..rule, cooldown }
 }
+
+internal fn Stock.set_next_planning(edit self, is_on: Bool) { @planning.next_round = is_on }
 
 internal fn Stock.draws_left(self) -> Int {
   claim result == @total_left() and 0 <= result <= Size.largest()
@@ -153,6 +167,7 @@ internal fn Stock.refill(edit self) {
   claim @slots.size == old @slots.size and @clock == old @clock and @round == old @round + 1
   claim every index, slot in old @slots { @slots[index] == slot.refilled(@clock) }
   claim @total_next() == (old self).total_next() and @total_left() == @total_next()
+  claim @planning == (old @planning).refilled()
 
   for edit slot in @slots {
     slot.rule = slot.next_rule
@@ -162,6 +177,7 @@ internal fn Stock.refill(edit self) {
     if slot.left == 0 and slot.cooling(@clock) == 0 { slot.dealt_at = none }
   }
 
+  @planning.this_round = @planning.next_round
   @round += 1
 }
 
@@ -305,6 +321,12 @@ pub spec fn Slot.refilled(self, clock: Int) -> Slot {
   }
 }
 
+pub spec fn Planning.refilled(self) -> Planning { Planning { ..self, this_round: @next_round } }
+
+pub spec fn Stock.upcoming_planning(self) -> Planning {
+  if @is_between_rounds() { @planning.refilled() } else { @planning }
+}
+
 // A slot as the next draw will find it, after the refill if one is due.
 pub spec fn Stock.upcoming(self, slot: Slot) -> Slot {
   if @is_between_rounds() { slot.refilled(@clock) } else { slot }
@@ -315,6 +337,7 @@ pub spec fn is_draw(before: Stock, deal: Deal, after: Stock) -> Bool {
     and deal.index < before.slots.size
     and after.clock == before.clock + 1
     and after.round == before.round + Int(before.is_between_rounds())
+    and after.planning == before.upcoming_planning()
     and deal.round == after.round
     and deal.ends_round == after.is_between_rounds()
     and every index, earlier in before.slots {
@@ -337,6 +360,7 @@ pub spec fn is_deal(before: Stock, index: Int, after: Stock) -> Bool {
   0 <= index < before.slots.size
     and before.slots[index].left > 0
     and after.clock == before.clock + 1
+    and after.planning == before.planning
     and after.slots == before.slots.with_item_at(index, Slot {
       ..before.slots[index],
       left: before.slots[index].left - 1,

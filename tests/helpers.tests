@@ -16,3 +16,6 @@ pub fn deal(edit bag: Bag<Char>, count: Size) -> List<Draw<Char>> {
 
 // The items that were drawn, in alphabetical order.
 pub fn letters(draws: [Draw<Char>]) -> Text { draws.map(draw => "{draw.item}").sorted().join("") }
+
+// The items that were drawn, in the order that they came.
+pub fn order_of(draws: [Draw<Char>]) -> Text { draws.map(draw => "{draw.item}").join("") }
