@@ -7,9 +7,11 @@ import random { Rng }
 import ./history { History }
 import ./odds
 import ./outlook { Pile, can_wait, outlook_of }
+import ./plan
 import ./stock { Deal, Stock }
 import ./waits
 
+pub type Forecast = plan.Forecast
 pub type Rule = stock.Rule
 pub type Wait = waits.Wait
 
@@ -169,6 +171,11 @@ pub fn Bag.is_planning(self) -> Bool { @stock.planning.this_round }
 
 // Whether the next round will plan ahead.
 pub fn Bag.will_plan(self) -> Bool { @stock.planning.next_round }
+
+// Whether the rest of the round can be dealt without breaking a cooldown. Between rounds it's about
+// the next one, as the edits stand. Returns none if that round doesn't plan, or would be empty.
+// With 12 draws or fewer left, it's never unknown.
+pub fn Bag.forecast(self) -> Forecast? { @stock.forecast() }
 
 // The items that the next round will hold.
 pub fn Bag.items(self) -> List<T> {

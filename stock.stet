@@ -2,6 +2,7 @@
 
 import random { Rng }
 import ./odds { is_fair, is_lottery, may_deal, tickets_before, tickets_of }
+import ./plan { Forecast, Need }
 
 // How many times an item is dealt in each round, and how many other draws should pass before it
 // returns.
@@ -120,6 +121,22 @@ internal fn Stock.deadline(self, index: Size) -> Int {
   claim result == @to_deadline(index)
 
   @others_left(index) + if @slots[index].left > 0 { 0 } else { @others_next_round(index) }
+}
+
+// The forecast for the round that the next draw belongs to.
+internal fn Stock.forecast(self) -> Forecast? {
+  var ahead = copy self
+  ahead.refill_if_empty()
+  if ahead.draws_left() == 0 or not ahead.planning.this_round { return none }
+  plan.forecast(ahead.needs())
+}
+
+fn Stock.needs(self) -> List<Need> {
+  @slots.map(slot => Need {
+    left: slot.left,
+    cooldown: slot.rule.cooldown,
+    cooling: slot.cooling(@clock),
+  })
 }
 
 // Deals one copy, after a refill if the round is over. Returns none if there's nothing to refill

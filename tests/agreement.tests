@@ -8,7 +8,7 @@ type Pick = Int where 0 <= it < 4
 type Copies = Int where 0 <= it <= 3
 type Cooldown = Int where 0 <= it <= 6
 type Count = Int where 1 <= it <= 7
-type Step = set(Pick, Copies, Cooldown) | remove(Pick) | draw(Count) | put_back(Count)
+type Step = set(Pick, Copies, Cooldown) | remove(Pick) | draw(Count) | put_back(Count) | plan(Bool)
 
 fn draw_from_both(edit bag: Bag<Char>, edit model: Model) -> Draw<Char>? {
   model.refill_if_empty()
@@ -25,6 +25,8 @@ fn draw_from_both(edit bag: Bag<Char>, edit model: Model) -> Draw<Char>? {
 
 fn expect_same_state(bag: Bag<Char>, model: Model) {
   expect bag.draws_left() == model.left.size
+  expect bag.is_planning() == model.plans and bag.will_plan() == model.will_plan
+  expect bag.forecast() == model.forecast()
   for item in items {
     expect bag.copies_left(item) == model.left.count(each => each == item)
     expect bag.rule(item) == as_rule(model.entries.get(item))
@@ -56,6 +58,10 @@ fn step_both(edit bag: Bag<Char>, edit model: Model, step: Step) {
       }
     }
     :put_back(count) => for _ in 0..count { expect bag.put_back()?.item == model.put_back() }
+    :plan(is_on) => {
+      bag.set_planning(is_on)
+      model.will_plan = is_on
+    }
   }
 }
 

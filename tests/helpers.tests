@@ -8,6 +8,12 @@ pub fn bag_of(seed: Int, entries: [(Char, Int, Int)]) -> Bag<Char> {
   bag
 }
 
+pub fn planning_bag_of(seed: Int, entries: [(Char, Int, Int)]) -> Bag<Char> {
+  var bag = bag_of(seed, entries)
+  bag.set_planning(true)
+  bag
+}
+
 pub fn deal(edit bag: Bag<Char>, count: Size) -> List<Draw<Char>> {
   var draws = List<Draw<Char>>()
   for _ in 0..count { draws.push(bag.draw() else panic("the bag has items")) }

@@ -1,6 +1,8 @@
 // A slow, plain bag that's written from the spec. It keeps every draw, and uses no random numbers:
 // it lists the draws that may come next, and is told which one did.
 
+import shufflebag { Forecast }
+
 pub data Entry { copies: Int, cooldown: Int }
 
 pub data Model {
@@ -9,6 +11,8 @@ pub data Model {
   left: List<Char> = [],
   history: List<Char?> = [],  // The draws of an item that was forgotten become none.
   round: Int = 0,
+  plans: Bool = false,
+  will_plan: Bool = false,
 }
 
 pub fn Model.set(edit self, item: Char, copies: Int, cooldown: Int) {
@@ -22,6 +26,7 @@ pub fn Model.remove(edit self, item: Char) { @set(item, 0, 0) }
 pub fn Model.refill_if_empty(edit self) {
   if not @left.is_empty() or @next_entries.all((_, entry) => entry.copies == 0) { return }
   @entries = @next_entries
+  @plans = @will_plan
   for item, entry in @entries {
     @left.grow_by(entry.copies, item)
     if entry.copies == 0 and @early_by(item) == 0 {
@@ -35,6 +40,26 @@ pub fn Model.refill_if_empty(edit self) {
 pub fn Model.early_by(self, item: Char) -> Int {
   between = @history.reversed().find(item) else return 0
   max(@entries[item].cooldown - between, 0)
+}
+
+// Tries every order of the copies that are left.
+pub fn Model.has_clean_finish(self) -> Bool {
+  @left.is_empty() or @entries.any((item, _) => @begins_clean_finish(item))
+}
+
+fn Model.begins_clean_finish(self, item: Char) -> Bool {
+  if not @left.has(item) or @early_by(item) > 0 { return false }
+  var after = self
+  after.deal(item)
+  after.has_clean_finish()
+}
+
+// This is the forecast of a bag that never gives up.
+pub fn Model.forecast(self) -> Forecast? {
+  var model = self
+  model.refill_if_empty()
+  if model.left.is_empty() or not model.plans { return none }
+  if model.has_clean_finish() { :clear } else { :blocked }
 }
 
 pub fn Model.may_deal(self, item: Char) -> Bool {

@@ -1,0 +1,71 @@
+// Looks ahead to the end of a round, for a clean finish: an order for all the copies that are left
+// that breaks no cooldown. Nothing is kept from one look to the next, so there's no plan that an
+// edit or a put-back could leave out of date.
+
+// With this many draws left or fewer, every order is tried.
+pub const max_searched_draws = 12
+
+// What a round that plans has ahead of it.
+pub type Forecast =
+  | clear    // There's a clean finish, and the bag will deal one.
+  | blocked  // There's no clean finish.
+  | unknown  // The bag gave up looking.
+
+// What an item asks of the rest of the round. `cooling` is how many draws it has yet to cool.
+pub data Need { left: Size, cooldown: Size, cooling: Size }
+
+// The fewest draws that can follow the item's next copy, up to and including its last.
+fn Need.span(self) -> i128 { i128(@left - 1) * (@cooldown + 1) }
+
+internal fn forecast(needs: [Need]) -> Forecast {
+  draws = needs.sum(need => need.left)
+  if is_hopeless(needs, draws) { return :blocked }
+  if draws > max_searched_draws { return :unknown }
+  if search(needs, draws) { :clear } else { :blocked }
+}
+
+// A quick test that rules out a clean finish: nothing is ready, or some item's copies don't fit.
+fn is_hopeless(needs: [Need], draws: Size) -> Bool {
+  draws > 0
+    and (needs.all(need => need.left == 0 or need.cooling > 0)
+      or needs.any(need => need.left > 0 and need.cooling + need.span() >= draws))
+}
+
+// Whether there's a clean finish. It follows all of the orders together, a draw at a time, so that
+// those which reach the same state are only followed once.
+fn search(needs: [Need], draws: Size) -> Bool {
+  var states = Set<List<Need>>()
+  states.add(tidied(needs))
+  for done in 0..draws {
+    var next = Set<List<Need>>()
+    for state in states {
+      if is_hopeless(state, draws - done) { continue }
+      for at, need in state {
+        if need.left > 0 and need.cooling == 0 { next.add(tidied(after_dealing(state, at))) }
+      }
+    }
+
+    states = next
+  }
+
+  not states.is_empty()
+}
+
+internal fn after_dealing(needs: [Need], index: Size) -> List<Need> {
+  proved require index < needs.size and needs[index].left > 0
+
+  var after = needs.map(need => Need { ..need, cooling: max(need.cooling - 1, 0) })
+  after[index].left -= 1
+  after[index].cooling = needs[index].cooldown
+  after
+}
+
+// Drops whatever makes no difference to the round: items that are used up, the cooldown that
+// follows a last copy, and the items' order.
+fn tidied(needs: [Need]) -> List<Need> {
+  var tidy = needs
+    .filter(need => need.left > 0)
+    .map(need => if need.left == 1 { Need { ..need, cooldown: 0 } } else { need })
+  tidy.sort_by(need => (need.span(), need.left, -need.cooling))
+  tidy
+}

@@ -1,0 +1,50 @@
+import ./helpers { bag_of, deal, planning_bag_of }
+
+test "there's no forecast for a round that doesn't plan, or would be empty" {
+  expect bag_of(1, [('a', 1, 0)]).forecast() is none
+  var bag = planning_bag_of(1, [])
+  expect bag.forecast() is none
+  bag.set('a')
+  _ = bag.draw()
+  bag.remove('a')
+  expect bag.forecast() is none
+}
+
+test "between rounds, the forecast follows the edits" {
+  var bag = planning_bag_of(1, [('a', 3, 1), ('b', 1, 0)])
+  expect bag.forecast() == :blocked
+  bag.set('c')
+  expect bag.forecast() == :clear
+  bag.set_planning(false)
+  expect bag.forecast() is none
+}
+
+test "the forecast counts a cooldown from the round before, and looks no further than its own" {
+  var bag = planning_bag_of(1, [('a', 1, 5)])
+  expect bag.forecast() == :clear
+  _ = bag.draw()
+  expect bag.forecast() == :blocked
+}
+
+test "a round is blocked if its items fit one by one, but not together" {
+  expect planning_bag_of(1, [('a', 3, 4), ('b', 3, 4), ('c', 3, 4), ('d', 3, 4)]).forecast()
+    == :blocked
+  expect planning_bag_of(1, [('a', 3, 3), ('b', 3, 3), ('c', 3, 3), ('d', 3, 3)]).forecast()
+    == :clear
+}
+
+test "a round of any size is blocked if an item's copies don't fit" {
+  half = Size.largest() / 2
+  expect planning_bag_of(1, [('a', half + 1, 1), ('b', half - 1, 0)]).forecast() == :blocked
+  expect planning_bag_of(1, [('a', half, Size.largest()), ('b', half, 0)]).forecast() == :blocked
+  expect planning_bag_of(1, [('a', half, 1), ('b', half, 1)]).forecast() == :unknown
+}
+
+test "asking for a forecast never changes what is dealt" (seed: Int) {
+  entries = [('a', 3, 1), ('b', 2, 2), ('c', 1, 3)]
+  var asked = planning_bag_of(seed, entries), twin = planning_bag_of(seed, entries)
+  for _ in 0..30 {
+    expect asked.forecast() is not none
+    expect deal(edit asked, 1) == deal(edit twin, 1)
+  }
+}
