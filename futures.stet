@@ -23,7 +23,7 @@ internal fn longest_wait(stock: Stock, index: Size, effort: Size) -> Int? {
 
   var slots = copy stock.slots
   slots.swap(0, index)
-  start = Stock.new(slots, stock.clock)
+  start = Stock.new(slots, stock.clock, stock.planning)
   proof swap_is_alike(stock, index, start)
   graph = try explore(start, effort)
   runs = longest_runs(graph)
@@ -72,6 +72,7 @@ fn explore(take start: Stock, effort: Size) -> Graph? {
 
       spent += state.slots.size
       if spent > effort { return none }
+      if not state.plan_allows(choice) { continue }
       add_step(edit graph, at, choice, after_dealing(state, choice))
     }
 
@@ -137,6 +138,7 @@ fn normalized(take stock: Stock) -> Stock {
   prove not stock.is_between_rounds() and stock.to_deadline(0) == given.to_deadline(0)
   spec ready_stock = stock
   clock = stock.clock
+  planning = stock.planning
   var slots = stock.into_slots()
   slots.retain(slot => slot.is_live())
   spec kept = slots
@@ -154,7 +156,7 @@ fn normalized(take stock: Stock) -> Stock {
   spec unsorted = slots
   slots[1..].sort_by(sort_key)
   prove slots[0] == unsorted[0] and is_permutation(slots, unsorted)
-  normal = Stock.new(slots, normal_clock)
+  normal = Stock.new(slots, normal_clock, planning)
   proof normal_is_alike(ready_stock, kept, unsorted, normal)
   normal
 }

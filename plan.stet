@@ -24,6 +24,13 @@ internal fn forecast(needs: [Need]) -> Forecast {
   if search(needs, draws) { :clear } else { :blocked }
 }
 
+// Whether the slot may be dealt: it leaves the forecast clear, or that isn't clear anyway.
+internal fn allows(needs: [Need], index: Size) -> Bool {
+  proved require index < needs.size and needs[index].left > 0
+
+  forecast(after_dealing(needs, index)) == :clear or forecast(needs) != :clear
+}
+
 // A quick test that rules out a clean finish: nothing is ready, or some item's copies don't fit.
 fn is_hopeless(needs: [Need], draws: Size) -> Bool {
   draws > 0
@@ -51,7 +58,7 @@ fn search(needs: [Need], draws: Size) -> Bool {
   not states.is_empty()
 }
 
-internal fn after_dealing(needs: [Need], index: Size) -> List<Need> {
+fn after_dealing(needs: [Need], index: Size) -> List<Need> {
   proved require index < needs.size and needs[index].left > 0
 
   var after = needs.map(need => Need { ..need, cooling: max(need.cooling - 1, 0) })

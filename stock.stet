@@ -156,7 +156,7 @@ internal fn Stock.draw(edit self, edit rng: Rng) -> Deal? {
 
   prove @slots == (old self).upcoming_slots()
   early_by = @least_cooling()
-  index = @pick(early_by, edit rng)
+  index = @choose(early_by, edit rng)
   dealt_before = @slots[index].dealt_at
   @deal(index)
   Deal { index, round: @round, ends_round: @draws_left() == 0, early_by, dealt_before }
@@ -217,7 +217,7 @@ fn Stock.least_cooling(self) -> Size {
   least
 }
 
-// The slots that this round's next draw could come from.
+// The slots that this round's next draw could come from, unless planning rules them out.
 internal fn Stock.choices(self) -> List<Size> {
   claim every choice in result { choice < @slots.size and @slots[choice].left > 0 }
   claim every index, slot in @slots { result.has(index) == may_deal(@slots, @clock, slot) }
@@ -235,6 +235,31 @@ internal fn Stock.choices(self) -> List<Size> {
   }
 
   choices
+}
+
+// Whether planning lets the next draw come from this slot, which is one of the `choices`.
+internal fn Stock.plan_allows(self, index: Size) -> Bool {
+  proved require index < @slots.size and @slots[index].left > 0
+
+  not @planning.this_round or plan.allows(@needs(), index)
+}
+
+// The `choices` that planning allows.
+internal fn Stock.safe_choices(self) -> List<Size> {
+  @choices().filter(choice => @plan_allows(choice))
+}
+
+// Picks the slot to deal, from those that have `cooling` draws left to cool.
+fn Stock.choose(self, cooling: Size, edit rng: Rng) -> Size {
+  if not @planning.this_round { return @pick(cooling, edit rng) }
+  @with_only(@safe_choices()).pick(cooling, edit rng)
+}
+
+// A stock in which only these slots have their copies.
+fn Stock.with_only(self, indexes: [Size]) -> Stock {
+  var slots = @slots.map(slot => Slot { ..slot, left: 0 })
+  for index in indexes { slots[index] = @slots[index] }
+  Stock.new(slots, @clock)
 }
 
 // Picks one of the copies that have `cooling` draws left to cool, each equally likely.

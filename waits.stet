@@ -119,7 +119,8 @@ fn is_reached(stock: Stock, index: Size, target: Int, effort: Size) -> Bool {
   spec start = outlook_of(stock, index)
 
   // Items that are gone would use up the effort, and make no difference.
-  var hurried = Stock.new(stock.slots.filter(slot => slot.is_live()), stock.clock), longest = -1
+  var hurried = Stock.new(stock.slots.filter(slot => slot.is_live()), stock.clock, stock.planning)
+  var longest = -1
   at = stock.slots[..index].count(slot => slot.is_live())
   proof alike.live_slots_are_alike(stock, index, hurried, at)
   proof reaching.reaches_the_start(start, outlook_of(hurried, at))
@@ -157,7 +158,8 @@ fn hurry(edit stock: Stock, index: Size, start: ProofOnly<List<Pile>>) -> Int {
     invariant 0 <= waited <= done and reaches(start, outlook_of(stock, index), waited)
 
     choices = stock.choices()
-    next = if choices.has(index) { index } else { most_pressing(stock, choices) else never }
+    var next = if choices.has(index) { index } else { most_pressing(stock, choices) else never }
+    if not stock.plan_allows(next) { next = most_pressing(stock, stock.safe_choices()) else never }
     spec before = stock
     stock.deal(next)
     proof reaching.deal_reaches(start, before, next, stock, index, waited)
@@ -177,6 +179,7 @@ fn stall(take stock: Stock, index: Size, tail: Int, start: ProofOnly<List<Pile>>
     invariant waited == tail + done and reaches(start, outlook_of(stock, index), waited)
 
     next = most_pressing(stock, stock.choices().filter(choice => choice != index)) else break
+    if not stock.plan_allows(next) { break }
     spec before = stock
     stock.deal(next)
     proof reaching.deal_reaches(start, before, next, stock, index, waited)

@@ -124,6 +124,7 @@ test "the stated wait is exact for every small bag" {
   step_both(edit bag, edit model, :set(0, each(1..=3), each(0..=3)))
   step_both(edit bag, edit model, :set(1, each(0..=3), each(0, 1, 3)))
   step_both(edit bag, edit model, :set(2, each(0..=2), each(0, 2)))
+  step_both(edit bag, edit model, :plan(each(false, true)))
   expect_true_wait(bag, model, 'a')
 }
 

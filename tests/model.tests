@@ -63,6 +63,8 @@ pub fn Model.forecast(self) -> Forecast? {
 }
 
 pub fn Model.may_deal(self, item: Char) -> Bool {
+  if @plans and @begins_clean_finish(item) { return true }
+  if @plans and @has_clean_finish() { return false }
   @left.has(item) and @left.all(other => @early_by(other) >= @early_by(item))
 }
 
