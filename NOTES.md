@@ -17,6 +17,7 @@ None.
 - A round begins at its first draw. So an edit made after one round's last draw is in time for the next.
 - Unless the forecast is clear, each draw is equally likely to be any copy that's left of an item that's ready. If none is ready, it's a copy of an item that's closest to ready.
 - While the forecast is clear, the bag deals only a ready copy that leaves a clean finish. With 12 draws or fewer left, each such copy is equally likely, and the forecast is never unknown.
+- With more left, the bag vouches for a copy if always dealing the most urgent ready item would finish cleanly after it. It makes the usual draw, and if it can't vouch for that, draws again among the most urgent. With more than 10,000 left, it doesn't look for a finish.
 - A planning bag looks again before each draw, and no further than the round's end.
 - A changed cooldown counts from the item's latest draw, even if that was in the round before.
 - A removed item, or one set to 0 copies, is forgotten at the first refill at which its cooldown has run out. Leaving it out never shortens that cooldown: it keeps the longest of this round's, the next round's and any that's passed with the 0 copies. If it's added after that, it starts out ready, whatever its new cooldown is, and the draw doesn't say so.

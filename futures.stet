@@ -15,7 +15,8 @@ import ./stock { Slot, Stock, are_sound }
 // Every state's clock is set to this, which leaves room before it for the longest cooldown.
 const normal_clock = Size.largest()
 
-// Returns none if the search would look at more than `effort` slots.
+// Returns none if the search would take more than `effort`, which counts the slots that it looks at
+// and the work of planning.
 internal fn longest_wait(stock: Stock, index: Size, effort: Size) -> Int? {
   proved require stock.has_next_round(index)
   claim if result is some(draws) { not can_wait(outlook_of(stock, index), draws + 1) }
@@ -47,6 +48,7 @@ fn explore(take start: Stock, effort: Size) -> Graph? {
 
   var graph = Graph(), spent = 0, at = 0
   graph[normalized(start)] = []
+  planning_cost = graph.key_at(0).planning_cost()
   spec first = state_at(graph, 0)
   while at < graph.size {
     invariant 0 <= spent <= effort and 0 <= at <= graph.size and 0 < graph.size <= spent + 1
@@ -70,7 +72,7 @@ fn explore(take start: Stock, effort: Size) -> Graph? {
         continue
       }
 
-      spent += state.slots.size
+      spent += state.slots.size + planning_cost
       if spent > effort { return none }
       if not state.plan_allows(choice) { continue }
       add_step(edit graph, at, choice, after_dealing(state, choice))

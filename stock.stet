@@ -244,14 +244,30 @@ internal fn Stock.plan_allows(self, index: Size) -> Bool {
   not @planning.this_round or plan.allows(@needs(), index)
 }
 
-// The `choices` that planning allows.
+// The `choices` that planning allows. A large round has to be clear, and since trying each would be
+// slow, it gets just the most urgent, which need no trying.
 internal fn Stock.safe_choices(self) -> List<Size> {
+  if @draws_left() > plan.max_searched_draws { return plan.most_urgent(@needs()) }
   @choices().filter(choice => @plan_allows(choice))
+}
+
+// About the most effort that `plan_allows` takes, in this round or a later one.
+internal fn Stock.planning_cost(self) -> Size {
+  now = if @planning.this_round { @draws_left() } else { 0 }
+  later = if @planning.next_round { @next_round_size() } else { 0 }
+  plan.cost(@slots.size, max(now, later))
 }
 
 // Picks the slot to deal, from those that have `cooling` draws left to cool.
 fn Stock.choose(self, cooling: Size, edit rng: Rng) -> Size {
   if not @planning.this_round { return @pick(cooling, edit rng) }
+
+  // A large round first tries the usual draw, which is nearly always allowed.
+  if @draws_left() > plan.max_searched_draws {
+    usual = @pick(cooling, edit rng)
+    if @plan_allows(usual) { return usual }
+  }
+
   @with_only(@safe_choices()).pick(cooling, edit rng)
 }
 

@@ -125,7 +125,8 @@ fn is_reached(stock: Stock, index: Size, target: Int, effort: Size) -> Bool {
   proof alike.live_slots_are_alike(stock, index, hurried, at)
   proof reaching.reaches_the_start(start, outlook_of(hurried, at))
 
-  var draws_to_spend = effort * slots_per_effort / hurried.slots.size
+  slots_per_draw = hurried.slots.size + hurried.planning_cost() * slots_per_effort
+  var draws_to_spend = effort * slots_per_effort / slots_per_draw
   loop {
     invariant hurried.has_next_round(at) and reaches(start, outlook_of(hurried, at), 0)
     decreases target - longest

@@ -65,6 +65,10 @@ pub fn Model.forecast(self) -> Forecast? {
 pub fn Model.may_deal(self, item: Char) -> Bool {
   if @plans and @begins_clean_finish(item) { return true }
   if @plans and @has_clean_finish() { return false }
+  @is_closest_to_ready(item)
+}
+
+pub fn Model.is_closest_to_ready(self, item: Char) -> Bool {
   @left.has(item) and @left.all(other => @early_by(other) >= @early_by(item))
 }
 
