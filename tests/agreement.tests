@@ -157,3 +157,37 @@ test "the stated wait holds when every item is edited" (rules: FourRules, next_r
   set_time_limit(120s)
   expect_true_wait_across_edit(rules, next_rules)
 }
+
+test "the stated wait is exact whichever rounds plan" (
+  seed: Int,
+  rules: FourRules,
+  next_rules: FourRules,
+  plans: Bool,
+  count: Count,
+) {
+  set_time_limit(120s)
+  var bag = bag_of(seed, []), model = Model {}
+  steps = sets_of(rules) + [:plan(plans), :draw(count)] + sets_of(next_rules)
+  for step in steps { step_both(edit bag, edit model, step) }
+
+  // The other tests have the bag in which neither round plans.
+  step_both(edit bag, edit model, :plan(if plans { each(false, true) } else { true }))
+  expect_true_wait(bag, model, 'a')
+}
+
+test "a full bag that plans agrees with the plain model" (
+  seed: Int,
+  rules: FourRules,
+  steps: List<Step>,
+) {
+  set_time_limit(120s)
+  var bag = bag_of(seed, []), model = Model {}
+  for step in sets_of(rules) + [:plan(true)] + steps {
+    step_both(edit bag, edit model, step)
+    expect_same_state(bag, model)
+  }
+}
+
+fn sets_of(rules: FourRules) -> List<Step> {
+  List.filled_by(4, pick => Step.set(pick, rules[pick].0, rules[pick].1))
+}

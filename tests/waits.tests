@@ -1,5 +1,5 @@
 import random
-import shufflebag { Bag, Wait }
+import shufflebag { Bag, Wait, default_effort }
 import sim
 import ./helpers { bag_of, deal }
 
@@ -163,4 +163,42 @@ test "items that are gone make no difference to a stated wait" (
   set_crowd(edit fresh, size, rules)
   item = Sim.below(size)
   expect used.longest_wait(item, effort) == fresh.longest_wait(item, effort)
+}
+
+type UpToTwelve = Int where 0 <= it <= 12
+type SmallRules = [(UpToTwelve, UpToTwelve); 4]
+
+// Sets four items, with as many of these copies as fit in a round of 12.
+fn set_small(edit bag: Bag<Int>, rules: SmallRules, plans: Bool) {
+  var room = 12
+  for item, (wanted, cooldown) in rules {
+    copies = min(wanted, room)
+    bag.set(item, copies, cooldown)
+    room -= copies
+  }
+
+  bag.set_planning(plans)
+}
+
+test "a bag of four items, 12 draws and short cooldowns always gets an exact wait" (
+  rules: SmallRules,
+  next: SmallRules,
+  plans: (Bool, Bool),
+  draws: UpToTwelve,
+) {
+  set_time_limit(120s)
+  var bag = Bag<Int>.new(random.new(Sim.below(1000)))
+  set_small(edit bag, rules, plans.0)
+  for _ in 0..draws { _ = bag.draw() }
+  set_small(edit bag, next, plans.1)
+  for item in bag.items() { expect bag.longest_wait(item)?.is_exact == true }
+}
+
+test "the hardest such bag that we found needs under a quarter of the usual effort" {
+  set_time_limit(120s)
+  var bag = Bag<Int>.new(random.new(1))
+  set_small(edit bag, [(2, 0), (2, 0), (2, 0), (6, 0)], plans: true)
+  _ = bag.draw()
+  set_small(edit bag, [(1, 12), (2, 12), (1, 8), (7, 3)], plans: each(false, true))
+  expect bag.longest_wait(0, effort: default_effort / 4)?.is_exact == true
 }
