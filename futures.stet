@@ -9,8 +9,9 @@ import ./outlook {
   pile_of, piles_of, ready, refill_is_foreseen,
 }
 import ./proofs/alike { are_alike, live, twin }
+import ./proofs/finishing
 import ./proofs/reaching { reaches }
-import ./stock { Slot, Stock, are_sound }
+import ./stock { Planning, Slot, Stock, are_sound }
 
 // Every state's clock is set to this, which leaves room before it for the longest cooldown.
 const normal_clock = Size.largest()
@@ -62,12 +63,14 @@ fn explore(take start: Stock, effort: Size) -> Graph? {
       invariant 0 <= spent <= effort and at < graph.size <= spent + 1
       invariant is_well_formed(graph) and is_complete(graph, at) and state_at(graph, 0) == first
       invariant has_only_real_steps(graph) and state_at(graph, at) == state
-      invariant every k in 0..done { covers(graph, at, choices[k]) }
+      invariant every k in 0..done {
+        if is_allowed(state, choices[k]) { covers(graph, at, choices[k]) }
+      }
 
       // Equal slots lie side by side, and dealing either one leads to the same state.
       if choice > 1 and state.slots[choice] == state.slots[choice - 1] {
         prove choices.has(choice - 1)
-        prove covers(graph, at, choice - 1)
+        prove if is_allowed(state, choice - 1) { covers(graph, at, choice - 1) }
         proof equal_slots_are_covered(graph, at, choice)
         continue
       }
@@ -167,7 +170,9 @@ fn normalized(take stock: Stock) -> Stock {
 fn at_normal_clock(slot: Slot, clock: Int) -> Slot {
   proved require slot.was_dealt_before(clock)
   claim result.was_dealt_before(normal_clock)
-  claim pile_of(result, normal_clock) == pile_of(slot, clock)
+  claim every planning: Planning {
+    pile_of(result, normal_clock, planning) == pile_of(slot, clock, planning)
+  }
 
   age = clock - (slot.dealt_at else return slot)
   is_recent = age <= max(slot.rule.cooldown, slot.next_rule.cooldown)

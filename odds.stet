@@ -1,6 +1,8 @@
 // Which copies a draw may deal, and how likely each one is. These definitions are only for claims.
 
 import random { Rng }
+import ./finishes { is_clear, is_safe, is_small, keeps_clear }
+import ./outlook { Pile }
 import ./stock { Slot, Stock }
 
 // Whether the slot has a copy left, and none that has is closer to ready.
@@ -39,7 +41,50 @@ fn roll(take rng: Rng, total: Int) -> (Int, Rng) {
   (ticket, rng)
 }
 
+// The slots, without the copies of those that aren't safe.
+pub spec fn only_safe(slots: [Slot], piles: [Pile]) -> [Slot] {
+  claim result.size == slots.size
+  claim every at, slot in slots {
+    result[at] == if is_safe(piles, at) { slot } else { Slot { ..slot, left: 0 } }
+  }
+
+  range_list(0, slots.size)
+    .map(at => if is_safe(piles, at) { slots[at] } else { Slot { ..slots[at], left: 0 } })
+}
+
+// A round that plans holds the usual lottery unless it's clear. Then a small one holds it among the
+// copies that leave a clean finish. A large one holds the usual one, and if it can't vouch for the
+// winner, a second among the most urgent.
+pub spec fn is_planned_lottery(
+  slots: [Slot],
+  clock: Int,
+  piles: [Pile],
+  before: Rng,
+  winner: Int,
+  after: Rng,
+) -> Bool {
+  opaque
+  if not is_clear(piles) { return is_lottery(slots, clock, before, winner, after) }
+  if is_small(piles) {
+    return is_lottery(only_safe(slots, piles), clock, before, winner, after)
+  }
+
+  total = tickets_before(slots, clock, slots.size)
+  1 <= total <= Size.largest() and any usual in 0..slots.size {
+    holds_ticket(slots, clock, usual, roll(before, total).0)
+      and if keeps_clear(piles, usual) {
+        winner == usual and after == roll(before, total).1
+      } else {
+        is_lottery(only_safe(slots, piles), clock, roll(before, total).1, winner, after)
+      }
+  }
+}
+
 // Whether a draw was such a lottery, after the refill if one was due.
 pub spec fn is_fair(stock: Stock, before: Rng, winner: Int, after: Rng) -> Bool {
-  is_lottery(stock.upcoming_slots(), stock.clock, before, winner, after)
+  if stock.upcoming_planning().this_round {
+    is_planned_lottery(stock.upcoming_slots(), stock.clock, stock.piles(), before, winner, after)
+  } else {
+    is_lottery(stock.upcoming_slots(), stock.clock, before, winner, after)
+  }
 }

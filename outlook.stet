@@ -1,12 +1,14 @@
 // What it means for a wait to be possible. These definitions are only for claims, and
 // `draw_is_a_step` ties them to the real draws.
 
+import ./finishes { keeps_clear }
 import ./odds
-import ./stock { Deal, Slot, Stock }
+import ./proofs/finishing
+import ./stock { Deal, Planning, Slot, Stock }
 
 // All of a slot that its future depends on. `cooling` is how many draws it has yet to cool, and
 // `next_cooling` is how many it would have by the next round's rule. The watched pile is that of
-// the item whose wait is in question.
+// the item whose wait is in question, and `planning` is the stock's.
 pub spec data Pile {
   is_watched: Bool,
   left: Int,
@@ -15,9 +17,10 @@ pub spec data Pile {
   next_copies: Int,
   next_cooldown: Int,
   next_cooling: Int,
+  planning: Planning,
 }
 
-pub spec fn pile_of(slot: Slot, clock: Int) -> Pile {
+pub spec fn pile_of(slot: Slot, clock: Int, planning: Planning) -> Pile {
   Pile {
     is_watched: false,
     left: slot.left,
@@ -26,22 +29,23 @@ pub spec fn pile_of(slot: Slot, clock: Int) -> Pile {
     next_copies: slot.next_rule.copies,
     next_cooldown: slot.next_rule.cooldown,
     next_cooling: Slot { ..slot, rule: slot.next_rule }.still_to_cool(clock),
+    planning,
   }
 }
 
-pub spec fn piles_of(slots: [Slot], clock: Int, watched: Int) -> [Pile] {
+pub spec fn piles_of(slots: [Slot], clock: Int, planning: Planning, watched: Int) -> [Pile] {
   claim result.size == slots.size
   claim every at in 0..slots.size {
-    result[at] == Pile { ..pile_of(slots[at], clock), is_watched: at == watched }
+    result[at] == Pile { ..pile_of(slots[at], clock, planning), is_watched: at == watched }
   }
 
   range_list(0, slots.size)
-    .map(at => Pile { ..pile_of(slots[at], clock), is_watched: at == watched })
+    .map(at => Pile { ..pile_of(slots[at], clock, planning), is_watched: at == watched })
 }
 
 // A stock's piles as its next draw will find them.
 pub spec fn outlook_of(stock: Stock, watched: Int) -> [Pile] {
-  ready(piles_of(stock.slots, stock.clock, watched))
+  ready(piles_of(stock.slots, stock.clock, stock.planning, watched))
 }
 
 pub spec fn Pile.cooled(self) -> Pile {
@@ -53,7 +57,13 @@ pub spec fn Pile.drawn(self) -> Pile {
 }
 
 pub spec fn Pile.refilled(self) -> Pile {
-  Pile { ..self, left: @next_copies, cooldown: @next_cooldown, cooling: @next_cooling }
+  Pile {
+    ..self,
+    left: @next_copies,
+    cooldown: @next_cooldown,
+    cooling: @next_cooling,
+    planning: @planning.refilled(),
+  }
 }
 
 pub spec fn refilled(piles: [Pile]) -> [Pile] { piles.map(pile => pile.refilled()) }
@@ -67,6 +77,11 @@ pub spec fn ready(piles: [Pile]) -> [Pile] {
 }
 
 pub spec fn is_choice(piles: [Pile], choice: Int) -> Bool {
+  is_closest_to_ready(piles, choice)
+    and (not piles[choice].planning.this_round or keeps_clear(piles, choice))
+}
+
+pub spec fn is_closest_to_ready(piles: [Pile], choice: Int) -> Bool {
   0 <= choice < piles.size
     and piles[choice].left > 0
     and every pile in piles { pile.left == 0 or piles[choice].cooling <= pile.cooling }
@@ -119,17 +134,21 @@ pub proof fn draw_is_a_step(before: Stock, deal: Deal, after: Stock, watched: In
   claim outlook_of(before, watched)[deal.index].is_watched == (deal.index == watched)
   claim outlook_of(after, watched) == ready(dealt(outlook_of(before, watched), deal.index))
 
-  prove outlook_of(before, watched) == piles_of(before.upcoming_slots(), before.clock, watched)
-  prove piles_of(after.slots, after.clock, watched)
+  watching_changes_no_plan(before, deal.index, watched)
+  prove outlook_of(before, watched)
+    == piles_of(before.upcoming_slots(), before.clock, before.upcoming_planning(), watched)
+  prove piles_of(after.slots, after.clock, after.planning, watched)
     == dealt(outlook_of(before, watched), deal.index)
 }
 
 // The same for `choices` and `deal`, with which `longest_wait` tries out futures.
 pub proof fn choice_is_allowed(stock: Stock, choice: Int, watched: Int) {
   require not stock.is_between_rounds(), 0 <= choice < stock.slots.size
-  claim outlook_of(stock, watched) == piles_of(stock.slots, stock.clock, watched)
+  claim outlook_of(stock, watched) == piles_of(stock.slots, stock.clock, stock.planning, watched)
   claim is_choice(outlook_of(stock, watched), choice)
-    == odds.may_deal(stock.slots, stock.clock, stock.slots[choice])
+    == (odds.may_deal(stock.slots, stock.clock, stock.slots[choice]) and stock.lets_deal(choice))
+
+  watching_changes_no_plan(stock, choice, watched)
 }
 
 pub proof fn deal_is_a_step(before: Stock, choice: Int, after: Stock, watched: Int) {
@@ -137,11 +156,29 @@ pub proof fn deal_is_a_step(before: Stock, choice: Int, after: Stock, watched: I
   claim outlook_of(before, watched).size == before.slots.size
   claim outlook_of(after, watched) == ready(dealt(outlook_of(before, watched), choice))
 
-  prove piles_of(after.slots, after.clock, watched) == dealt(outlook_of(before, watched), choice)
+  prove piles_of(after.slots, after.clock, after.planning, watched)
+    == dealt(outlook_of(before, watched), choice)
 }
 
 pub proof fn refill_is_foreseen(before: Stock, after: Stock, watched: Int) {
   require after.clock == before.clock, after.slots == before.upcoming_slots()
-  claim piles_of(after.slots, after.clock, watched) == outlook_of(before, watched)
+  require after.planning == before.upcoming_planning()
+  claim piles_of(after.slots, after.clock, after.planning, watched) == outlook_of(before, watched)
   claim outlook_of(after, watched) == outlook_of(before, watched)
+}
+
+pub proof fn watching_changes_no_plan(stock: Stock, choice: Int, watched: Int) {
+  require 0 <= choice < stock.slots.size
+
+  spec piles = outlook_of(stock, watched)
+  claim piles == piles_of(stock.upcoming_slots(), stock.clock, stock.upcoming_planning(), watched)
+  claim if piles[choice].left > 0 {
+    keeps_clear(piles, choice) == keeps_clear(stock.piles(), choice)
+  }
+
+  prove piles == piles_of(stock.upcoming_slots(), stock.clock, stock.upcoming_planning(), watched)
+  prove finishing.needs_of(piles) == finishing.needs_of(stock.piles())
+  if piles[choice].left > 0 {
+    finishing.same_keeps_clear(piles, stock.piles(), choice, choice)
+  }
 }

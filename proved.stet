@@ -5,8 +5,10 @@
 // make each program that imports the package prove them all again.
 must only panic explicitly
 
+import ./finishes { is_small }
 import ./odds { holds_ticket, tickets_before }
 import ./outlook { Path, can_wait, draw_is_a_step, follow, is_choice, outlook_of, path_shows_wait }
+import ./proofs/finishing
 import ./shufflebag { Bag }
 import ./stock { Stock }
 
@@ -119,7 +121,7 @@ pub fn putting_back_undoes_a_draw(edit bag: Bag<Int>) -> Bool {
   drawn is not none and bag.put_back() == drawn
 }
 
-pub type Call = set(Int, Size, Size) | remove(Int) | draw | put_back
+pub type Call = set(Int, Size, Size) | remove(Int) | set_planning(Bool) | draw | put_back
 
 // Draws, makes any calls that stay within that draw's round, and then puts back all of its draws.
 pub fn putting_back_leaves_no_trace(edit bag: Bag<Int>, calls: [Call]) {
@@ -138,6 +140,31 @@ pub fn putting_back_leaves_no_trace(edit bag: Bag<Int>, calls: [Call]) {
   }
 
   if bag.draw() is none { return }
+  make_and_undo(edit bag, calls)
+  bag.put_back()
+}
+
+// The same calls restore the forecast from before the first draw.
+pub fn putting_back_restores_the_forecast(edit bag: Bag<Int>, calls: [Call]) -> Bool {
+  claim result
+
+  forecast = bag.forecast()
+  spec before = bag.stock_now()
+  if bag.draw() is none { return true }
+  spec drawn = bag
+  make_and_undo(edit bag, calls)
+  spec now = bag
+  prove now.latest_deal() == drawn.latest_deal()
+  bag.put_back()
+  proof shufflebag.undoing_restores_the_forecast(before, drawn, now, bag.stock_now())
+  bag.forecast() == forecast
+}
+
+// Makes the calls that stay within this round and leave its earlier draws standing, and then puts
+// back the draws that they made.
+fn make_and_undo(edit bag: Bag<Int>, calls: [Call]) {
+  claim bag.goes_on_from(old bag, 0)
+
   spec first = bag
   var standing = 0
   for call in calls {
@@ -146,6 +173,7 @@ pub fn putting_back_leaves_no_trace(edit bag: Bag<Int>, calls: [Call]) {
     match call {
       :set(item, copies, cooldown) => bag.set(item, copies, cooldown) catch _ {}
       :remove(item) => bag.remove(item)
+      :set_planning(is_on) => bag.set_planning(is_on)
       :draw => if bag.draws_left() > 0 and bag.draw() is not none { standing += 1 }
       :put_back => if standing > 0 and bag.put_back() is not none { standing -= 1 }
     }
@@ -157,8 +185,30 @@ pub fn putting_back_leaves_no_trace(edit bag: Bag<Int>, calls: [Call]) {
     bag.put_back()
     standing -= 1
   }
+}
 
-  bag.put_back()
+// Deals out a round whose forecast is clear. After each draw it makes any calls, and puts back the
+// draws among those. Returns whether the forecast stayed clear, and no cooldown was broken.
+pub fn a_clear_round_breaks_no_cooldown(edit bag: Bag<Int>, detours: [List<Call>]) -> Bool {
+  claim result
+
+  if bag.forecast() != :clear { return true }
+  for calls in detours {
+    invariant bag.stock_now().true_forecast() == :clear
+
+    spec before = bag.stock_now()
+    draw = bag.draw() else return false
+    proof stock.clear_draw_stays_clear(before, bag.latest_deal() else never, bag.stock_now())
+    if draw.broke_cooldown() { return false }
+    if draw.ends_round { return true }
+
+    spec drawn = bag
+    make_and_undo(edit bag, calls)
+    proof shufflebag.same_draws_same_forecast(drawn, bag)
+    if bag.forecast() != :clear { return false }
+  }
+
+  true
 }
 
 // Draws an item, and then makes any calls that leave that draw standing, until the item returns.
@@ -179,6 +229,7 @@ pub fn no_edit_hides_a_repeat(edit bag: Bag<Int>, calls: [Call]) -> Bool {
     match call {
       :set(item, copies, wanted) => bag.set(item, copies, wanted) catch _ {}
       :remove(item) => bag.remove(item)
+      :set_planning(is_on) => bag.set_planning(is_on)
       :put_back => if between > 0 and bag.put_back() is not none { between -= 1 }
       :draw => if bag.draw() is some(draw) {
         if draw.item == first.item {
@@ -215,8 +266,8 @@ pub fn every_call_ends(edit bag: Bag<Int>, item: Int, copies: Size, cooldown: Si
   }
 }
 
-// A draw deals the slot that holds a random ticket. So it can deal each slot that `choices` lists,
-// with a chance in proportion to its copies, and no other. An exact wait relies on that.
+// A lottery is won by the slot that holds a random ticket. So each slot that `choices` lists can
+// win, with a chance in proportion to its copies, and no other can. An exact wait relies on that.
 pub proof fn choices_hold_the_tickets(stock: Stock, index: Size) {
   require index < stock.slots.size
 
@@ -238,16 +289,37 @@ pub proof fn choices_hold_the_tickets(stock: Stock, index: Size) {
 }
 
 // The other half of `draw_is_a_step`: any choice that an outlook allows is the real draw for some
-// random number, so a wait that's possible there can really happen.
+// random number, so a wait that's possible there can really happen. It holds a ticket in the draw's
+// first lottery, and planning doesn't overrule it.
 pub proof fn allowed_choices_hold_tickets(stock: Stock, watched: Size, choice: Size) {
   require is_choice(outlook_of(stock, watched), choice)
 
-  spec slots = stock.upcoming_slots()
+  spec slots = if stock.is_clear() and is_small(stock.piles()) {
+    odds.only_safe(stock.upcoming_slots(), stock.piles())
+  } else {
+    stock.upcoming_slots()
+  }
+
   spec ticket = tickets_before(slots, stock.clock, choice)
 
+  claim stock.lets_deal(choice)
   claim 0 <= ticket < tickets_before(slots, stock.clock, slots.size)
   claim every index in 0..slots.size {
     holds_ticket(slots, stock.clock, index, ticket) == (index == choice)
+  }
+
+  outlook.watching_changes_no_plan(stock, choice, watched)
+  spec piles = stock.piles()
+  prove piles
+    == outlook.piles_of(stock.upcoming_slots(), stock.clock, stock.upcoming_planning(), -1)
+  prove odds.may_deal(stock.upcoming_slots(), stock.clock, stock.upcoming_slots()[choice])
+  if stock.is_clear() and is_small(piles) {
+    prove finishing.are_counts(piles)
+    prove finishes.copies_in(piles) > 0
+    prove finishes.has_clean_finish(piles)
+    prove any pile in piles { finishes.is_ready(pile) }
+    finishing.safe_keeps_clear(piles, choice)
+    prove finishes.is_safe(piles, choice)
   }
 
   prove odds.may_deal(slots, stock.clock, slots[choice])

@@ -3,7 +3,10 @@
 
 pub module
 
+part proofs/undoing
+
 import random { Rng }
+import ./finishes { has_clean_finish, is_small }
 import ./history { History }
 import ./odds
 import ./outlook { Pile, can_wait, outlook_of }
@@ -175,7 +178,22 @@ pub fn Bag.will_plan(self) -> Bool { @stock.planning.next_round }
 // Whether the rest of the round can be dealt without breaking a cooldown. Between rounds it's about
 // the next one, as the edits stand. Returns none if that round doesn't plan, or would be empty.
 // With 12 draws or fewer left, it's never unknown.
-pub fn Bag.forecast(self) -> Forecast? { @stock.forecast() }
+pub fn Bag.forecast(self) -> Forecast? {
+  claim result == @stock.true_forecast()
+  claim (result is not none)
+    == if @is_between_rounds() {
+      @will_plan() and not @stock.will_run_dry()
+    } else {
+      @is_planning()
+    }
+
+  claim if result == :clear { has_clean_finish(@stock.piles()) }
+  claim if result == :blocked { not has_clean_finish(@stock.piles()) }
+  claim if result == :unknown { not is_small(@stock.piles()) }
+
+  proof stock.forecast_is_true(@stock)
+  @stock.forecast()
+}
 
 // The items that the next round will hold.
 pub fn Bag.items(self) -> List<T> {
@@ -206,6 +224,8 @@ pub fn Bag.draw(edit self) -> Draw<T>? {
   claim if result is not none and @dealt.last() is some(deal) {
     odds.is_fair(old @stock, old @rng, deal.index, @rng)
   }
+
+  claim result is none or (old @stock).can_count_a_draw()
 
   // The draw joins those that stand.
   claim if result is not none and @dealt.last() is some(deal) {
@@ -254,7 +274,12 @@ pub fn Bag.draw(edit self) -> Draw<T>? {
 
   spec earlier = @upcoming_history()
   begins_round = @stock.draws_left() == 0
+  prove every index, slot in @stock.slots {
+    history.is_latest(earlier, earlier.size, index, @stock.upcoming(slot).dealt_at)
+  }
+
   deal = try @stock.draw(edit @rng)
+  prove history.is_latest(earlier, earlier.size, deal.index, deal.dealt_before)
   if begins_round {
     @dealt.clear()
     replace_labels(edit @labels, replace(edit @replacements, Map()))
@@ -294,6 +319,7 @@ pub fn Bag.put_back(edit self) -> ignorable Draw<T>? {
       and @dealt + [deal] == old @dealt
       and @history + [some(deal.index)] == old @history
       and identical(@labels, old @labels)
+      and stock.is_undoing(old @stock, deal, @stock)
   } else {
     identical(self, old self)
   }
@@ -315,6 +341,14 @@ pub fn Bag.peek(self, count: Size = 1) -> List<Draw<T>> {
     invariant @labels == Bag.draws_from_a_copy<T>.after(at).bag.labels
     invariant ahead == Bag.draws_from_a_copy<T>.after(at).bag.stock
     invariant identical(rng, Bag.draws_from_a_copy<T>.after(at).bag.rng)
+
+    // The copy makes this draw too, so its counts have room for it.
+    spec is_dry = ahead.is_between_rounds() and ahead.will_run_dry()
+    prove is_dry or Bag.draws_from_a_copy<T>.reaches(at + 1)
+    prove identical(ahead, Bag.draws_from_a_copy<T>.after(at).bag.stock)
+    prove is_dry or Bag.draws_from_a_copy<T>.after(at + 1).bag.stock.clock == ahead.clock + 1
+    prove is_dry or Bag.draws_from_a_copy<T>.after(at).bag.stock.clock < Int.max_value()
+    prove is_dry or Bag.draws_from_a_copy<T>.after(at).bag.stock.can_count_a_draw()
 
     deal = ahead.draw(edit rng) else break
     draws.push(@describe(deal))

@@ -1,8 +1,16 @@
 // What a bag holds, and how it deals. Items are known here only by the index of their slot.
 
+part proofs/choosing
+
 import random { Rng }
-import ./odds { is_fair, is_lottery, may_deal, tickets_before, tickets_of }
-import ./plan { Forecast, Need }
+import ./finishes {
+  copies_in, forecast_of, is_most_urgent, is_ready, is_safe, is_small, keeps_clear, span_of,
+}
+import ./odds { is_fair, is_lottery, is_planned_lottery, may_deal, tickets_before, tickets_of }
+import ./outlook { Pile, piles_of }
+import ./plan { Forecast, Need, as_piles }
+import ./proofs/alike
+import ./proofs/finishing { ask_the_same, needs_of }
 
 // How many times an item is dealt in each round, and how many other draws should pass before it
 // returns.
@@ -125,13 +133,22 @@ internal fn Stock.deadline(self, index: Size) -> Int {
 
 // The forecast for the round that the next draw belongs to.
 internal fn Stock.forecast(self) -> Forecast? {
+  claim result == @true_forecast()
+
   var ahead = copy self
   ahead.refill_if_empty()
   if ahead.draws_left() == 0 or not ahead.planning.this_round { return none }
-  plan.forecast(ahead.needs())
+
+  needs = ahead.needs()
+  prove ahead.slots == @upcoming_slots()
+  proof refill_keeps_the_piles(self, ahead)
+  proof needs_show_the_round(ahead, needs)
+  plan.forecast(needs)
 }
 
 fn Stock.needs(self) -> List<Need> {
+  claim are_needs_of(self, result)
+
   @slots.map(slot => Need {
     left: slot.left,
     cooldown: slot.rule.cooldown,
@@ -156,7 +173,13 @@ internal fn Stock.draw(edit self, edit rng: Rng) -> Deal? {
 
   prove @slots == (old self).upcoming_slots()
   early_by = @least_cooling()
-  index = @choose(early_by, edit rng)
+  proof refill_keeps_the_piles(old self, self)
+  index = if @planning.this_round {
+    @pick_by_plan(early_by, edit rng)
+  } else {
+    @pick(early_by, edit rng)
+  }
+
   dealt_before = @slots[index].dealt_at
   @deal(index)
   Deal { index, round: @round, ends_round: @draws_left() == 0, early_by, dealt_before }
@@ -240,15 +263,54 @@ internal fn Stock.choices(self) -> List<Size> {
 // Whether planning lets the next draw come from this slot, which is one of the `choices`.
 internal fn Stock.plan_allows(self, index: Size) -> Bool {
   proved require index < @slots.size and @slots[index].left > 0
+  claim result == @lets_deal(index)
 
-  not @planning.this_round or plan.allows(@needs(), index)
+  if not @planning.this_round { return true }
+  needs = @needs()
+  proof needs_show_the_round(self, needs)
+  proof finishing.same_keeps_clear(as_piles(needs), @piles(), index, index)
+  plan.allows(needs, index)
 }
 
-// The `choices` that planning allows. A large round has to be clear, and since trying each would be
-// slow, it gets just the most urgent, which need no trying.
+// The `choices` that keep a clear round so. In a large round it would be slow to try each, so these
+// are just the most urgent, which need no trying.
 internal fn Stock.safe_choices(self) -> List<Size> {
-  if @draws_left() > plan.max_searched_draws { return plan.most_urgent(@needs()) }
-  @choices().filter(choice => @plan_allows(choice))
+  proved require not @is_between_rounds() and @is_clear()
+  claim not result.is_empty() and every choice in result {
+    choice < @slots.size and may_deal(@slots, @clock, @slots[choice]) and @lets_deal(choice)
+  }
+
+  claim every index in 0..@slots.size { result.has(index) == is_safe(@piles(), index) }
+
+  proof round_is_under_way(self)
+  proof safe_slots_may_be_dealt(self)
+  var safe = List<Size>()
+  if @draws_left() <= plan.max_searched_draws {
+    choices = @choices()
+    prove every index in 0..@slots.size {
+      is_safe(@piles(), index) == (choices.has(index) and @lets_deal(index))
+    }
+
+    for done, choice in choices {
+      invariant every each in safe { each < @slots.size }
+      invariant every index in 0..@slots.size {
+        safe.has(index) == (choices[..done].has(index) and @lets_deal(index))
+      }
+
+      if @plan_allows(choice) { safe.push(choice) }
+    }
+  } else {
+    needs = @needs()
+    proof urgency_is_the_same(self, needs)
+    prove every index in 0..@slots.size {
+      is_safe(@piles(), index) == is_most_urgent(@piles(), index)
+    }
+
+    safe = plan.most_urgent(needs)
+  }
+
+  prove every index in 0..@slots.size { safe.has(index) == is_safe(@piles(), index) }
+  safe
 }
 
 // About the most effort that `plan_allows` takes, in this round or a later one.
@@ -258,23 +320,50 @@ internal fn Stock.planning_cost(self) -> Size {
   plan.cost(@slots.size, max(now, later))
 }
 
-// Picks the slot to deal, from those that have `cooling` draws left to cool.
-fn Stock.choose(self, cooling: Size, edit rng: Rng) -> Size {
-  if not @planning.this_round { return @pick(cooling, edit rng) }
+// Picks the slot to deal in a round that plans, from those that have `cooling` draws left to cool.
+fn Stock.pick_by_plan(self, cooling: Size, edit rng: Rng) -> Size {
+  proved require @planning.this_round
+  proved require any slot in @slots { slot.left > 0 and slot.still_to_cool(@clock) == cooling }
+  proved require every slot in @slots { slot.left == 0 or cooling <= slot.still_to_cool(@clock) }
+  claim result < @slots.size and @slots[result].left > 0 and @lets_deal(result)
+  claim is_planned_lottery(@slots, @clock, @piles(), old rng, result, rng)
+  claim @slots[result].still_to_cool(@clock) == cooling
 
-  // A large round first tries the usual draw, which is nearly always allowed.
+  proof round_is_under_way(self)
+  proof finishing.forecast_is_true(@piles())
   if @draws_left() > plan.max_searched_draws {
+    // The usual draw is nearly always allowed, so it's the only one that's tried.
     usual = @pick(cooling, edit rng)
     if @plan_allows(usual) { return usual }
+  } else if @forecast() != :clear {
+    return @pick(cooling, edit rng)
   }
 
-  @with_only(@safe_choices()).pick(cooling, edit rng)
+  prove @is_clear()
+  proof safe_slots_may_be_dealt(self)
+  shortlist = @with_only(@safe_choices())
+  prove shortlist.slots == odds.only_safe(@slots, @piles())
+  prove cooling == 0
+  shortlist.pick(cooling, edit rng)
 }
 
 // A stock in which only these slots have their copies.
 fn Stock.with_only(self, indexes: [Size]) -> Stock {
+  proved require every index in indexes { index < @slots.size }
+  claim result.clock == @clock and result.slots.size == @slots.size
+  claim every index, slot in @slots {
+    result.slots[index] == if indexes.has(index) { slot } else { Slot { ..slot, left: 0 } }
+  }
+
   var slots = @slots.map(slot => Slot { ..slot, left: 0 })
-  for index in indexes { slots[index] = @slots[index] }
+  for done, index in indexes {
+    invariant slots.size == @slots.size and every at, slot in @slots {
+      slots[at] == if indexes[..done].has(at) { slot } else { Slot { ..slot, left: 0 } }
+    }
+
+    slots[index] = @slots[index]
+  }
+
   Stock.new(slots, @clock)
 }
 
@@ -347,6 +436,11 @@ pub spec fn Stock.will_run_dry(self) -> Bool {
   every slot in @slots { slot.next_rule.copies == 0 }
 }
 
+// Whether the counts of draws and rounds can take another draw without overflowing.
+pub spec fn Stock.can_count_a_draw(self) -> Bool {
+  @clock < Int.max_value() and @round + Int(@is_between_rounds()) <= Int.max_value()
+}
+
 // Whether the slot has copies in the next round.
 pub spec fn Stock.has_next_round(self, index: Int) -> Bool {
   0 <= index < @slots.size and @slots[index].next_rule.copies > 0
@@ -396,6 +490,7 @@ pub spec fn is_draw(before: Stock, deal: Deal, after: Stock) -> Bool {
     and after.clock == before.clock + 1
     and after.round == before.round + Int(before.is_between_rounds())
     and after.planning == before.upcoming_planning()
+    and before.lets_deal(deal.index)
     and deal.round == after.round
     and deal.ends_round == after.is_between_rounds()
     and every index, earlier in before.slots {
@@ -426,6 +521,21 @@ pub spec fn is_deal(before: Stock, index: Int, after: Stock) -> Bool {
     })
 }
 
+pub spec fn is_undoing(before: Stock, deal: Deal, after: Stock) -> Bool {
+  deal.index < before.slots.size
+    and after.clock == before.clock - 1
+    and after.planning == before.planning
+    and after.slots.size == before.slots.size
+    and every index, slot in before.slots {
+      now = after.slots[index]
+      if index == deal.index {
+        now.rule == slot.rule and now.left == slot.left + 1 and now.dealt_at == deal.dealt_before
+      } else {
+        now == slot
+      }
+    }
+}
+
 pub spec fn Stock.to_deadline(self, index: Int) -> Int {
   require 0 <= index < @slots.size
 
@@ -434,3 +544,26 @@ pub spec fn Stock.to_deadline(self, index: Int) -> Int {
 }
 
 pub spec fn Stock.upcoming_slots(self) -> [Slot] { @slots.map(slot => @upcoming(slot)) }
+
+// The round that the next draw belongs to.
+pub spec fn Stock.piles(self) -> [Pile] {
+  opaque
+  piles_of(@upcoming_slots(), @clock, @upcoming_planning(), -1)
+}
+
+// Whether planning has nothing against the next draw coming from this slot.
+pub spec fn Stock.lets_deal(self, index: Int) -> Bool {
+  not @upcoming_planning().this_round or keeps_clear(@piles(), index)
+}
+
+pub spec fn Stock.is_clear(self) -> Bool {
+  @upcoming_planning().this_round and finishes.is_clear(@piles())
+}
+
+pub spec fn Stock.true_forecast(self) -> Forecast? {
+  if not @upcoming_planning().this_round or (@is_between_rounds() and @will_run_dry()) {
+    return none
+  }
+
+  forecast_of(@piles())
+}

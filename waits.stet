@@ -64,7 +64,7 @@ fn ceiling(stock: Stock, index: Size) -> Int {
 fn longest_tail(stock: Stock, index: Size) -> Int {
   proved require stock.has_next_round(index)
   claim 0 <= result <= stock.total_left() - stock.slots[index].left
-  claim tail_stays_within(piles_of(stock.slots, stock.clock, index), index, result)
+  claim tail_stays_within(piles_of(stock.slots, stock.clock, stock.planning, index), index, result)
 
   proof others_agree(stock, index)
   slot = stock.slots[index]
@@ -78,7 +78,7 @@ fn longest_tail(stock: Stock, index: Size) -> Int {
 fn most_others_cooling(stock: Stock, index: Size) -> Int {
   proved require stock.has_next_round(index)
   claim 0 <= result <= stock.total_left() - stock.slots[index].left
-  claim crowd_stays_within(piles_of(stock.slots, stock.clock, index), result)
+  claim crowd_stays_within(piles_of(stock.slots, stock.clock, stock.planning, index), result)
 
   var others = copy stock.slots
   _ = others.swap_remove(index)

@@ -4,7 +4,8 @@
 import ../outlook {
   Pile, dealt, is_choice, is_over, outlook_of, pile_of, piles_of, ready, refilled,
 }
-import ../stock { Slot, Stock }
+import ../stock { Planning, Slot, Stock }
+import ./finishing
 
 pub spec fn is_live(pile: Pile) -> Bool { pile.left != 0 or pile.next_copies != 0 }
 
@@ -64,6 +65,19 @@ pub proof fn has_a_twin(a: [Pile], b: [Pile], choice: Int) {
   claim is_choice(b, twin(b, a[choice])) and b[twin(b, a[choice])] == a[choice]
 
   prove every pile in b { pile.left == 0 or a.has(pile) }
+  prove b.has(a[choice])
+
+  finishing.alike_ask_the_same(a, b)
+  finishing.same_keeps_clear(a, b, choice, twin(b, a[choice]))
+}
+
+pub proof fn alike_when_cooled(a: [Pile], b: [Pile]) {
+  require are_alike(a, b)
+  claim are_alike(a.map(pile => pile.cooled()), b.map(pile => pile.cooled()))
+
+  gone_stay_gone(a)
+  gone_stay_gone(b)
+  permutation_map(live(a), live(b), pile => pile.cooled())
 }
 
 pub proof fn alike_after_a_draw(a: [Pile], b: [Pile], i: Int, j: Int) {
@@ -72,12 +86,7 @@ pub proof fn alike_after_a_draw(a: [Pile], b: [Pile], i: Int, j: Int) {
 
   spec cooled_a = a.map(pile => pile.cooled())
   spec cooled_b = b.map(pile => pile.cooled())
-  prove are_alike(cooled_a, cooled_b) by {
-    gone_stay_gone(a)
-    gone_stay_gone(b)
-    permutation_map(live(a), live(b), pile => pile.cooled())
-  }
-
+  alike_when_cooled(a, b)
   alike_if_replaced(cooled_a, cooled_b, i, j, a[i].drawn())
   alike_when_ready(dealt(a, i), dealt(b, j))
 }
@@ -94,18 +103,24 @@ pub proof fn alike_to_the_live(a: [Pile], b: [Pile]) {
 
 // `kept` is the stock's live slots, among which the watched one is at `at`.
 pub proof fn live_slots_are_alike(stock: Stock, index: Int, kept: Stock, at: Int) {
-  require stock.has_next_round(index), kept.clock == stock.clock
+  require stock.has_next_round(index), kept.clock == stock.clock, kept.planning == stock.planning
   require kept.slots == stock.slots.filter(slot => slot.is_live())
   require at == stock.slots[..index].count(slot => slot.is_live())
   claim kept.has_next_round(at) and are_alike(outlook_of(stock, index), outlook_of(kept, at))
 
-  spec all = piles_of(stock.slots, stock.clock, index)
-  spec some_piles = piles_of(kept.slots, kept.clock, at)
-  live_piles_keep_their_order(stock.slots, stock.clock, index, at)
+  spec all = piles_of(stock.slots, stock.clock, stock.planning, index)
+  spec some_piles = piles_of(kept.slots, kept.clock, kept.planning, at)
+  live_piles_keep_their_order(stock.slots, stock.clock, stock.planning, index, at)
   alike_when_ready(all, some_piles)
 }
 
-proof fn live_piles_keep_their_order(slots: [Slot], clock: Int, index: Int, at: Int) {
+proof fn live_piles_keep_their_order(
+  slots: [Slot],
+  clock: Int,
+  planning: Planning,
+  index: Int,
+  at: Int,
+) {
   require index >= 0
   require if index < slots.size {
     slots[index].is_live() and at == slots[..index].count(slot => slot.is_live())
@@ -114,18 +129,19 @@ proof fn live_piles_keep_their_order(slots: [Slot], clock: Int, index: Int, at: 
   }
 
   spec kept = slots.filter(slot => slot.is_live())
-  claim live(piles_of(slots, clock, index)) == piles_of(kept, clock, at)
+  claim live(piles_of(slots, clock, planning, index)) == piles_of(kept, clock, planning, at)
   claim if index < slots.size { 0 <= at < kept.size and kept[at] == slots[index] }
 
   if slots.last() is some(last) {
     spec front = slots[..slots.size - 1]
     spec kept_front = front.filter(slot => slot.is_live())
-    spec pile = Pile { ..pile_of(last, clock), is_watched: index == front.size }
-    live_piles_keep_their_order(front, clock, index, at)
-    prove piles_of(slots, clock, index) == piles_of(front, clock, index) + [pile]
+    spec pile = Pile { ..pile_of(last, clock, planning), is_watched: index == front.size }
+    live_piles_keep_their_order(front, clock, planning, index, at)
+    prove piles_of(slots, clock, planning, index)
+      == piles_of(front, clock, planning, index) + [pile]
     prove kept == if last.is_live() { kept_front + [last] } else { kept_front }
     prove if last.is_live() {
-      piles_of(kept, clock, at) == piles_of(kept_front, clock, at) + [pile]
+      piles_of(kept, clock, planning, at) == piles_of(kept_front, clock, planning, at) + [pile]
     }
   }
 }

@@ -220,11 +220,12 @@ spec fn tail_stays_within(piles: [Pile], index: Int, most: Int) -> Bool {
 }
 
 proof fn tails_make_a_ceiling(stock: Stock, next_round: Stock, index: Int, tail: Int, most: Int) {
-  spec piles = piles_of(stock.slots, stock.clock, index)
-  spec next = piles_of(next_round.slots, next_round.clock, index)
+  spec piles = piles_of(stock.slots, stock.clock, stock.planning, index)
+  spec next = piles_of(next_round.slots, next_round.clock, next_round.planning, index)
 
   require stock.has_next_round(index), stock.has_distinct_draws()
   require next_round.clock == stock.clock,
+    next_round.planning == stock.planning.refilled(),
     next_round.slots == stock.slots.map(slot => slot.refilled(stock.clock))
   require tail_stays_within(piles, index, tail), tail_stays_within(next, index, tail)
   require stock.total_left() - stock.slots[index].left <= most
@@ -286,7 +287,7 @@ proof fn excess_over_floor(numbers: [Size], floor: Int) {
 }
 
 proof fn largest_bound_the_crowd(stock: Stock, index: Int, others: [Slot], count: Int, most: Int) {
-  spec piles = piles_of(stock.slots, stock.clock, index)
+  spec piles = piles_of(stock.slots, stock.clock, stock.planning, index)
   spec copies = others.map(slot => slot.left)
 
   require 0 <= index < stock.slots.size
@@ -311,29 +312,33 @@ proof fn largest_bound_the_crowd(stock: Stock, index: Int, others: [Slot], count
 
 proof fn others_agree(stock: Stock, index: Int) {
   require 0 <= index < stock.slots.size
-  claim others_left(piles_of(stock.slots, stock.clock, index))
+  claim others_left(piles_of(stock.slots, stock.clock, stock.planning, index))
     == stock.total_left() - stock.slots[index].left
 }
 
 proof fn excess_agrees(stock: Stock, index: Int, floor: Int) {
   require 0 <= index < stock.slots.size, floor >= 0
-  claim piles_of(stock.slots, stock.clock, index).sum(pile => excess(pile, floor))
+  claim piles_of(stock.slots, stock.clock, stock.planning, index).sum(pile => excess(pile, floor))
     == stock.slots.swap_removed(index)
       .filter(slot => slot.left > 0 and slot.rule.cooldown > 0)
       .map(slot => slot.left)
       .sum(left => max(left - floor, 0))
 
-  spec piles = piles_of(stock.slots, stock.clock, index)
+  spec piles = piles_of(stock.slots, stock.clock, stock.planning, index)
   spec others = stock.slots.swap_removed(index)
   prove piles.sum(pile => excess(Pile { ..pile, is_watched: false }, floor))
-    == stock.slots.sum(slot => excess(pile_of(slot, stock.clock), floor))
+    == stock.slots.sum(slot => excess(pile_of(slot, stock.clock, stock.planning), floor))
   sum_differs_at(
     piles,
     index,
     pile => excess(Pile { ..pile, is_watched: false }, floor),
     pile => excess(pile, floor),
   )
-  sum_swapped_out(stock.slots, index, slot => excess(pile_of(slot, stock.clock), floor))
+  sum_swapped_out(
+    stock.slots,
+    index,
+    slot => excess(pile_of(slot, stock.clock, stock.planning), floor),
+  )
   filter_sum(
     others,
     slot => slot.left > 0 and slot.rule.cooldown > 0,
@@ -341,7 +346,7 @@ proof fn excess_agrees(stock: Stock, index: Int, floor: Int) {
   )
   sum_same(
     others,
-    slot => excess(pile_of(slot, stock.clock), floor),
+    slot => excess(pile_of(slot, stock.clock, stock.planning), floor),
     slot => if slot.left > 0 and slot.rule.cooldown > 0 { max(slot.left - floor, 0) } else { 0 },
   )
 }

@@ -65,9 +65,10 @@ pub proof fn deal_reaches(
   waited: Int,
 ) {
   require reaches(start, outlook_of(before, watched), waited), stock.is_deal(before, choice, after)
-  require odds.may_deal(before.slots, before.clock, before.slots[choice])
+  require odds.may_deal(before.slots, before.clock, before.slots[choice]), before.lets_deal(choice)
   claim reaches(start, outlook_of(after, watched), if choice == watched { 0 } else { waited + 1 })
 
+  outlook.choice_is_allowed(before, choice, watched)
   outlook.deal_is_a_step(before, choice, after, watched)
   reaches_the_next(start, outlook_of(before, watched), waited, choice, outlook_of(after, watched))
 }

@@ -25,7 +25,9 @@ spec fn is_normal(state: Stock) -> Bool {
 }
 
 spec fn is_allowed(state: Stock, choice: Int) -> Bool {
-  0 <= choice < state.slots.size and odds.may_deal(state.slots, state.clock, state.slots[choice])
+  0 <= choice < state.slots.size
+    and odds.may_deal(state.slots, state.clock, state.slots[choice])
+    and state.lets_deal(choice)
 }
 
 spec fn leads_to(state: Stock, choice: Int, next: Stock) -> Bool {
@@ -111,11 +113,13 @@ spec fn are_longest_runs(graph: Graph, runs: [Int]) -> Bool {
 
 proof fn swap_is_alike(stock: Stock, index: Int, swapped: Stock) {
   require 0 <= index < stock.slots.size
-  require swapped.clock == stock.clock, swapped.slots == stock.slots.swapped(0, index)
+  require swapped.clock == stock.clock,
+    swapped.planning == stock.planning,
+    swapped.slots == stock.slots.swapped(0, index)
   claim are_alike(outlook_of(stock, index), outlook_of(swapped, 0))
 
-  spec piles = piles_of(stock.slots, stock.clock, index)
-  spec moved = piles_of(swapped.slots, swapped.clock, 0)
+  spec piles = piles_of(stock.slots, stock.clock, stock.planning, index)
+  spec moved = piles_of(swapped.slots, swapped.clock, swapped.planning, 0)
   prove moved == piles.swapped(0, index)
   permutation_swapped(piles, 0, index)
   alike.alike_when_ready(piles, moved)
@@ -124,9 +128,10 @@ proof fn swap_is_alike(stock: Stock, index: Int, swapped: Stock) {
 proof fn normal_is_alike(stock: Stock, kept: [Slot], unsorted: [Slot], normal: Stock) {
   require is_normal(stock)
   require kept == stock.slots.filter(slot => slot.is_live())
-  require unsorted.size == kept.size
+  require unsorted.size == kept.size, normal.planning == stock.planning
   require every at, slot in kept {
-    pile_of(unsorted[at], normal.clock) == pile_of(slot, stock.clock)
+    pile_of(unsorted[at], normal.clock, normal.planning)
+      == pile_of(slot, stock.clock, stock.planning)
   }
 
   require normal.slots.size > 0,
@@ -136,17 +141,17 @@ proof fn normal_is_alike(stock: Stock, kept: [Slot], unsorted: [Slot], normal: S
   claim is_normal(normal) and normal.to_deadline(0) == stock.to_deadline(0)
   claim are_alike(outlook_of(stock, 0), outlook_of(normal, 0))
 
-  spec before = stock.slots.map(slot => pile_of(slot, stock.clock))
-  spec between = unsorted.map(slot => pile_of(slot, normal.clock))
-  spec after = normal.slots.map(slot => pile_of(slot, normal.clock))
+  spec before = stock.slots.map(slot => pile_of(slot, stock.clock, stock.planning))
+  spec between = unsorted.map(slot => pile_of(slot, normal.clock, normal.planning))
+  spec after = normal.slots.map(slot => pile_of(slot, normal.clock, normal.planning))
   spec watched = Pile { ..before[0], is_watched: true }
 
   prove kept[0] == stock.slots[0]
   prove before[0] == after[0]
-  prove between == kept.map(slot => pile_of(slot, stock.clock))
-  kept_are_live(stock.slots, stock.clock)
+  prove between == kept.map(slot => pile_of(slot, stock.clock, stock.planning))
+  kept_are_live(stock.slots, stock.clock, stock.planning)
   prove between == live(before)
-  permutation_map(unsorted, normal.slots, slot => pile_of(slot, normal.clock))
+  permutation_map(unsorted, normal.slots, slot => pile_of(slot, normal.clock, normal.planning))
   alike.alike_to_the_live(before, after)
   prove normal.total_left() == stock.total_left() by {
     prove normal.total_left() == after.sum(pile => pile.left)
@@ -159,32 +164,37 @@ proof fn normal_is_alike(stock: Stock, kept: [Slot], unsorted: [Slot], normal: S
   }
 
   alike.alike_if_replaced(before, after, 0, 0, watched)
-  prove piles_of(stock.slots, stock.clock, 0) == before.with_item_at(0, watched)
-  prove piles_of(normal.slots, normal.clock, 0) == after.with_item_at(0, watched)
+  prove piles_of(stock.slots, stock.clock, stock.planning, 0) == before.with_item_at(0, watched)
+  prove piles_of(normal.slots, normal.clock, normal.planning, 0) == after.with_item_at(0, watched)
   alike.alike_when_ready(
-    piles_of(stock.slots, stock.clock, 0),
-    piles_of(normal.slots, normal.clock, 0),
+    piles_of(stock.slots, stock.clock, stock.planning, 0),
+    piles_of(normal.slots, normal.clock, normal.planning, 0),
   )
 }
 
-proof fn kept_are_live(slots: [Slot], clock: Int) {
+proof fn kept_are_live(slots: [Slot], clock: Int, planning: Planning) {
   claim slots
       .filter(slot => slot.left > 0 or slot.next_rule.copies > 0)
-      .map(slot => pile_of(slot, clock))
-    == live(slots.map(slot => pile_of(slot, clock)))
+      .map(slot => pile_of(slot, clock, planning))
+    == live(slots.map(slot => pile_of(slot, clock, planning)))
 
-  if slots.size > 0 { kept_are_live(slots[..slots.size - 1], clock) }
+  if slots.size > 0 { kept_are_live(slots[..slots.size - 1], clock, planning) }
 }
 
 proof fn equal_slots_are_covered(graph: Graph, at: Int, choice: Int) {
   require 0 <= at < graph.size, is_normal(state_at(graph, at))
   require 1 < choice < state_at(graph, at).slots.size
   require state_at(graph, at).slots[choice] == state_at(graph, at).slots[choice - 1]
-  require covers(graph, at, choice - 1)
-  claim covers(graph, at, choice)
+  require state_at(graph, at).slots[choice].left > 0
+  require if is_allowed(state_at(graph, at), choice - 1) { covers(graph, at, choice - 1) }
+  claim if is_allowed(state_at(graph, at), choice) { covers(graph, at, choice) }
 
   spec state = state_at(graph, at)
   spec piles = view(graph, at)
+  stock.round_is_under_way(state)
+  alike.alike_to_itself(finishing.needs_of(state.piles()))
+  finishing.same_keeps_clear(state.piles(), state.piles(), choice, choice - 1)
+  prove is_allowed(state, choice) == is_allowed(state, choice - 1)
   alike.alike_after_a_draw(piles, piles, choice, choice - 1)
   prove every next in 0..graph.size {
     if leads_to(state, choice - 1, state_at(graph, next)) {
@@ -284,6 +294,7 @@ proof fn step_is_reached(start: [Pile], state: Stock, next: Stock, lowest: Int, 
       reaches(start, outlook_of(next, 0), longer)
     }
   } by {
+    choice_is_allowed(state, choice, 0)
     reaching.reaches_the_next(start, outlook_of(state, 0), waited, choice, outlook_of(next, 0))
   }
 }
