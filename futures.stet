@@ -52,9 +52,7 @@ fn explore(take start: Stock, effort: Size) -> Graph? {
   planning_cost = graph.key_at(0).planning_cost()
   spec first = state_at(graph, 0)
   while at < graph.size {
-    invariant 0 <= spent <= effort and 0 <= at <= graph.size and 0 < graph.size <= spent + 1
     invariant is_well_formed(graph) and is_complete(graph, at) and state_at(graph, 0) == first
-    invariant has_only_real_steps(graph)
     decreases effort + 1 - at
 
     state = copy graph.key_at(at)
@@ -69,7 +67,6 @@ fn explore(take start: Stock, effort: Size) -> Graph? {
 
       // Equal slots lie side by side, and dealing either one leads to the same state.
       if choice > 1 and state.slots[choice] == state.slots[choice - 1] {
-        prove choices.has(choice - 1)
         prove if is_allowed(state, choice - 1) { covers(graph, at, choice - 1) }
         proof equal_slots_are_covered(graph, at, choice)
         continue
@@ -79,10 +76,6 @@ fn explore(take start: Stock, effort: Size) -> Graph? {
       if spent > effort { return none }
       if not state.plan_allows(choice) { continue }
       add_step(edit graph, at, choice, after_dealing(state, choice))
-    }
-
-    prove every choice in 0..state.slots.size {
-      if is_allowed(state, choice) { choices.has(choice) }
     }
 
     at += 1

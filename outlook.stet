@@ -135,8 +135,6 @@ pub proof fn draw_is_a_step(before: Stock, deal: Deal, after: Stock, watched: In
   claim outlook_of(after, watched) == ready(dealt(outlook_of(before, watched), deal.index))
 
   watching_changes_no_plan(before, deal.index, watched)
-  prove outlook_of(before, watched)
-    == piles_of(before.upcoming_slots(), before.clock, before.upcoming_planning(), watched)
   prove piles_of(after.slots, after.clock, after.planning, watched)
     == dealt(outlook_of(before, watched), deal.index)
 }

@@ -66,8 +66,6 @@ internal fn allows(needs: [Need], index: Size) -> Bool {
   proved require index < needs.size and needs[index].left > 0
   claim result == keeps_clear(as_piles(needs), index)
 
-  proof finishing.forecast_is_true(as_piles(needs))
-  proof finishing.forecast_is_true(dealt(as_piles(needs), index))
   forecast(after_dealing(needs, index)) == :clear or forecast(needs) != :clear
 }
 
@@ -83,7 +81,6 @@ internal fn most_urgent(needs: [Need]) -> List<Size> {
   claim every index in 0..needs.size { result.has(index) == is_most_urgent(as_piles(needs), index) }
 
   top = needs.filter(need => need.is_ready()).max_by(need => need.rank()) else return []
-  prove top.is_ready() and needs.has(top)
   prove every need in needs {
     not (need.is_ready() and is_more_urgent(need.pile(), top.pile()))
   }
@@ -95,7 +92,6 @@ internal fn most_urgent(needs: [Need]) -> List<Size> {
   var found = List<Size>()
   for index, need in needs {
     invariant every each in found { each < index }
-    invariant every each in 0..index { found.has(each) == is_most_urgent(as_piles(needs), each) }
 
     if need.rank() == top.rank() { found.push(index) }
   }
@@ -152,7 +148,6 @@ fn enqueue(edit queue: List<Need>, need: Need) -> Size {
 
   at = queue.partition_point(each => each.rank() < need.rank())
   prove at == 0 or not is_more_urgent(queue[at - 1].pile(), need.pile())
-  prove at == queue.size or not is_more_urgent(need.pile(), queue[at].pile())
   queue.insert(at, need)
   at
 }
@@ -165,7 +160,6 @@ fn search(needs: [Need], draws: Size) -> Bool {
 
   var states: List<List<Need>> = [copy needs]
   for done in 0..draws {
-    invariant every state in states { copies_in(as_piles(state)) == draws - done }
     invariant can_deal(as_piles(needs), draws) == any_can_deal(states, draws - done)
 
     states = next_states(states, draws - done)
@@ -191,7 +185,6 @@ fn next_states(states: [List<Need>], draws: Size) -> List<List<Need>> {
     if is_hopeless(state, draws) { continue }
     spec was_found = any_can_deal(next, draws - 1)
     for at, need in state {
-      invariant every each in next { copies_in(as_piles(each)) == draws - 1 }
       invariant any_can_deal(next, draws - 1)
         == (was_found or any k in 0..at {
           finishes.is_ready(piles[k]) and can_deal(dealt(piles, k), draws - 1)

@@ -154,7 +154,6 @@ pub fn putting_back_restores_the_forecast(edit bag: Bag<Int>, calls: [Call]) -> 
   spec drawn = bag
   make_and_undo(edit bag, calls)
   spec now = bag
-  prove now.latest_deal() == drawn.latest_deal()
   bag.put_back()
   proof shufflebag.undoing_restores_the_forecast(before, drawn, now, bag.stock_now())
   bag.forecast() == forecast
@@ -194,6 +193,7 @@ pub fn a_clear_round_breaks_no_cooldown(edit bag: Bag<Int>, detours: [List<Call>
 
   if bag.forecast() != :clear { return true }
   for calls in detours {
+    // A draw keeps it clear, and a detour leaves it as it was.
     invariant bag.stock_now().true_forecast() == :clear
 
     spec before = bag.stock_now()
@@ -222,7 +222,6 @@ pub fn no_edit_hides_a_repeat(edit bag: Bag<Int>, calls: [Call]) -> Bool {
   spec start = bag.clock()
   var between = 0
   for call in calls {
-    invariant 0 <= between < cooldown or cooldown == 0
     invariant bag.clock() == start + between and bag.dealt_at(first.item) == start - 1
     invariant bag.copies_left(first.item) > 0 or bag.cooldown_in_force(first.item) >= cooldown
 
@@ -315,9 +314,6 @@ pub proof fn allowed_choices_hold_tickets(stock: Stock, watched: Size, choice: S
   prove odds.may_deal(stock.upcoming_slots(), stock.clock, stock.upcoming_slots()[choice])
   if stock.is_clear() and is_small(piles) {
     prove finishing.are_counts(piles)
-    prove finishes.copies_in(piles) > 0
-    prove finishes.has_clean_finish(piles)
-    prove any pile in piles { finishes.is_ready(pile) }
     finishing.safe_keeps_clear(piles, choice)
     prove finishes.is_safe(piles, choice)
   }

@@ -292,7 +292,6 @@ internal fn Stock.safe_choices(self) -> List<Size> {
     }
 
     for done, choice in choices {
-      invariant every each in safe { each < @slots.size }
       invariant every index in 0..@slots.size {
         safe.has(index) == (choices[..done].has(index) and @lets_deal(index))
       }
@@ -302,9 +301,6 @@ internal fn Stock.safe_choices(self) -> List<Size> {
   } else {
     needs = @needs()
     proof urgency_is_the_same(self, needs)
-    prove every index in 0..@slots.size {
-      is_safe(@piles(), index) == is_most_urgent(@piles(), index)
-    }
 
     safe = plan.most_urgent(needs)
   }
@@ -339,11 +335,9 @@ fn Stock.pick_by_plan(self, cooling: Size, edit rng: Rng) -> Size {
     return @pick(cooling, edit rng)
   }
 
-  prove @is_clear()
   proof safe_slots_may_be_dealt(self)
   shortlist = @with_only(@safe_choices())
   prove shortlist.slots == odds.only_safe(@slots, @piles())
-  prove cooling == 0
   shortlist.pick(cooling, edit rng)
 }
 

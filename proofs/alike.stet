@@ -84,10 +84,7 @@ pub proof fn alike_after_a_draw(a: [Pile], b: [Pile], i: Int, j: Int) {
   require are_alike(a, b), 0 <= i < a.size, 0 <= j < b.size, a[i] == b[j]
   claim are_alike(ready(dealt(a, i)), ready(dealt(b, j)))
 
-  spec cooled_a = a.map(pile => pile.cooled())
-  spec cooled_b = b.map(pile => pile.cooled())
   alike_when_cooled(a, b)
-  alike_if_replaced(cooled_a, cooled_b, i, j, a[i].drawn())
   alike_when_ready(dealt(a, i), dealt(b, j))
 }
 

@@ -273,17 +273,11 @@ proof fn last_are_largest(numbers: [Size], sorted: [Size], count: Size) {
   claim covers_largest(numbers, count, sorted[from..].sum())
 
   spec floor: Size = if from > 0 { sorted[from - 1] } else { 0 }
-  excess_over_floor(sorted[from..], floor)
 
   // Only the last numbers are above the floor.
   prove sorted.sum(number => max(number - floor, 0))
     == sorted[from..].sum(number => max(number - floor, 0))
   prove is_floor(numbers, count, sorted[from..].sum(), floor)
-}
-
-proof fn excess_over_floor(numbers: [Size], floor: Int) {
-  require every number in numbers { number >= floor }
-  claim numbers.size * floor + numbers.sum(number => max(number - floor, 0)) == numbers.sum()
 }
 
 proof fn largest_bound_the_crowd(stock: Stock, index: Int, others: [Slot], count: Int, most: Int) {

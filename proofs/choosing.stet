@@ -9,9 +9,8 @@ proof fn needs_show_the_round(stock: Stock, needs: [Need]) {
   claim forecast_of(as_piles(needs)) == forecast_of(stock.piles())
   claim needs.sum(need => need.left) == stock.total_left()
 
-  round_is_under_way(stock)
   prove needs_of(as_piles(needs)) == needs_of(stock.piles())
-  alike.alike_to_itself(needs_of(stock.piles()))
+
   finishing.same_forecast(as_piles(needs), stock.piles())
 }
 
@@ -38,8 +37,6 @@ proof fn refill_keeps_the_piles(before: Stock, after: Stock) {
   require not after.is_between_rounds(), after.clock == before.clock
   require after.slots == before.upcoming_slots(), after.planning == before.upcoming_planning()
   claim after.piles() == before.piles()
-
-  round_is_under_way(after)
 }
 
 proof fn urgency_is_the_same(stock: Stock, needs: [Need]) {
@@ -92,8 +89,6 @@ pub proof fn forecast_is_true(stock: Stock) {
   claim if forecast == :blocked { not finishes.has_clean_finish(stock.piles()) }
   claim if forecast == :unknown { not is_small(stock.piles()) }
 
-  prove stock.piles()
-    == piles_of(stock.upcoming_slots(), stock.clock, stock.upcoming_planning(), -1)
   finishing.forecast_is_true(stock.piles())
 }
 
@@ -104,11 +99,9 @@ pub proof fn clear_draw_stays_clear(before: Stock, deal: Deal, after: Stock) {
   spec piles = before.piles()
   spec next = outlook.dealt(piles, deal.index)
   forecast_is_true(before)
-  forecast_is_true(after)
   prove piles == piles_of(before.upcoming_slots(), before.clock, before.upcoming_planning(), -1)
   prove piles[deal.index].left > 0 and finishing.are_counts(piles)
   prove copies_in(piles) > 0
-  prove any pile in piles { is_ready(pile) }
   prove finishes.is_clear(next)
   if not deal.ends_round {
     round_is_under_way(after)
@@ -136,9 +129,9 @@ pub proof fn same_moment_same_forecast(earlier: Stock, now: Stock) {
   require is_same_moment(earlier, now)
   claim now.true_forecast() == earlier.true_forecast()
 
-  round_is_under_way(now)
   prove earlier.piles()
     == piles_of(earlier.upcoming_slots(), earlier.clock, earlier.upcoming_planning(), -1)
+
   finishing.empty_piles_ask_nothing(earlier.piles(), now.piles())
   finishing.same_forecast(earlier.piles(), now.piles())
 }

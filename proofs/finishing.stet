@@ -56,7 +56,6 @@ proof fn has_a_match(a: [Pile], b: [Pile], at: Int) {
   claim 0 <= same < b.size and need_of(b[same]) == need_of(a[at])
 
   prove live(needs_of(a)).has(needs_of(a)[at])
-  prove needs_of(b).has(need_of(a[at]))
 }
 
 pub proof fn same_copies(a: [Pile], b: [Pile]) {
@@ -64,7 +63,6 @@ pub proof fn same_copies(a: [Pile], b: [Pile]) {
   claim copies_in(a) == copies_in(b)
 
   alike.alike_to_the_live(needs_of(a), live(needs_of(b)))
-  alike.alike_to_the_live(needs_of(b), live(needs_of(b)))
   prove copies_in(a) == copies_in(needs_of(a))
   prove copies_in(b) == copies_in(needs_of(b))
 }
@@ -99,7 +97,6 @@ pub proof fn same_can_deal(a: [Pile], b: [Pile], draws: Int) {
     if draws > 0 and is_ready(a[at]) and can_deal(dealt(a, at), draws - 1) { can_deal(b, draws) }
   } by {
     spec same = match_in(b, a[at])
-    has_a_match(a, b, at)
     same_after_a_draw(a, b, at, same)
     same_can_deal(dealt(a, at), dealt(b, same), draws - 1)
   }
@@ -109,12 +106,10 @@ proof fn same_urgency(a: [Pile], b: [Pile], i: Int, j: Int) {
   require ask_the_same(a, b), is_most_urgent(a, i), 0 <= j < b.size, need_of(a[i]) == need_of(b[j])
   claim is_most_urgent(b, j)
 
-  alike.alike_both_ways(needs_of(a), needs_of(b))
   prove every at in 0..b.size {
     if is_ready(b[at]) { not is_more_urgent(b[at], b[j]) }
   } by {
     has_a_match(b, a, at)
-    prove span_of(a[match_in(a, b[at])]) == span_of(b[at]) and span_of(a[i]) == span_of(b[j])
   }
 }
 
@@ -129,7 +124,6 @@ pub proof fn same_can_deal_urgently(a: [Pile], b: [Pile], draws: Int) {
     }
   } by {
     spec same = match_in(b, a[at])
-    has_a_match(a, b, at)
     same_urgency(a, b, at, same)
     same_after_a_draw(a, b, at, same)
     same_can_deal_urgently(dealt(a, at), dealt(b, same), draws - 1)
@@ -145,8 +139,6 @@ proof fn same_plainly_blocked(a: [Pile], b: [Pile], draws: Int) {
     if is_ready(b[at]) {
       any pile in a { is_ready(pile) }
     }
-  } by {
-    has_a_match(b, a, at)
   }
 
   prove every at in 0..a.size {
@@ -155,7 +147,6 @@ proof fn same_plainly_blocked(a: [Pile], b: [Pile], draws: Int) {
     }
   } by {
     has_a_match(a, b, at)
-    prove span_of(b[match_in(b, a[at])]) == span_of(a[at])
   }
 }
 
@@ -167,11 +158,8 @@ pub proof fn same_finishes(a: [Pile], b: [Pile], draws: Int) {
 
   alike.alike_both_ways(needs_of(a), needs_of(b))
   same_can_deal(a, b, draws)
-  same_can_deal(b, a, draws)
   same_can_deal_urgently(a, b, draws)
-  same_can_deal_urgently(b, a, draws)
   same_plainly_blocked(a, b, draws)
-  same_plainly_blocked(b, a, draws)
 }
 
 pub proof fn same_forecast(a: [Pile], b: [Pile]) {
@@ -180,7 +168,6 @@ pub proof fn same_forecast(a: [Pile], b: [Pile]) {
 
   same_copies(a, b)
   same_finishes(a, b, copies_in(a))
-  prove is_clear(a) == is_clear(b)
 }
 
 pub proof fn same_keeps_clear(a: [Pile], b: [Pile], i: Int, j: Int) {
@@ -190,7 +177,6 @@ pub proof fn same_keeps_clear(a: [Pile], b: [Pile], i: Int, j: Int) {
 
   same_after_a_draw(a, b, i, j)
   same_forecast(a, b)
-  same_forecast(dealt(a, i), dealt(b, j))
 }
 
 pub proof fn urgent_order_is_clean(piles: [Pile], draws: Int) {
@@ -211,21 +197,14 @@ pub proof fn any_most_urgent_will_do(piles: [Pile], at: Int, draws: Int) {
   require is_most_urgent(piles, at), draws > 0
   claim can_deal_urgently(piles, draws) == can_deal_urgently(dealt(piles, at), draws - 1)
 
-  alike.alike_to_itself(needs_of(piles))
   prove every other in 0..piles.size {
     if is_most_urgent(piles, other) and can_deal_urgently(dealt(piles, other), draws - 1) {
       can_deal_urgently(dealt(piles, at), draws - 1)
     }
   } by {
-    ties_ask_the_same(piles[other], piles[at])
     same_after_a_draw(piles, piles, other, at)
     same_can_deal_urgently(dealt(piles, other), dealt(piles, at), draws - 1)
   }
-}
-
-proof fn ties_ask_the_same(a: Pile, b: Pile) {
-  require is_ready(a), is_ready(b), not is_more_urgent(a, b), not is_more_urgent(b, a)
-  claim need_of(a) == need_of(b)
 }
 
 pub spec fn are_counts(piles: [Pile]) -> Bool {
@@ -245,9 +224,7 @@ proof fn copies_fit(piles: [Pile], draws: Int, index: Int) {
       piles[index].cooling + span_of(piles[index]) < draws
     }
   } by {
-    draw_uses_one(piles, at)
     if dealt(piles, at)[index].left > 0 { copies_fit(dealt(piles, at), draws - 1, index) }
-    cases at == index
   }
 }
 
@@ -284,7 +261,6 @@ pub proof fn safe_keeps_clear(piles: [Pile], at: Int) {
   if not is_small(piles) and is_most_urgent(piles, at) {
     any_most_urgent_will_do(piles, at, copies_in(piles))
     urgent_order_is_clean(dealt(piles, at), copies_in(piles) - 1)
-    prove is_clear(dealt(piles, at))
   }
 }
 
@@ -294,18 +270,12 @@ pub proof fn some_pile_is_safe(piles: [Pile]) {
   claim any at in 0..piles.size { is_safe(piles, at) }
 
   if is_small(piles) {
-    prove can_deal(piles, copies_in(piles))
     prove every at in 0..piles.size {
       if is_ready(piles[at]) and can_deal(dealt(piles, at), copies_in(piles) - 1) {
         is_safe(piles, at)
       }
     } by {
       draw_uses_one(piles, at)
-    }
-  } else {
-    prove can_deal_urgently(piles, copies_in(piles))
-    prove every at in 0..piles.size {
-      if is_most_urgent(piles, at) { is_safe(piles, at) }
     }
   }
 }

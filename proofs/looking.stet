@@ -21,10 +21,6 @@ spec fn have_short_cooldowns(needs: [Need], draws: Int) -> Bool {
 proof fn hopeful_cooldowns_are_short(needs: [Need], draws: Int) {
   require draws > 0, not is_plainly_blocked(as_piles(needs), draws)
   claim have_short_cooldowns(needs, draws)
-
-  prove every at in 0..needs.size { needs[at].left <= 1 or needs[at].cooldown <= draws } by {
-    prove if needs[at].left > 1 { span_of(as_piles(needs)[at]) > needs[at].cooldown }
-  }
 }
 
 proof fn tidy_asks_the_same(needs: [Need], kept: [Need], tidy: [Need]) {
@@ -33,8 +29,6 @@ proof fn tidy_asks_the_same(needs: [Need], kept: [Need], tidy: [Need]) {
   claim ask_the_same(as_piles(needs), as_piles(tidy))
 
   kept_ask_the_same(needs)
-  permutation_map(tidy, kept, need => need.pile())
-  permutation_map(as_piles(tidy), as_piles(kept), pile => need_of(pile))
   alike.alike_if_reordered(needs_of(as_piles(kept)), needs_of(as_piles(tidy)))
 }
 
@@ -83,13 +77,13 @@ proof fn rush_step(
   spec piles = piles_after(queue, done)
   spec after = piles_after(next, done + 1)
   spec others = piles_after(queue.without(at), done + 1)
+
+  // The queue is in order, so its last ready entry is the most urgent.
   prove is_most_urgent(piles, at)
   finishing.any_most_urgent_will_do(piles, at, draws - done)
   prove dealt(piles, at) == others[..at] + [piles[at].drawn()] + others[at..]
   if queue[at].left > 1 {
-    prove after == others[..to] + [piles[at].drawn()] + others[to..]
     prove is_permutation(dealt(piles, at), after)
-    alike.alike_if_reordered(dealt(piles, at), after)
   } else {
     prove alike.live(dealt(piles, at)) == alike.live(others)
   }

@@ -191,10 +191,7 @@ proof fn equal_slots_are_covered(graph: Graph, at: Int, choice: Int) {
 
   spec state = state_at(graph, at)
   spec piles = view(graph, at)
-  stock.round_is_under_way(state)
-  alike.alike_to_itself(finishing.needs_of(state.piles()))
   finishing.same_keeps_clear(state.piles(), state.piles(), choice, choice - 1)
-  prove is_allowed(state, choice) == is_allowed(state, choice - 1)
   alike.alike_after_a_draw(piles, piles, choice, choice - 1)
   prove every next in 0..graph.size {
     if leads_to(state, choice - 1, state_at(graph, next)) {

@@ -7,7 +7,6 @@ internal proof fn same_draws_same_forecast(earlier: Bag<Int>, now: Bag<Int>) {
   claim now.stock.true_forecast() == earlier.stock.true_forecast()
   claim not now.is_between_rounds()
 
-  same_draws_same_slots(earlier, now)
   stock.same_moment_same_forecast(earlier.stock, now.stock)
 }
 
@@ -19,8 +18,6 @@ proof fn same_draws_same_slots(earlier: Bag<Int>, now: Bag<Int>) {
   }
 
   claim every at in earlier.stock.slots.size..now.stock.slots.size { now.stock.slots[at].left == 0 }
-
-  prove now.dealt == earlier.dealt and now.history == earlier.history
 }
 
 // `drawn` is the bag just after a draw from `before`, and `now` is about to put that draw back.
