@@ -199,7 +199,7 @@ internal fn Stock.take_back(edit self, deal: Deal) {
   @clock -= 1
 }
 
-internal fn Stock.refill_if_empty(edit self) {
+internal inline fn Stock.refill_if_empty(edit self) {
   if @draws_left() == 0 and @next_round_size() > 0 { @refill() }
 }
 
@@ -301,7 +301,6 @@ internal fn Stock.safe_choices(self) -> List<Size> {
   } else {
     needs = @needs()
     proof urgency_is_the_same(self, needs)
-
     safe = plan.most_urgent(needs)
   }
 
@@ -361,8 +360,10 @@ fn Stock.with_only(self, indexes: [Size]) -> Stock {
   Stock.new(slots, @clock)
 }
 
-// Picks one of the copies that have `cooling` draws left to cool, each equally likely.
-fn Stock.pick(self, cooling: Size, edit rng: Rng) -> Size {
+// Picks one of the copies that have `cooling` draws left to cool, each equally likely. Without
+// `inline` here and on `refill_if_empty`, planning's calls of them slow down a draw that doesn't
+// plan.
+inline fn Stock.pick(self, cooling: Size, edit rng: Rng) -> Size {
   proved require any slot in @slots { slot.left > 0 and slot.still_to_cool(@clock) == cooling }
   proved require every slot in @slots { slot.left == 0 or cooling <= slot.still_to_cool(@clock) }
   claim result < @slots.size and @slots[result].left > 0
