@@ -52,6 +52,9 @@ fn explore(take start: Stock, effort: Size) -> Graph? {
   planning_cost = graph.key_at(0).planning_cost()
   spec first = state_at(graph, 0)
   while at < graph.size {
+    // A plain check needs this to see that the loop ends, as it does when a program adds the
+    // package.
+    invariant 0 <= spent <= effort and 0 <= at <= graph.size and 0 < graph.size <= spent + 1
     invariant is_well_formed(graph) and is_complete(graph, at) and state_at(graph, 0) == first
     decreases effort + 1 - at
 

@@ -20,14 +20,16 @@ data Sound { file: Text, pitch: F64 }
 fn main() {
   step = Sound { file: "step.wav", pitch: 1.5 }
   var sounds = Bag<Sound>.new(random.new(1))
+  sounds.set_planning(true)
   sounds.set(step, cooldown: 1)
   sounds.set(Sound { ..step, pitch: 2.0 }, cooldown: 1)
   _ = sounds.draw()
   sounds.put_back()
   wait = sounds.longest_wait(step) else return
-  Console.print("{sounds.peek(3).size} {wait.draws} {wait.is_exact}")
+  is_clear = sounds.forecast() == :clear
+  Console.print("{sounds.peek(3).size} {wait.draws} {wait.is_exact} {is_clear}")
 }
 EOF
 
 stet release
-test "$(out/main)" = "3 1 true"
+test "$(out/main)" = "3 1 true true"
