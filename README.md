@@ -31,15 +31,51 @@ An item's `copies` is how often it's dealt in each round, and its `cooldown` is 
 |-|-|
 | `set(item, copies = 1, cooldown = 0)` | Adds or changes an item, from the next round on. If the bag has an equal item, such as a question with the same id, this value replaces it then, and its cooldown goes on counting. It fails if a round would hold more than 2^56 copies, or if the item isn't equal to itself, like a NaN. |
 | `remove(item)` | Leaves an item out, from the next round on. |
+| `set_planning(is_on)` | Turns planning ahead on or off, from the next round on. It's off in a new bag. |
 | `draw()` | Deals an item, after a refill if the round is over. Returns none if there's nothing to refill with. |
 | `peek(count = 1)` | Returns the next draws without making them. They come true unless you edit the bag or put a draw back first. |
 | `put_back()` | Returns the latest draw to the bag, and undoes its effect on cooldowns. The next draw is a fresh one. Repeat it to go back as far as the start of the round. |
+| `forecast()` | Whether a round that plans can finish without breaking a cooldown. |
 | `longest_wait(item)` | The most draws in a row that can go by without the item. |
 | `wait_limit(item)` | A limit on that wait that needs no search, and may be higher. |
-| `items()`, `next_rule(item)` | The next round's items, and an item's copies and cooldown there. |
-| `rule(item)`, `copies_left(item)`, `draws_left()` | The state of this round. |
+| `items()`, `next_rule(item)`, `will_plan()` | The next round's items, an item's copies and cooldown there, and whether it will plan. |
+| `rule(item)`, `copies_left(item)`, `draws_left()`, `is_planning()` | The state of this round. |
 
-A draw has its `item`, its `round`, and `ends_round`. If every item left in the round is cooling down, the one closest to ready is dealt. Then `broke_cooldown()` is true, and `early_by` says by how many draws. The bag doesn't plan ahead, so this is common in a small bag where one item has many of the copies.
+A draw has its `item`, its `round`, and `ends_round`. If every item left in the round is cooling down, the one closest to ready is dealt. Then `broke_cooldown()` is true, and `early_by` says by how many draws. Unless the bag plans ahead, this is common where one item has many of the copies, or cooldowns are long.
+
+## Planning ahead
+
+With planning on, the bag doesn't deal itself into a corner. Without it, these sounds would play twice running in seven rounds of ten. With it, they never do.
+
+```stet
+var sounds = Bag<Text>.new(random.new(Random.bytes(8).load_le64(0)))
+sounds.set("step", copies: 5, cooldown: 1)
+sounds.set("scuff", copies: 3, cooldown: 1)
+sounds.set("creak", copies: 2, cooldown: 1)
+sounds.set_planning(true)
+
+if sounds.forecast() == :blocked { Console.print("These numbers force a repeat.") }
+```
+
+A *clean finish* is an order for all the copies left in the round that breaks no cooldown, counting those carried over from earlier rounds.
+
+| Forecast | What it means | What the bag deals |
+|-|-|-|
+| `:clear` | There's a clean finish. | Only ready copies that leave one, so it stays clear to the round's end. |
+| `:blocked` | There's no clean finish. | What it would without planning. It looks again before each draw. |
+| `:unknown` | The bag gave up looking. | The same as when it's blocked. |
+| none | The round doesn't plan, or would be empty. | What it would without planning. |
+
+Between rounds, the forecast is for the next round, and an edit may change it. Asking never changes what's dealt. The bag looks no further than the round's end, so a clean round can leave the next one blocked at its start. The tips in the first example do that in most rounds.
+
+**A tight bag has fewer orders with planning,** so it's easier to predict. With copies of 3, 2 and 1 and cooldowns of 1, a first round has 10 orders in place of 16. Above, "step" is about every other draw.
+
+**When it gives up** depends on how many draws are left in the round.
+- With 12 or fewer, it never does, and each ready copy that leaves a clean finish is equally likely.
+- With up to 10,000, it tries one order, which always deals the ready item whose copies need the most room. That suits ordinary bags, but can miss a clean finish in a very tight one. While it's clear, the bag makes the usual draw, and if that order wouldn't then finish cleanly, deals one of the most urgent items in its place.
+- With more, it doesn't look for a finish until the round is down to 10,000.
+
+Above 12, the forecast is only blocked if nothing is ready, or if one item's copies can't fit. Any other round that has no clean finish is unknown.
 
 ## Waits
 
@@ -47,26 +83,43 @@ A stated wait holds for any random numbers, from when you ask until the next edi
 
 `longest_wait` returns `draws`, which is never exceeded, and `is_exact`, which says that a wait of just that length can happen. The answer is usually exact for a handful of items, and for up to about a thousand whose cooldowns are short next to a round. For a bag that's larger, or has seven or more items with cooldowns near that number, the search may give up, after at most about a quarter of a second and 150 MB. `draws` may then be well above the real longest wait, such as 30 for 18. Pass a larger `effort` than the default of 1,000,000 to let it go further.
 
+The wait allows for planning, in this round and the next. With the usual effort, it's always exact for up to four items with at most 12 draws a round and no cooldown above 12. Planning makes the search slower, up to about half a second, and it gives up on more bags of a dozen items or more. The limit that it then states is the same as without planning, and may be well above the real wait.
+
 ## Costs
 
 A draw or an edit takes time in proportion to the most different items that the bag has held at once, however many copies they have. A draw takes about 6 µs with 1,000 items, and 90 µs with 10,000. Filling a bag takes about 0.1 s for 10,000 items, and 4 s for 50,000.
+
+Planning looks through the rest of the round before each draw, and a forecast costs about as much as a draw.
+
+| A bag that plans | A draw takes about |
+|-|-|
+| 12 draws a round or fewer | 1 µs, and 1.5 ms in the hardest round that we found |
+| 200 items, 330 draws a round | 15 µs |
+| 1,000 items, 1,650 draws | 0.1 ms |
+| 3 items, 10,000 draws | 0.1 ms |
+| 5,000 items, 10,000 draws | 15 ms at the start of a round, which is the slowest that we found |
+
+A bag that never plans pays nothing for it.
 
 A removed item counts until it's forgotten, at the first refill after its cooldown has passed. A new item can then have its slot, but the bag never shrinks. The bag also keeps the current round's draws, so that they can be put back.
 
 ## What's proved
 
-These are proved for bags of Int, with any number of items and any random numbers. The laws about several calls are in proved.stet. The claims use the terms in stock.stet, history.stet, odds.stet and outlook.stet, and proofs/ has the longer arguments.
+These are proved for bags of Int, with any number of items and any random numbers, and with planning on or off. The laws about several calls are in proved.stet. The claims use the terms in stock.stet, history.stet, odds.stet, outlook.stet and finishes.stet, and proofs/ has the longer arguments.
 
 - Every completed round holds exactly the stated copies of each item, whatever is edited or put back along the way.
 - A cooldown is broken only when every item left in the round is cooling down, and then by as little as it can be. Over any run of draws and refills, a repeat reports exactly how early it is.
 - So does a repeat within the cooldown that the item was dealt with, whatever was edited in between, even if the item sat out some rounds.
 - After any mix of calls, a cooldown counts from its item's latest draw that wasn't put back, and counts only such draws. Only an item that a refill leaves out, and whose cooldown has passed, is forgotten. If it's added again, it starts out ready, even with a longer cooldown.
 - Putting back any number of a round's draws restores the copies left and every cooldown, whatever was edited in between. If they include the round's first draw, the refill stays: the round is whole again, and its items' cooldowns count from the same draws as before.
-- Only a draw uses the generator that you gave. It asks for one number below the count of copies that may be dealt, and each of those copies wins on just one value. So they're equally likely if the generator's numbers are.
+- Only a draw uses the generator that you gave. It asks for one number below the count of copies that may be dealt, and each of those copies wins on just one value. So they're equally likely if the generator's numbers are. In a clear round with 12 draws or fewer left, those are the ready copies that leave a clean finish. In a larger clear round they're all the ready copies, and if the bag can't vouch for the winner, a second number picks among the most urgent in the same way.
+- A clear forecast has a clean finish, and a blocked one has none. With 12 draws or fewer left, it's never unknown. There's a forecast just when the round in question plans and isn't empty.
+- Once the forecast is clear, the round's draws break no cooldown and leave it clear, whatever is edited, or drawn and put back, between them.
+- Putting draws back restores the forecast from before the first of them, if they're all of one round.
 - No item waits longer than `longest_wait` said, with any effort, and that's never more than `wait_limit`.
 - If `longest_wait` says that it's exact, some run of random numbers gives a wait just that long. That needn't be a run that your seed, or any seed, produces.
 - `peek` returns what that many draws would. It can't change the bag, since it only reads it.
-- An edit changes only its own item, leaves the round that's under way alone, and takes effect at the next refill.
+- An edit changes only its own item, leaves the round that's under way alone, and takes effect at the next refill. Turning planning on or off also waits for the refill, and changes no item.
 - Every call ends, and none panics, unless the count of draws or rounds reaches 2^63. A call can still run out of memory, as a huge `peek` or `effort` would.
 
 The proofs take the claims of Stet's own libraries as given, such as those on sorting and on `Rng.below`.
@@ -74,14 +127,17 @@ The proofs take the claims of Stet's own libraries as given, such as those on so
 ## What's only tested
 
 - That `longest_wait` finds the exact wait, and doesn't just give a safe limit. It's compared with a plain model that follows every future of a bag of up to four items, and with larger cases that were worked out by hand. Items that are gone make no difference to it.
+- That the usual effort is enough for any bag of four items, 12 draws and cooldowns up to 12. The hardest that a search found needs less than a fifth of it.
+- That ordinary large bags are clear and well shuffled with planning. Four of them, of up to 200 items, each deal 100 clean and different rounds.
+- That a bag that never plans deals what it did before there was planning, from the same seed.
 - That `wait_limit` is no higher than the copies call for.
-- That draws from the real generator come out at about the right odds, with and without cooldowns.
+- That draws from the real generator come out at about the right odds, with and without cooldowns and planning.
 - Items of other types, such as Chars and records that hold floats. The demo's proof also covers the calls that it makes on a bag of Text.
 - Which value is dealt when `set` is given one that's equal to an earlier one, but not the same.
 - That the slots of removed items are reused.
 
-The times and memory above were measured by hand, and nothing checks them.
+The times and memory above were measured by hand. test/planning.sh only checks that some large bags that plan take under ten seconds each.
 
 ## What's checked at run time
 
-Some indexes and arithmetic keep their run-time checks, so `stet add` reports about 50 unproved guards, and that the package's claims may rule them out. For bags of Int they do, apart from those two counts. The package doesn't ask your build to prove that again for your own type of item, since that can fail even when no guard could.
+Some indexes and arithmetic keep their run-time checks, so `stet add` reports about 60 unproved guards, and that the package's claims may rule them out. For bags of Int they do, apart from those two counts. The package doesn't ask your build to prove that again for your own type of item, since that can fail even when no guard could.

@@ -18,7 +18,8 @@ pub type Forecast = plan.Forecast
 pub type Rule = stock.Rule
 pub type Wait = waits.Wait
 
-// Lets `longest_wait` use up to about a quarter of a second and 150 MB.
+// Lets `longest_wait` use up to about a quarter of a second and 150 MB, or twice that time with
+// planning.
 pub const default_effort: Size = 1_000_000
 
 // `labels[i]` is the item that the stock's slot i stands for, and `replacements` has any value that
