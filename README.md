@@ -83,7 +83,7 @@ A stated wait holds for any random numbers, from when you ask until the next edi
 
 `longest_wait` returns `draws`, which is never exceeded, and `is_exact`, which says that a wait of just that length can happen. The answer is usually exact for a handful of items, and for up to about a thousand whose cooldowns are short next to a round. For a bag that's larger, or has seven or more items with cooldowns near that number, the search may give up, after at most about a quarter of a second and 150 MB. `draws` may then be well above the real longest wait, such as 30 for 18. Pass a larger `effort` than the default of 1,000,000 to let it go further.
 
-The wait allows for planning, in this round and the next. With the usual effort, it's always exact for up to four items with at most 12 draws a round and no cooldown above 12. Planning makes the search slower, up to about half a second, and it gives up on more bags of a dozen items or more. The limit that it then states is the same as without planning, and may be well above the real wait.
+The wait allows for planning, in this round and the next. With the usual effort, it's always exact for up to four items with at most 12 draws a round and no cooldown above 12. Planning makes the search slower, up to about half a second, and it gives up on more bags of a dozen items or more. The limit that it then states takes no account of planning, and may be well above the real wait.
 
 ## Costs
 
