@@ -15,6 +15,7 @@ import ./stock { Deal, Stock }
 import ./waits
 
 pub type Forecast = plan.Forecast
+pub type Refusal = stock.Refusal
 pub type Rule = stock.Rule
 pub type Wait = waits.Wait
 
@@ -291,6 +292,24 @@ pub fn Bag.draw(edit self) -> Draw<T>? {
   @describe(deal)
 }
 
+// Deals one copy of this item as the next draw, with no random number. The value dealt is the bag's
+// own. It's granted just when `draw` could have dealt the item, so it keeps every cooldown, plan
+// and stated wait that `draw` does. A refusal changes nothing, and doesn't begin a round.
+pub fn Bag.request(edit self, item: T) -> Draw<T> fails Refusal {
+  spec earlier = @upcoming_history()
+  index = @index_of(item) else fail :not_in_round
+  begins_round = @stock.draws_left() == 0
+  deal = @stock.request(index)
+  if begins_round {
+    @dealt.clear()
+    replace_labels(edit @labels, replace(edit @replacements, Map()))
+  }
+
+  @dealt.push(deal)
+  @history = proof_only(earlier + [some(deal.index)])
+  @describe(deal)
+}
+
 fn replace_labels<T: Owned + Copy + Equal>(edit labels: List<T>, take replacements: Map<Int, T>) {
   proved require every index, item in replacements {
     0 <= index < labels.size and item == labels[index]
@@ -331,8 +350,8 @@ pub fn Bag.put_back(edit self) -> ignorable Draw<T>? {
   @describe(deal)
 }
 
-// Returns exactly what the next `count` calls of `draw` will, unless the bag is changed first. It
-// looks across refills, and is shorter than `count` only if the bag will run dry.
+// Returns exactly what the next `count` calls of `draw` will, unless the bag is changed first, as
+// by a request. It looks across refills, and is shorter than `count` only if the bag will run dry.
 pub fn Bag.peek(self, count: Size = 1) -> List<Draw<T>> {
   claim same as Bag.draws_from_a_copy
 
@@ -386,8 +405,8 @@ fn Bag.describe(self, deal: Deal) -> Draw<T> {
 }
 
 // The most draws in a row that can go by without the item, from now until the next edit or
-// put-back, whatever the random numbers are. Returns none for an item that isn't in the next round,
-// whose wait has no end.
+// put-back, whatever the random numbers and requests are. Returns none for an item that isn't in
+// the next round, whose wait has no end.
 //
 // Cooldowns make this a search, whose time and memory are in proportion to `effort` at most. If
 // that isn't enough, the answer is still never exceeded, but it isn't marked as exact.

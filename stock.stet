@@ -37,6 +37,25 @@ pub type Stock {
 // `dealt_before` is the slot's `dealt_at` that this draw replaced.
 pub data Deal { index: Size, round: Int, ends_round: Bool, early_by: Size, dealt_before: Int? }
 
+// Why an item that was asked for can't be dealt now. The first reason that applies is given.
+pub type Refusal =
+  | not_in_round   // The round doesn't hold it. Between rounds, that's the next round.
+  | used_up        // The round's copies of it have all been dealt.
+  | cooling(Size)  // It has this many draws left to cool, and another item is closer to ready.
+  | spoils_plan    // The forecast is clear, and wouldn't be after this draw.
+
+pub Refusal is Shown {
+  fn text(self) -> Text {
+    match self {
+      :not_in_round => "the round doesn't hold that item"
+      :used_up => "that item's copies are used up for this round"
+      :cooling(draws) =>
+        "that item is cooling down for {draws.with_noun("more draw", "more draws")}"
+      :spoils_plan => "dealing that item now could force a cooldown to break later in the round"
+    }
+  }
+}
+
 // Whether the slot holds nothing that a later draw depends on, so that another item can have it.
 internal fn Slot.is_vacant(self) -> Bool {
   @rule.copies == 0 and @next_rule.copies == 0 and @dealt_at is none
@@ -181,6 +200,28 @@ internal fn Stock.draw(edit self, edit rng: Rng) -> Deal? {
   }
 
   dealt_before = @slots[index].dealt_at
+  @deal(index)
+  Deal { index, round: @round, ends_round: @draws_left() == 0, early_by, dealt_before }
+}
+
+// Deals a copy from this slot, if `draw` could have. Every rule about cooldowns, plans and waits
+// holds for any random numbers, so such a draw keeps them all, and any other might not.
+internal fn Stock.request(edit self, index: Size) -> Deal fails Refusal {
+  proved require index < @slots.size
+
+  // This works on a copy, so that a refusal doesn't begin a round.
+  var ahead = copy self
+  ahead.refill_if_empty()
+  slot = ahead.slots[index]
+  if ahead.draws_left() == 0 or slot.rule.copies == 0 { fail :not_in_round }
+  if slot.left == 0 { fail :used_up }
+
+  early_by = slot.cooling(ahead.clock)
+  if early_by > ahead.least_cooling() { fail :cooling(early_by) }
+  if not ahead.plan_allows(index) { fail :spoils_plan }
+
+  self = ahead
+  dealt_before = slot.dealt_at
   @deal(index)
   Deal { index, round: @round, ends_round: @draws_left() == 0, early_by, dealt_before }
 }

@@ -30,6 +30,19 @@ test "a question that's long gone doesn't come back in place of a new one" {
   expect bag.peek(2).map(draw => draw.item.text).sorted() == ["kept", "new"]
 }
 
+test "a request deals the bag's own value for that round" (seed: Int) {
+  var bag = Bag<Question>.new(random.new(seed))
+  unworded = Question { id: 7, text: "" }
+  bag.set(Question { id: 7, text: "old" }, copies: 2)
+  expect bag.request(unworded).item.text == "old"
+
+  bag.set(Question { id: 7, text: "new" }, copies: 2)
+  last = bag.request(unworded)
+  expect last.item.text == "old" and last.round == 1 and last.ends_round
+  first = bag.request(unworded)
+  expect first.item.text == "new" and first.round == 2
+}
+
 type Id = Int where 0 <= it < 3
 type Copies = Int where 0 <= it <= 2
 type Cooldown = Int where 0 <= it <= 4
