@@ -8,7 +8,14 @@ type Pick = Int where 0 <= it < 4
 type Copies = Int where 0 <= it <= 3
 type Cooldown = Int where 0 <= it <= 6
 type Count = Int where 1 <= it <= 7
-type Step = set(Pick, Copies, Cooldown) | remove(Pick) | draw(Count) | put_back(Count) | plan(Bool)
+
+type Step =
+  | set(Pick, Copies, Cooldown)
+  | remove(Pick)
+  | draw(Count)
+  | request(Pick)
+  | put_back(Count)
+  | plan(Bool)
 
 fn draw_from_both(edit bag: Bag<Char>, edit model: Model) -> Draw<Char>? {
   model.refill_if_empty()
@@ -16,11 +23,27 @@ fn draw_from_both(edit bag: Bag<Char>, edit model: Model) -> Draw<Char>? {
   expect (drawn is none) == model.left.is_empty()
 
   draw = try drawn
+  follow_draw(edit model, draw)
+  draw
+}
+
+fn request_from_both(edit bag: Bag<Char>, edit model: Model, item: Char) {
+  peeked = bag.peek(8)
+  draw = bag.request(item) catch refusal {
+    expect model.refusal(item) == refusal and bag.peek(8) == peeked
+    return
+  }
+
+  expect draw.item == item
+  model.refill_if_empty()
+  follow_draw(edit model, draw)
+}
+
+fn follow_draw(edit model: Model, draw: Draw<Char>) {
   expect model.may_deal(draw.item)
   expect draw.early_by == model.early_by(draw.item)
   model.deal(draw.item)
   expect draw.round == model.round and draw.ends_round == model.left.is_empty()
-  draw
 }
 
 fn expect_same_state(bag: Bag<Char>, model: Model) {
@@ -57,6 +80,7 @@ fn step_both(edit bag: Bag<Char>, edit model: Model, step: Step) {
         expect draw_from_both(edit bag, edit model) == peeked.get(at)
       }
     }
+    :request(pick) => request_from_both(edit bag, edit model, items[pick])
     :put_back(count) => for _ in 0..count { expect bag.put_back()?.item == model.put_back() }
     :plan(is_on) => {
       bag.set_planning(is_on)
@@ -185,6 +209,25 @@ test "a full bag that plans agrees with the plain model" (
   for step in sets_of(rules) + [:plan(true)] + steps {
     step_both(edit bag, edit model, step)
     expect_same_state(bag, model)
+  }
+}
+
+test "each request is answered as the model says, all through three rounds" (
+  seed: Int,
+  rules: FourRules,
+  plans: Bool,
+) {
+  set_time_limit(120s)
+  var bag = bag_of(seed, []), model = Model {}
+  for step in sets_of(rules) + [:plan(plans)] { step_both(edit bag, edit model, step) }
+  for _ in 0..3 * rules.sum(rule => rule.0) {
+    for item in items {
+      var asked = copy bag, asked_model = copy model
+      request_from_both(edit asked, edit asked_model, item)
+      expect_same_state(asked, asked_model)
+    }
+
+    step_both(edit bag, edit model, :draw(1))
   }
 }
 

@@ -132,6 +132,38 @@ test "no wait passes the stated one" (seed: Int, rules: Rules) {
   expect bag.longest_wait('a') is some(wait) and longest_seen(bag.peek(500), 'a') <= wait.draws
 }
 
+test "no requests spoil a clear round, or keep an item waiting longer than was stated" (
+  seed: Int,
+  rules: Rules,
+) {
+  set_time_limit(120s)
+  var bag = planning_bag_of(seed, entries_of(rules)), draws = List<Draw<Char>>()
+  wait = bag.longest_wait('a', effort: 20_000) else panic("the item is in the next round")
+
+  // Every draw is a request, and a is asked for first in one round and last in the next.
+  var wishes = "abcd".char_list()
+  for _ in 0..80 {
+    was_clear = bag.forecast() == :clear
+    draw = first_granted(edit bag, wishes) else panic("the next ordinary draw is always granted")
+    if was_clear {
+      expect not draw.broke_cooldown() and (draw.ends_round or bag.forecast() == :clear)
+    }
+
+    draws.push(draw)
+    if draw.ends_round { wishes.reverse() }
+  }
+
+  expect longest_seen(draws, 'a') <= wait.draws
+}
+
+fn first_granted(edit bag: Bag<Char>, wishes: [Char]) -> Draw<Char>? {
+  for wish in wishes {
+    return bag.request(wish) catch _ { continue }
+  }
+
+  none
+}
+
 test "the stated wait shows what planning does for a large round" {
   bag = planning_bag_of(1, [('a', 50, 1), ('b', 30, 1), ('c', 20, 1)])
   expect bag.longest_wait('a') == Wait { draws: 2, is_exact: true }

@@ -1,7 +1,7 @@
 // A slow, plain bag that's written from the spec. It keeps every draw, and uses no random numbers:
 // it lists the draws that may come next, and is told which one did.
 
-import shufflebag { Forecast }
+import shufflebag { Forecast, Refusal }
 
 pub data Entry { copies: Int, cooldown: Int }
 
@@ -70,6 +70,16 @@ pub fn Model.may_deal(self, item: Char) -> Bool {
 
 pub fn Model.is_closest_to_ready(self, item: Char) -> Bool {
   @left.has(item) and @left.all(other => @early_by(other) >= @early_by(item))
+}
+
+// Why a request for the item is refused, or none if it's granted.
+pub fn Model.refusal(self, item: Char) -> Refusal? {
+  var model = self
+  model.refill_if_empty()
+  if model.may_deal(item) { return none }
+  if model.left.is_empty() or (model.entries.get(item)?.copies else 0) == 0 { return :not_in_round }
+  if not model.left.has(item) { return :used_up }
+  if model.is_closest_to_ready(item) { :spoils_plan } else { :cooling(model.early_by(item)) }
 }
 
 pub fn Model.deal(edit self, item: Char) {

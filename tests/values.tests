@@ -47,7 +47,7 @@ type Id = Int where 0 <= it < 3
 type Copies = Int where 0 <= it <= 2
 type Cooldown = Int where 0 <= it <= 4
 type Count = Int where 1 <= it <= 5
-type Step = set(Id, Copies, Cooldown) | remove(Id) | draw(Count) | put_back(Count)
+type Step = set(Id, Copies, Cooldown) | remove(Id) | draw(Count) | request(Id) | put_back(Count)
 
 test "every call shows a value as it was set for that round" (seed: Int, steps: List<Step>) {
   var bag = Bag<Question>.new(random.new(seed)), round = 0
@@ -66,6 +66,12 @@ test "every call shows a value as it was set for that round" (seed: Int, steps: 
         if draw.round > round { texts = next_texts }
         round = draw.round
         expect draw.item.text == texts[draw.item.id] and peeked.item.text == draw.item.text
+      }
+      :request(id) => {
+        draw = bag.request(Question { id, text: "only to find it by" }) catch _ { continue }
+        if draw.round > round { texts = next_texts }
+        round = draw.round
+        expect draw.item.id == id and draw.item.text == texts[id]
       }
       :put_back(count) => for _ in 0..count {
         if bag.put_back() is some(draw) { expect draw.item.text == texts[draw.item.id] }
