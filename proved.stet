@@ -256,11 +256,12 @@ pub fn every_call_ends(edit bag: Bag<Int>, item: Int, copies: Size, cooldown: Si
   _ = (bag.peek(count), bag.longest_wait(item, effort: count), bag.wait_limit(item))
   _ = (bag.items(), bag.rule(item), bag.next_rule(item), bag.copies_left(item), bag.draws_left())
   _ = (bag.forecast(), bag.is_planning(), bag.will_plan())
-  match count % 5 {
+  match count % 6 {
     0 => bag.set(item, copies, cooldown) catch _ {}
     1 => bag.remove(item)
     2 => _ = bag.draw()
     3 => bag.set_planning(copies > 0)
+    4 => _ = bag.request(item) catch _ {}
     else => bag.put_back()
   }
 }

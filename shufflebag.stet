@@ -9,7 +9,7 @@ import random { Rng }
 import ./finishes { has_clean_finish, is_small }
 import ./history { History }
 import ./odds
-import ./outlook { Pile, can_wait, outlook_of }
+import ./outlook { Pile, can_wait, is_choice, is_closest_to_ready, outlook_of }
 import ./plan
 import ./stock { Deal, Stock }
 import ./waits
@@ -212,12 +212,10 @@ pub fn Bag.items(self) -> List<T> {
 // Deals the next item, and first refills the bag if the round is over. Returns none only if the
 // next round would be empty too.
 pub fn Bag.draw(edit self) -> Draw<T>? {
-  claim @labels == old @labels
   claim (result is none) == (old @stock.is_between_rounds() and old @stock.will_run_dry())
+  claim @labels == old @labels
   claim if result is some(draw) {
-    @dealt.last() is some(deal)
-      and stock.is_draw(old @stock, deal, @stock)
-      and identical(draw, @describe(deal))
+    @has_drawn(old self, draw)
   } else {
     @stock == old @stock and identical(@rng, old @rng)
   }
@@ -228,51 +226,6 @@ pub fn Bag.draw(edit self) -> Draw<T>? {
   }
 
   claim result is none or (old @stock).can_count_a_draw()
-
-  // The draw joins those that stand.
-  claim if result is not none and @dealt.last() is some(deal) {
-    @history == (old self).upcoming_history() + [some(deal.index)]
-      and @dealt == if (old self).is_between_rounds() { [deal] } else { old @dealt + [deal] }
-  }
-
-  claim if not (old self).is_between_rounds() { @goes_on_from(old self, 1) }
-
-  // A cooldown is broken only if every item that's left is cooling down too.
-  claim if result is some(draw) and draw.broke_cooldown() {
-    every slot in @stock.slots { slot.left == 0 or slot.still_to_cool(old @stock.clock) > 0 }
-  }
-
-  // Each draw of another item uses up one of the copies that could come before this one.
-  claim every item: T {
-    if result is some(draw) {
-      @others_next_round(item) == (old self).others_next_round(item)
-        and @others_left(item) + Int(draw.item != item)
-          == if old @stock.is_between_rounds() {
-            @others_next_round(item)
-          } else {
-            (old self).others_left(item)
-          }
-    }
-  }
-
-  // Edits take effect at a refill, and at no other time.
-  claim every item: T {
-    @next_rule(item) == (old self).next_rule(item)
-      and @rule(item)
-        == if result is not none and (old self).is_between_rounds() {
-          (old self).next_rule(item)
-        } else {
-          (old self).rule(item)
-        }
-  }
-
-  claim @will_plan() == (old self).will_plan()
-  claim @is_planning()
-    == if result is not none and (old self).is_between_rounds() {
-      (old self).will_plan()
-    } else {
-      (old self).is_planning()
-    }
 
   spec earlier = @upcoming_history()
   begins_round = @stock.draws_left() == 0
@@ -296,10 +249,46 @@ pub fn Bag.draw(edit self) -> Draw<T>? {
 // own. It's granted just when `draw` could have dealt the item, so it keeps every cooldown, plan
 // and stated wait that `draw` does. A refusal changes nothing, and doesn't begin a round.
 pub fn Bag.request(edit self, item: T) -> Draw<T> fails Refusal {
+  spec piles = (old self).outlook(item)
+  spec named = (old self).slot_of(item)
+
+  claim succeeds == is_choice(piles, named)
+  claim if succeeds {
+    result.item == item and @has_drawn(old self, result)
+  } else {
+    identical(self, old self)
+  }
+
+  claim identical(@rng, old @rng)
+  claim if succeeds {
+    every each: T {
+      @copies_left(each) == (old self).upcoming_copies(each) - Int(each == item)
+    }
+  }
+
+  // Each reason is true, and is the first that applies.
+  claim (fails :not_in_round) == ((old self).upcoming_rule(item) is none)
+  claim (fails :used_up)
+    == ((old self).upcoming_rule(item) is not none and (old self).upcoming_copies(item) == 0)
+  claim if fails :cooling(draws) {
+    draws == piles[named].cooling and draws > 0 and not is_closest_to_ready(piles, named)
+  }
+
+  claim if fails :spoils_plan {
+    is_closest_to_ready(piles, named) and (old @stock).true_forecast() == :clear
+  }
+
   spec earlier = @upcoming_history()
   index = @index_of(item) else fail :not_in_round
   begins_round = @stock.draws_left() == 0
+  prove every at, slot in @stock.slots {
+    history.is_latest(earlier, earlier.size, at, @stock.upcoming(slot).dealt_at)
+  }
+
+  proof outlook.watching_changes_no_plan(@stock, index, index)
+  proof stock.forecast_is_true(@stock)
   deal = @stock.request(index)
+  prove history.is_latest(earlier, earlier.size, deal.index, deal.dealt_before)
   if begins_round {
     @dealt.clear()
     replace_labels(edit @labels, replace(edit @replacements, Map()))
@@ -460,6 +449,45 @@ fn Bag.next_label(self, index: Size) -> T {
 }
 
 fn Bag.index_of(self, item: T) -> Size? { @labels.find_where(each => each == item) }
+
+// Whether this is the earlier bag after one more draw, be it an ordinary one or a request.
+internal spec fn Bag.has_drawn(self, earlier: Bag<T>, draw: Draw<T>) -> Bool {
+  begins_round = earlier.is_between_rounds()
+  deal = @dealt.last() else return false
+  @labels == earlier.labels
+    and stock.is_draw(earlier.stock, deal, @stock)
+    and identical(draw, @describe(deal))
+    // The draw joins those that stand.
+    and @history == earlier.upcoming_history() + [some(deal.index)]
+    and @dealt == (if begins_round { [deal] } else { earlier.dealt + [deal] })
+    and (begins_round or @goes_on_from(earlier, 1))
+    // A cooldown is broken only if every item that's left is cooling down too.
+    and (not draw.broke_cooldown() or every slot in @stock.slots {
+      slot.left == 0 or slot.still_to_cool(earlier.stock.clock) > 0
+    })
+    // Each draw of another item uses up one of the copies that could come before this one.
+    and (every item: T {
+      @others_next_round(item) == earlier.others_next_round(item)
+        and @others_left(item) + Int(draw.item != item)
+          == if begins_round { @others_next_round(item) } else { earlier.others_left(item) }
+    })
+    // Edits take effect at a refill, and at no other time.
+    and @will_plan() == earlier.will_plan()
+    and @is_planning() == (if begins_round { earlier.will_plan() } else { earlier.is_planning() })
+    and every item: T {
+      @next_rule(item) == earlier.next_rule(item) and @rule(item) == earlier.upcoming_rule(item)
+    }
+}
+
+// An item's rule in the round that the next draw belongs to.
+spec fn Bag.upcoming_rule(self, item: T) -> Rule? {
+  if @is_between_rounds() { @next_rule(item) } else { @rule(item) }
+}
+
+// An item's copies that are left in that round.
+spec fn Bag.upcoming_copies(self, item: T) -> Int {
+  if @is_between_rounds() { @next_rule(item)?.copies else 0 } else { @copies_left(item) }
+}
 
 // Whether the same copies are left under the same rules, and the same draws can be put back.
 internal spec fn Bag.has_same_round_as(self, other: Bag<T>) -> Bool {

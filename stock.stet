@@ -209,6 +209,30 @@ internal fn Stock.draw(edit self, edit rng: Rng) -> Deal? {
 internal fn Stock.request(edit self, index: Size) -> Deal fails Refusal {
   proved require index < @slots.size
 
+  spec slots = (old self).upcoming_slots()
+  spec is_closest = may_deal(slots, old @clock, slots[index])
+
+  claim succeeds == (is_closest and (old self).lets_deal(index))
+  claim if succeeds {
+    result.index == index and is_draw(old self, result, self)
+  } else {
+    identical(self, old self)
+  }
+
+  claim @total_next() == (old self).total_next()
+  claim if succeeds {
+    @total_left() + 1
+      == if (old self).is_between_rounds() { @total_next() } else { (old self).total_left() }
+  }
+
+  claim (fails :not_in_round) == (slots[index].rule.copies == 0)
+  claim (fails :used_up) == (slots[index].rule.copies > 0 and slots[index].left == 0)
+  claim if fails :cooling(draws) {
+    draws == slots[index].still_to_cool(@clock) and draws > 0 and not is_closest
+  }
+
+  claim if fails :spoils_plan { is_closest and (old self).is_clear() }
+
   // This works on a copy, so that a refusal doesn't begin a round.
   var ahead = copy self
   ahead.refill_if_empty()
@@ -216,6 +240,8 @@ internal fn Stock.request(edit self, index: Size) -> Deal fails Refusal {
   if ahead.draws_left() == 0 or slot.rule.copies == 0 { fail :not_in_round }
   if slot.left == 0 { fail :used_up }
 
+  prove ahead.slots == slots
+  proof refill_keeps_the_piles(self, ahead)
   early_by = slot.cooling(ahead.clock)
   if early_by > ahead.least_cooling() { fail :cooling(early_by) }
   if not ahead.plan_allows(index) { fail :spoils_plan }
