@@ -9,21 +9,47 @@ import ./finishes { is_small }
 import ./odds { holds_ticket, tickets_before }
 import ./outlook { Path, can_wait, draw_is_a_step, follow, is_choice, outlook_of, path_shows_wait }
 import ./proofs/finishing
-import ./shufflebag { Bag }
+import ./shufflebag { Bag, Draw }
 import ./stock { Stock }
 
+// Makes the next draw, by a request if there's a wish and it's granted. The laws draw by this, so
+// that they cover any mix of ordinary draws and requests.
+fn draw_with(edit bag: Bag<Int>, wish: Int?) -> Draw<Int>? {
+  spec before = (old bag).stock_now()
+  claim (result is none) == (before.is_between_rounds() and before.will_run_dry())
+  claim if result is some(draw) {
+    bag.has_drawn(old bag, draw)
+  } else {
+    bag.stock_now() == before and bag.has_same_round_as(old bag)
+  }
+
+  claim if result is some(draw) {
+    bag.dealt_at(draw.item) == before.clock and bag.rule(draw.item) is not none
+  }
+
+  claim every item: Int {
+    if result is some(draw) and draw.item != item and (old bag).dealt_at(item) is some(at) {
+      bag.dealt_at(item) == at
+        or (bag.copies_left(item) == 0 and at + bag.cooldown_in_force(item) < before.clock)
+    }
+  }
+
+  item = wish else return bag.draw()
+  bag.request(item) catch _ { return bag.draw() }
+}
+
 // Deals a whole round, and counts the draws of one item.
-pub fn copies_in_a_round(edit bag: Bag<Int>, item: Int) -> Int {
+pub fn copies_in_a_round(edit bag: Bag<Int>, item: Int, take wishes: List<Int>) -> Int {
   proved require bag.is_between_rounds()
   claim result == ((old bag).next_rule(item)?.copies else 0)
 
-  first = bag.draw() else return 0
+  first = draw_with(edit bag, wishes.pop()) else return 0
   var count = Int(first.item == item), is_over = first.ends_round
   while not is_over {
     invariant count + bag.copies_left(item) == ((old bag).next_rule(item)?.copies else 0)
     invariant is_over == bag.is_between_rounds()
 
-    draw = bag.draw() else return -1
+    draw = draw_with(edit bag, wishes.pop()) else return -1
     count += Int(draw.item == item)
     is_over = draw.ends_round
   }
@@ -33,19 +59,24 @@ pub fn copies_in_a_round(edit bag: Bag<Int>, item: Int) -> Int {
 
 // Draws an item, and then goes on until it returns, through any refills. Returns whether that draw
 // owns up to just what was left of the cooldown, by a count of the draws in between.
-pub fn a_repeat_is_reported_truly(edit bag: Bag<Int>, patience: Size) -> Bool {
+pub fn a_repeat_is_reported_truly(
+  edit bag: Bag<Int>,
+  patience: Size,
+  take wishes: List<Int>,
+) -> Bool {
   claim result
 
-  first = bag.draw() else return true
+  first = draw_with(edit bag, wishes.pop()) else return true
   spec start = bag.clock()
   for between in 0..patience {
     invariant bag.clock() == start + between
     invariant bag.dealt_at(first.item) == start - 1
       or (bag.copies_left(first.item) == 0 and bag.next_rule(first.item) is none)
 
-    draw = bag.draw() else return true
+    draw = draw_with(edit bag, wishes.pop()) else return true
     if draw.item == first.item {
       rule = bag.rule(draw.item) else return false
+      prove draw.early_by == max(rule.cooldown - between, 0)
       return draw.early_by == max(rule.cooldown - between, 0)
         and draw.broke_cooldown() == (between < rule.cooldown)
     }
@@ -56,18 +87,18 @@ pub fn a_repeat_is_reported_truly(edit bag: Bag<Int>, patience: Size) -> Bool {
 
 // Asks for an item's limit, deals any number of draws, and returns whether every wait was within
 // it.
-pub fn no_wait_passes_the_limit(edit bag: Bag<Int>, item: Int, draws: Size) -> Bool {
+pub fn no_wait_passes_the_limit(edit bag: Bag<Int>, item: Int, wishes: [Int?]) -> Bool {
   claim result
 
   limit = bag.wait_limit(item) else return bag.next_rule(item) is none
   var waited = 0
-  for _ in 0..draws {
+  for wish in wishes {
     invariant bag.next_rule(item) is not none
     invariant 0 <= waited and waited + bag.deadline(item) <= limit
     invariant max(bag.others_left(item), bag.others_next_round(item)) + bag.others_next_round(item)
       <= limit
 
-    draw = bag.draw() else return false
+    draw = draw_with(edit bag, wish) else return false
     waited = if draw.item == item { 0 } else { waited + 1 }
 
     // The proof is much quicker with this step.
@@ -83,7 +114,7 @@ pub fn no_wait_passes_the_stated_one(
   edit bag: Bag<Int>,
   item: Int,
   effort: Size,
-  draws: Size,
+  wishes: [Int?],
 ) -> Bool {
   claim result
 
@@ -92,14 +123,14 @@ pub fn no_wait_passes_the_stated_one(
   spec index = bag.slot_of(item)
   spec var path = Path { choices: [] }
   var waited = 0
-  for _ in 0..draws {
+  for wish in wishes {
     invariant bag.next_rule(item) is not none and bag.slot_of(item) == index
     invariant follow(start, path.choices) is some(future)
       and future.piles == bag.outlook(item)
       and future.waited == waited
 
     spec before = bag.stock_now()
-    draw = bag.draw() else return false
+    draw = draw_with(edit bag, wish) else return false
     waited = if draw.item == item { 0 } else { waited + 1 }
 
     spec deal = bag.latest_deal() else never
@@ -113,18 +144,18 @@ pub fn no_wait_passes_the_stated_one(
 }
 
 // Draws in the middle of a round, and puts the draw back.
-pub fn putting_back_undoes_a_draw(edit bag: Bag<Int>) -> Bool {
+pub fn putting_back_undoes_a_draw(edit bag: Bag<Int>, wish: Int?) -> Bool {
   proved require not bag.is_between_rounds()
   claim result and bag.has_same_round_as(old bag)
 
-  drawn = bag.draw()
+  drawn = draw_with(edit bag, wish)
   drawn is not none and bag.put_back() == drawn
 }
 
-pub type Call = set(Int, Size, Size) | remove(Int) | set_planning(Bool) | draw | put_back
+pub type Call = set(Int, Size, Size) | remove(Int) | set_planning(Bool) | draw(Int?) | put_back
 
 // Draws, makes any calls that stay within that draw's round, and then puts back all of its draws.
-pub fn putting_back_leaves_no_trace(edit bag: Bag<Int>, calls: [Call]) {
+pub fn putting_back_leaves_no_trace(edit bag: Bag<Int>, wish: Int?, calls: [Call]) {
   claim if not (old bag).is_between_rounds() { bag.has_same_round_as(old bag) }
 
   // The refill stays, so the new round is whole, and its items have the cooldowns that they had.
@@ -139,18 +170,18 @@ pub fn putting_back_leaves_no_trace(edit bag: Bag<Int>, calls: [Call]) {
     }
   }
 
-  if bag.draw() is none { return }
+  if draw_with(edit bag, wish) is none { return }
   make_and_undo(edit bag, calls)
   bag.put_back()
 }
 
 // The same calls restore the forecast from before the first draw.
-pub fn putting_back_restores_the_forecast(edit bag: Bag<Int>, calls: [Call]) -> Bool {
+pub fn putting_back_restores_the_forecast(edit bag: Bag<Int>, wish: Int?, calls: [Call]) -> Bool {
   claim result
 
   forecast = bag.forecast()
   spec before = bag.stock_now()
-  if bag.draw() is none { return true }
+  if draw_with(edit bag, wish) is none { return true }
   spec drawn = bag
   make_and_undo(edit bag, calls)
   spec now = bag
@@ -173,7 +204,9 @@ fn make_and_undo(edit bag: Bag<Int>, calls: [Call]) {
       :set(item, copies, cooldown) => bag.set(item, copies, cooldown) catch _ {}
       :remove(item) => bag.remove(item)
       :set_planning(is_on) => bag.set_planning(is_on)
-      :draw => if bag.draws_left() > 0 and bag.draw() is not none { standing += 1 }
+      :draw(wish) => if bag.draws_left() > 0 and draw_with(edit bag, wish) is not none {
+        standing += 1
+      }
       :put_back => if standing > 0 and bag.put_back() is not none { standing -= 1 }
     }
   }
@@ -188,16 +221,16 @@ fn make_and_undo(edit bag: Bag<Int>, calls: [Call]) {
 
 // Deals out a round whose forecast is clear. After each draw it makes any calls, and puts back the
 // draws among those. Returns whether the forecast stayed clear, and no cooldown was broken.
-pub fn a_clear_round_breaks_no_cooldown(edit bag: Bag<Int>, detours: [List<Call>]) -> Bool {
+pub fn a_clear_round_breaks_no_cooldown(edit bag: Bag<Int>, steps: [(Int?, List<Call>)]) -> Bool {
   claim result
 
   if bag.forecast() != :clear { return true }
-  for calls in detours {
+  for (wish, calls) in steps {
     // A draw keeps it clear, and a detour leaves it as it was.
     invariant bag.stock_now().true_forecast() == :clear
 
     spec before = bag.stock_now()
-    draw = bag.draw() else return false
+    draw = draw_with(edit bag, wish) else return false
     proof stock.clear_draw_stays_clear(before, bag.latest_deal() else never, bag.stock_now())
     if draw.broke_cooldown() { return false }
     if draw.ends_round { return true }
@@ -214,10 +247,10 @@ pub fn a_clear_round_breaks_no_cooldown(edit bag: Bag<Int>, detours: [List<Call>
 // Draws an item, and then makes any calls that leave that draw standing, until the item returns.
 // Returns whether a repeat within the cooldown that it was dealt with is reported truly, however
 // the item was edited, left out or added again in between.
-pub fn no_edit_hides_a_repeat(edit bag: Bag<Int>, calls: [Call]) -> Bool {
+pub fn no_edit_hides_a_repeat(edit bag: Bag<Int>, first_wish: Int?, calls: [Call]) -> Bool {
   claim result
 
-  first = bag.draw() else return true
+  first = draw_with(edit bag, first_wish) else return true
   cooldown = bag.rule(first.item)?.cooldown else return false
   spec start = bag.clock()
   var between = 0
@@ -230,9 +263,11 @@ pub fn no_edit_hides_a_repeat(edit bag: Bag<Int>, calls: [Call]) -> Bool {
       :remove(item) => bag.remove(item)
       :set_planning(is_on) => bag.set_planning(is_on)
       :put_back => if between > 0 and bag.put_back() is not none { between -= 1 }
-      :draw => if bag.draw() is some(draw) {
+      :draw(wish) => if draw_with(edit bag, wish) is some(draw) {
         if draw.item == first.item {
+          prove bag.rule(draw.item) is not none
           rule = bag.rule(draw.item) else return false
+          prove draw.early_by == max(rule.cooldown - between, 0)
           return draw.early_by == max(rule.cooldown - between, 0)
         }
 
