@@ -25,7 +25,7 @@ fn main() {
 }
 ```
 
-An item's `copies` is how often it's dealt in each round, and its `cooldown` is how many other draws should pass before it returns. An item can be any value that can be copied and compared with `==`. The bag takes its random numbers from the generator that you give it, so the same seed and calls give the same draws. demo/main.stet also peeks, edits and puts a draw back.
+An item's `copies` is how often it's dealt in each round, and its `cooldown` is how many other draws should pass before it returns. An item can be any value that can be copied and compared with `==`. The bag takes its random numbers from the generator that you give it, so the same seed and calls give the same draws. demo/main.stet also peeks, edits, puts a draw back and asks for an item.
 
 | Call | What it does |
 |-|-|
@@ -33,7 +33,8 @@ An item's `copies` is how often it's dealt in each round, and its `cooldown` is 
 | `remove(item)` | Leaves an item out, from the next round on. |
 | `set_planning(is_on)` | Turns planning ahead on or off, from the next round on. It's off in a new bag. |
 | `draw()` | Deals an item, after a refill if the round is over. Returns none if there's nothing to refill with. |
-| `peek(count = 1)` | Returns the next draws without making them. They come true unless you edit the bag or put a draw back first. |
+| `request(item)` | Deals that item as the next draw, or fails and says why it can't. |
+| `peek(count = 1)` | Returns the next draws without making them. They come true unless you edit the bag, put a draw back or have a request granted first. |
 | `put_back()` | Returns the latest draw to the bag, and undoes its effect on cooldowns. The next draw is a fresh one. Repeat it to go back as far as the start of the round. |
 | `forecast()` | Whether a round that plans can finish without breaking a cooldown. |
 | `longest_wait(item)` | The most draws in a row that can go by without the item. |
@@ -42,6 +43,33 @@ An item's `copies` is how often it's dealt in each round, and its `cooldown` is 
 | `rule(item)`, `copies_left(item)`, `draws_left()`, `is_planning()` | The state of this round. |
 
 A draw has its `item`, its `round`, and `ends_round`. If every item left in the round is cooling down, the one closest to ready is dealt. Then `broke_cooldown()` is true, and `early_by` says by how many draws. Unless the bag plans ahead, this is common where one item has many of the copies, or cooldowns are long.
+
+## Dealing an item by name
+
+When the moment calls for one item, ask the bag for it, so that it counts toward the round and starts its cooldown.
+
+```stet
+fn on_map_opened(edit tips: Bag<Text>) {
+  draw = tips.request("Check the map") catch refusal {
+    // A refusal can be matched or printed.
+    if refusal is not :used_up { Log.line("No tip: {refusal}") }
+    return
+  }
+
+  Console.print(draw.item)
+}
+```
+
+A request that's granted is a draw like any other, and can be put back. Between rounds, it's the next round's first draw, as the edits stand. It uses no random number, and deals the bag's own value, even if you named the item by an equal one. A peek from before it needn't come true, and one from after it does.
+
+**The bag grants just what an ordinary draw could have dealt,** so that its cooldowns, forecasts and stated waits hold whatever you ask for. Otherwise it stays exactly as it was, and fails with the first `Refusal` that applies.
+
+| Refusal | Why |
+|-|-|
+| `:not_in_round` | The round doesn't hold the item. One that was added during a round has to wait for the next. |
+| `:used_up` | The round's copies of the item have all been dealt. |
+| `:cooling(draws)` | The item has that many draws left to cool, and another is ready, or closer to it. If none is closer, the request is granted, and the draw says how early it is. |
+| `:spoils_plan` | The round plans ahead, and its forecast is clear but wouldn't be after this draw. With more than 12 draws left, there may be a clean finish that the bag didn't find. |
 
 ## Planning ahead
 
@@ -79,7 +107,7 @@ Above 12, the forecast is only blocked if nothing is ready, or if one item's cop
 
 ## Waits
 
-A stated wait holds for any random numbers, from when you ask until the next edit or put-back. An item that isn't in the next round has none.
+A stated wait holds for any random numbers and requests, from when you ask until the next edit or put-back. An item that isn't in the next round has none.
 
 `longest_wait` returns `draws`, which is never exceeded, and `is_exact`, which says that a wait of just that length can happen. The answer is usually exact for a handful of items, and for up to about a thousand whose cooldowns are short next to a round. For a bag that's larger, or has seven or more items with cooldowns near that number, the search may give up, after at most about a quarter of a second and 150 MB. `draws` may then be well above the real longest wait, such as 30 for 18. Pass a larger `effort` than the default of 1,000,000 to let it go further.
 
@@ -87,9 +115,9 @@ The wait allows for planning, in this round and the next. With the usual effort,
 
 ## Costs
 
-A draw or an edit takes time in proportion to the most different items that the bag has held at once, however many copies they have. A draw takes about 6 µs with 1,000 items, and 90 µs with 10,000. Filling a bag takes about 0.1 s for 10,000 items, and 4 s for 50,000.
+A draw, a request or an edit takes time in proportion to the most different items that the bag has held at once, however many copies they have. A draw takes about 6 µs with 1,000 items, and 90 µs with 10,000. Filling a bag takes about 0.1 s for 10,000 items, and 4 s for 50,000.
 
-Planning looks through the rest of the round before each draw, and a forecast costs about as much as a draw.
+Planning looks through the rest of the round before each draw, and a forecast or a request costs about as much as a draw.
 
 | A bag that plans | A draw takes about |
 |-|-|
@@ -105,20 +133,22 @@ A removed item counts until it's forgotten, at the first refill after its cooldo
 
 ## What's proved
 
-These are proved for bags of Int, with any number of items and any random numbers, and with planning on or off. The laws about several calls are in proved.stet. The claims use the terms in stock.stet, history.stet, odds.stet, outlook.stet and finishes.stet, and proofs/ has the longer arguments.
+These are proved for bags of Int, with any number of items and any random numbers, and with planning on or off. A draw may be an ordinary one or a request, except where a line says which. The laws about several calls are in proved.stet. The claims use the terms in stock.stet, history.stet, odds.stet, outlook.stet and finishes.stet, and proofs/ has the longer arguments.
 
 - Every completed round holds exactly the stated copies of each item, whatever is edited or put back along the way.
 - A cooldown is broken only when every item left in the round is cooling down, and then by as little as it can be. Over any run of draws and refills, a repeat reports exactly how early it is.
 - So does a repeat within the cooldown that the item was dealt with, whatever was edited in between, even if the item sat out some rounds.
 - After any mix of calls, a cooldown counts from its item's latest draw that wasn't put back, and counts only such draws. Only an item that a refill leaves out, and whose cooldown has passed, is forgotten. If it's added again, it starts out ready, even with a longer cooldown.
 - Putting back any number of a round's draws restores the copies left and every cooldown, whatever was edited in between. If they include the round's first draw, the refill stays: the round is whole again, and its items' cooldowns count from the same draws as before.
-- Only a draw uses the generator that you gave. It asks for one number below the count of copies that may be dealt, and each of those copies wins on just one value. So they're equally likely if the generator's numbers are. In a clear round with 12 draws or fewer left, those are the ready copies that leave a clean finish. In a larger clear round they're all the ready copies, and if the bag can't vouch for the winner, a second number picks among the most urgent in the same way.
+- A request that's granted deals one copy of the item that was named, and takes none from any other. One that's refused leaves the bag exactly as it was.
+- A request is granted just when an ordinary draw could deal that item, and a refusal gives the first reason that's true.
+- Only an ordinary draw uses the generator that you gave. It asks for one number below the count of copies that may be dealt, and each of those copies wins on just one value. So they're equally likely if the generator's numbers are. In a clear round with 12 draws or fewer left, those are the ready copies that leave a clean finish. In a larger clear round they're all the ready copies, and if the bag can't vouch for the winner, a second number picks among the most urgent in the same way.
 - A clear forecast has a clean finish, and a blocked one has none. With 12 draws or fewer left, it's never unknown. There's a forecast just when the round in question plans and isn't empty.
 - Once the forecast is clear, the round's draws break no cooldown and leave it clear, whatever is edited, or drawn and put back, between them.
 - Putting draws back restores the forecast from before the first of them, if they're all of one round.
 - No item waits longer than `longest_wait` said, with any effort, and that's never more than `wait_limit`.
 - If `longest_wait` says that it's exact, some run of random numbers gives a wait just that long. That needn't be a run that your seed, or any seed, produces.
-- `peek` returns what that many draws would. It can't change the bag, since it only reads it.
+- `peek` returns what that many ordinary draws would. It can't change the bag, since it only reads it.
 - An edit changes only its own item, leaves the round that's under way alone, and takes effect at the next refill. Turning planning on or off also waits for the refill, and changes no item.
 - Every call ends, and none panics, unless the count of draws or rounds reaches 2^63. A call can still run out of memory, as a huge `peek` or `effort` would.
 
@@ -129,11 +159,12 @@ The proofs take the claims of Stet's own libraries as given, such as those on so
 - That `longest_wait` finds the exact wait, and doesn't just give a safe limit. It's compared with a plain model that follows every future of a bag of up to four items, and with larger cases that were worked out by hand. Items that are gone make no difference to it.
 - That the usual effort is enough for any bag of four items, 12 draws and cooldowns up to 12. The hardest that a search found needs less than a fifth of it.
 - That ordinary large bags are clear and well shuffled with planning. Four of them, of up to 200 items, each deal 100 clean and different rounds.
-- That a bag that never plans deals what it did before there was planning, from the same seed.
+- That a bag that never plans and is never asked for an item deals what it did before there was planning, from the same seed.
 - That `wait_limit` is no higher than the copies call for.
 - That draws from the real generator come out at about the right odds, with and without cooldowns and planning.
 - Items of other types, such as Chars and records that hold floats. The demo's proof also covers the calls that it makes on a bag of Text.
-- Which value is dealt when `set` is given one that's equal to an earlier one, but not the same.
+- Which value is dealt when `set` or `request` is given one that's equal to an earlier one, but not the same.
+- The wording of a refusal.
 - That the slots of removed items are reused.
 
 The times and memory above were measured by hand. test/planning.sh only checks that some large bags that plan take under ten seconds each.

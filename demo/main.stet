@@ -13,6 +13,15 @@ fn show(draw: Draw<Text>) {
   Console.print("Round {draw.round}: {draw.item}{remark}")
 }
 
+fn show_now(edit tips: Bag<Text>, tip: Text) {
+  draw = tips.request(tip) catch refusal {
+    Console.print("Refused \"{tip}\": {refusal}")
+    return
+  }
+
+  show(draw)
+}
+
 fn finish_round(edit tips: Bag<Text>) {
   while tips.draw() is some(draw) {
     show(draw)
@@ -43,5 +52,10 @@ fn main() {
   // This level loaded too fast for anyone to read its tip.
   _ = tips.draw()
   if tips.put_back() is some(draw) { Console.print("Put back: {draw.item}") }
+
+  // The player is with the dog. Only one of these requests can be granted.
+  show_now(edit tips, "Pet the dog")
+  show_now(edit tips, "Feed the dog")
+  show_now(edit tips, "Feed the dog")
   finish_round(edit tips)
 }

@@ -10,4 +10,8 @@ test "the demo deals two rounds, and its edits begin with the second" {
   expect lines.count(line => line.starts_with("Round 2")) == 7
   expect lines.filter(line => line.starts_with("Round") and line.contains("dog"))
     == ["Round 1: Pet the dog", "Round 2: Feed the dog", "Round 2: Feed the dog"]
+  expect lines.filter(line => line.starts_with("Refused")) == [
+    "Refused \"Pet the dog\": the round doesn't hold that item",
+    "Refused \"Feed the dog\": that item is cooling down for 2 more draws",
+  ]
 }

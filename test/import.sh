@@ -13,7 +13,7 @@ stet new . tool empty
 stet add "$package" games/shufflebag
 cat > src/main.stet <<'EOF'
 import random
-import games/shufflebag { Bag }
+import games/shufflebag { Bag, Refusal }
 
 data Sound { file: Text, pitch: F64 }
 
@@ -28,8 +28,21 @@ fn main() {
   wait = sounds.longest_wait(step) else return
   is_clear = sounds.forecast() == :clear
   Console.print("{sounds.peek(3).size} {wait.draws} {wait.is_exact} {is_clear}")
+  for _ in 0..2 {
+    draw = sounds.request(step) catch refusal {
+      Console.print("{refusal == Refusal.used_up}: {refusal}")
+      continue
+    }
+
+    Console.print("{draw.item.pitch}")
+  }
 }
 EOF
 
 stet release
-test "$(out/main)" = "3 1 true true"
+out/main > seen
+diff - seen <<'EOF'
+3 1 true true
+1.5
+true: that item's copies are used up for this round
+EOF
