@@ -81,9 +81,6 @@ internal fn most_urgent(needs: [Need]) -> List<Size> {
   claim every index in 0..needs.size { result.has(index) == is_most_urgent(as_piles(needs), index) }
 
   top = needs.filter(need => need.is_ready()).max_by(need => need.rank()) else return []
-  prove every need in needs {
-    not (need.is_ready() and is_more_urgent(need.pile(), top.pile()))
-  }
 
   prove every index in 0..needs.size {
     (needs[index].rank() == top.rank()) == is_most_urgent(as_piles(needs), index)

@@ -100,7 +100,6 @@ pub proof fn clear_draw_stays_clear(before: Stock, deal: Deal, after: Stock) {
   spec next = outlook.dealt(piles, deal.index)
   forecast_is_true(before)
   prove piles == piles_of(before.upcoming_slots(), before.clock, before.upcoming_planning(), -1)
-  prove piles[deal.index].left > 0 and finishing.are_counts(piles)
   prove copies_in(piles) > 0
   prove finishes.is_clear(next)
   if not deal.ends_round {
@@ -128,9 +127,6 @@ pub spec fn is_same_moment(earlier: Stock, now: Stock) -> Bool {
 pub proof fn same_moment_same_forecast(earlier: Stock, now: Stock) {
   require is_same_moment(earlier, now)
   claim now.true_forecast() == earlier.true_forecast()
-
-  prove earlier.piles()
-    == piles_of(earlier.upcoming_slots(), earlier.clock, earlier.upcoming_planning(), -1)
 
   finishing.empty_piles_ask_nothing(earlier.piles(), now.piles())
   finishing.same_forecast(earlier.piles(), now.piles())
