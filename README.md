@@ -133,26 +133,45 @@ A removed item counts until it's forgotten, at the first refill after its cooldo
 
 ## What's proved
 
-These are proved for bags of Int, with any number of items and any random numbers, and with planning on or off. A draw may be an ordinary one or a request, except where a line says which. The laws about several calls are in proved.stet. The claims use the terms in stock.stet, history.stet, odds.stet, outlook.stet and finishes.stet, and proofs/ has the longer arguments.
+These are proved for bags of Int, with any number of items and any random numbers, and with planning on or off. A draw may be an ordinary one or a request, except where a line says which.
 
+**Rounds and edits**
 - Every completed round holds exactly the stated copies of each item, whatever is edited or put back along the way.
-- A cooldown is broken only when every item left in the round is cooling down, and then by as little as it can be. Over any run of draws and refills, a repeat reports exactly how early it is.
-- So does a repeat within the cooldown that the item was dealt with, whatever was edited in between, even if the item sat out some rounds.
-- After any mix of calls, a cooldown counts from its item's latest draw that wasn't put back, and counts only such draws. Only an item that a refill leaves out, and whose cooldown has passed, is forgotten. If it's added again, it starts out ready, even with a longer cooldown.
-- Putting back any number of a round's draws restores the copies left and every cooldown, whatever was edited in between. If they include the round's first draw, the refill stays: the round is whole again, and its items' cooldowns count from the same draws as before.
-- A request that's granted deals one copy of the item that was named, and takes none from any other. One that's refused leaves the bag exactly as it was.
-- A request is granted just when an ordinary draw could deal that item, and a refusal gives the first reason that's true.
-- Only an ordinary draw uses the generator that you gave. It asks for one number below the count of copies that may be dealt, and each of those copies wins on just one value. So they're equally likely if the generator's numbers are. In a clear round with 12 draws or fewer left, those are the ready copies that leave a clean finish. In a larger clear round they're all the ready copies, and if the bag can't vouch for the winner, a second number picks among the most urgent in the same way.
-- A clear forecast has a clean finish, and a blocked one has none. With 12 draws or fewer left, it's never unknown. There's a forecast just when the round in question plans and isn't empty.
-- Once the forecast is clear, the round's draws break no cooldown and leave it clear, whatever is edited, or drawn and put back, between them.
-- Putting draws back restores the forecast from before the first of them, if they're all of one round.
-- No item waits longer than `longest_wait` said, with any effort, and that's never more than `wait_limit`.
-- If `longest_wait` says that it's exact, some run of random numbers gives a wait just that long. That needn't be a run that your seed, or any seed, produces.
-- `peek` returns what that many ordinary draws would. It can't change the bag, since it only reads it.
 - An edit changes only its own item, leaves the round that's under way alone, and takes effect at the next refill. Turning planning on or off also waits for the refill, and changes no item.
-- Every call ends, and none panics, unless the count of draws or rounds reaches 2^63. A call can still run out of memory, as a huge `peek` or `effort` would.
 
-The proofs take the claims of Stet's own libraries as given, such as those on sorting and on `Rng.below`.
+**Cooldowns**
+- A cooldown is broken only when every item left in the round is cooling down, and then by as little as it can be.
+- A repeat reports exactly how early it is, even across refills. It goes by the cooldown that the item has in the round of the repeat, so once you shorten a cooldown, the old one no longer counts.
+- A cooldown counts the draws since its item was last dealt, leaving out any that were put back.
+- An item that you remove and add again is still cooling from its last draw. But a refill forgets a removed item whose cooldown has passed. If you add it after that, it starts out ready, even with a longer cooldown.
+
+**Peeking and putting back**
+- `peek` returns what that many ordinary draws would, and doesn't change the bag.
+- Putting back any number of a round's draws restores the copies left, every cooldown and the forecast, whatever was edited in between.
+- Putting back a round's first draw leaves that round whole, but doesn't undo the refill. So an edit that you make next waits for the round after.
+
+**Requests**
+- A request that's granted deals one copy of the item that was named, and takes none from any other. One that's refused leaves the bag exactly as it was.
+- A request is granted just when an ordinary draw could deal that item, and a refusal gives the first reason that applies.
+
+**Odds**
+- Only an ordinary draw uses up random numbers, and it takes them from the generator that you gave.
+- Each copy that may be dealt is equally likely, if the generator's numbers are. In a clear round with 12 draws or fewer left, those are the ready copies that leave a clean finish.
+- In a clear round with more left, the odds needn't be equal. The bag picks evenly among the ready copies, and if its one order wouldn't then finish cleanly, picks again among the most urgent.
+
+**Forecasts**
+- A clear forecast has a clean finish, and a blocked one has none. With 12 draws or fewer left, it's never unknown. There's a forecast just when the round in question plans and isn't empty.
+- Once the forecast is clear, it stays clear to the round's end, and no cooldown is broken. That holds unless you edit the bag before the round begins, or put back a draw from before the forecast.
+
+**Waits**
+- No item waits longer than `longest_wait` said, with any effort, and that's never more than `wait_limit`. Both count from when you ask, and hold only until the next edit or put-back.
+- If `longest_wait` says that it's exact, some run of random numbers gives a wait just that long. That needn't be a run that your seed, or any seed, produces.
+
+**Crashes**
+- Every call ends, and none panics, unless the count of draws or rounds reaches 2^63. A call can still run out of memory, as a huge `peek` or `effort` would.
+- That's for copies, cooldowns, counts and efforts from 0 to 2^56, which is a `Size`. Passing any other Int panics in your own code, so check a number that comes from outside.
+
+The proofs take the claims of Stet's own libraries as given, such as those on sorting and on `Rng.below`. The laws about several calls are in proved.stet. The claims use the terms in stock.stet, history.stet, odds.stet, outlook.stet and finishes.stet, and proofs/ has the longer arguments.
 
 ## What's only tested
 
