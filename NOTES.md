@@ -1,7 +1,7 @@
 # Notes
 
 ## Open questions about the spec
-1. Should a request be able to overrule a cooldown or a plan? The ticket doesn't say when the bag "can't deal the item now". For now it grants just what an ordinary draw could have dealt, since anything more could break rule 2, 3 or 7. So a game that asks for the tip on maps soon after it came up is refused, even if every other tip is cooling too, unless none is closer to ready.
+None.
 
 ## Rules that must always hold
 1. Every completed round holds exactly the stated copies of each item.
@@ -14,6 +14,7 @@
 8. The forecast never says blocked when there's a clean finish, which is an order for the round's remaining copies that breaks no cooldown.
 9. A request that's granted deals one copy of the item that was named. It's a draw like any other, so all of these rules cover it.
 10. A request that's refused leaves the bag exactly as it was. It doesn't even begin a round.
+11. A request never overrules a cooldown or a plan. It's granted just when an ordinary draw could deal that item, for some random numbers.
 
 ## Other rules
 - A round begins at its first draw. So an edit made after one round's last draw is in time for the next.
@@ -21,7 +22,7 @@
 - While the forecast is clear, the bag deals only a ready copy that leaves a clean finish. With 12 draws or fewer left, each such copy is equally likely, and the forecast is never unknown.
 - With more left, the bag vouches for a copy if always dealing the most urgent ready item would finish cleanly after it. It makes the usual draw, and if it can't vouch for that, draws again among the most urgent. With more than 10,000 left, it doesn't look for a finish.
 - A planning bag looks again before each draw, and no further than the round's end.
-- A request is granted just when an ordinary draw could deal that item, for some random numbers. It uses none itself, and deals the bag's own value of the item.
+- A request uses no random number, and deals the bag's own value of the item.
 - Between rounds, a request is for the next round's first draw, as the edits stand. If that round would be empty, it doesn't hold the item.
 - A refusal gives the first reason that applies: the round doesn't hold the item, its copies are used up, it's cooling while another item is closer to ready, or the forecast would no longer be clear.
 - A changed cooldown counts from the item's latest draw, even if that was in the round before.
