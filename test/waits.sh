@@ -1,0 +1,67 @@
+#!/bin/sh
+# Times `longest_wait` in an optimized build. README.md gives it about half a second, and this
+# allows two, for a slow machine.
+set -eu
+
+package=$PWD
+program=$(mktemp -d)
+trap 'rm -rf "$program"' EXIT
+cd "$program"
+
+stet new . tool empty
+stet add "$package" games/shufflebag
+cat > src/main.stet <<'EOF'
+import random
+import games/shufflebag { Bag, default_effort }
+
+// Each item's copies and cooldown. The items are numbered from 0.
+type Rules = List<(Int, Int)>
+
+fn set_all(edit bag: Bag<Int>, rules: Rules) {
+  for item, (copies, cooldown) in rules { bag.set(item, copies, cooldown) }
+}
+
+// A busy machine can hold up any one call, so this gives it three tries.
+fn is_in_time(bag: Bag<Int>, effort: Size) -> Bool {
+  for _ in 0..3 {
+    start = Clock.monotonic()
+    _ = bag.longest_wait(0, effort) else panic("the item is in the next round")
+    if Clock.monotonic() - start < 2s * effort / default_effort { return true }
+  }
+
+  false
+}
+
+// A bag that plans, with two more items that can't be dealt until late in its next round.
+fn with_latecomers(cooldown: Size, rules: Rules) -> Bag<Int> {
+  var bag = Bag<Int>.new(random.new(1))
+  bag.set_planning(true)
+  bag.set(-1, 1, cooldown + 1)
+  bag.set(-2, 1, cooldown)
+  _ = (bag.request(-1), bag.request(-2))
+  set_all(edit bag, rules)
+  bag
+}
+
+fn report(name: Str, bag: Bag<Int>, most: Int) {
+  pace = if is_in_time(bag, default_effort) { "in time" } else { "too slow" }
+  is_short = bag.longest_wait(0) is some(wait) and wait.draws <= most
+  Console.print("{name}: {if is_short { "at most" } else { "over" }} {most}, {pace}")
+}
+
+fn main() {
+  rules: Rules = [(2, 2), (4, 1), (3, 3), (3, 2), (3, 0), (3, 0)]
+  var edited = with_latecomers(19, rules)
+  _ = edited.request(0)
+  set_all(edit edited, rules.map(rule => (rule.0, 8)))
+  report("edited", edited, 36)
+  report("unedited", with_latecomers(20, [(3, 3), (4, 1), (3, 3), (3, 2), (3, 0), (3, 4)]), 33)
+}
+EOF
+
+stet build
+tmp/main > seen
+diff - seen <<'EOF'
+edited: at most 36, in time
+unedited: at most 33, in time
+EOF
