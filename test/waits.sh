@@ -11,7 +11,7 @@ cd "$program"
 stet new . tool empty
 stet add "$package" games/shufflebag
 cat > src/main.stet <<'EOF'
-import random
+import random { Rng }
 import games/shufflebag { Bag, default_effort }
 
 // Each item's copies and cooldown. The items are numbered from 0.
@@ -49,6 +49,30 @@ fn report(name: Str, bag: Bag<Int>, most: Int) {
   Console.print("{name}: {if is_short { "at most" } else { "over" }} {most}, {pace}")
 }
 
+fn drawn_rules(edit rng: Rng, items: Size, copies: Size, cooldown: Size) -> Rules {
+  List.filled_by(items, _ => (1 + rng.below(copies), rng.below(cooldown + 1)))
+}
+
+// Draws bags of this many items, with up to these copies and cooldowns. Each has to answer in
+// proportion to an effort, which is smaller than the usual one so that more bags can be tried.
+fn report_drawn(name: Str, items: Size, copies: Size, cooldown: Size) {
+  var rng = random.new(1)
+  for _ in 0..40 {
+    rules = drawn_rules(edit rng, items, copies, cooldown)
+    late = rules.sum(rule => rule.0) + rng.below(2)
+    var bag = with_latecomers(if rng.below(2) == 0 { late } else { 0 }, rules)
+    for _ in 0..rng.below(3) { _ = bag.draw() }
+    if rng.below(3) == 0 { set_all(edit bag, drawn_rules(edit rng, items, copies, cooldown)) }
+    bag.set_planning(rng.below(4) > 0)
+    if not is_in_time(bag, default_effort / (5 + rng.below(15))) {
+      Console.print("{name}: too slow with {rules.first_items(12)}")
+      return
+    }
+  }
+
+  Console.print("{name}: in time")
+}
+
 fn main() {
   rules: Rules = [(2, 2), (4, 1), (3, 3), (3, 2), (3, 0), (3, 0)]
   var edited = with_latecomers(19, rules)
@@ -56,6 +80,13 @@ fn main() {
   set_all(edit edited, rules.map(rule => (rule.0, 8)))
   report("edited", edited, 36)
   report("unedited", with_latecomers(20, [(3, 3), (4, 1), (3, 3), (3, 2), (3, 0), (3, 4)]), 33)
+  report_drawn("four items", 4, 10, 4)
+  report_drawn("tight", 7, 4, 5)
+  report_drawn("a dozen", 12, 3, 10)
+  report_drawn("many copies", 3, 1000, 2)
+  report_drawn("dozens", 40, 80, 20)
+  report_drawn("wide", 300, 2, 200)
+  report_drawn("huge", 3, 1 << 50, 2)
 }
 EOF
 
@@ -64,4 +95,11 @@ tmp/main > seen
 diff - seen <<'EOF'
 edited: at most 36, in time
 unedited: at most 33, in time
+four items: in time
+tight: in time
+a dozen: in time
+many copies: in time
+dozens: in time
+wide: in time
+huge: in time
 EOF
