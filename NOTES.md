@@ -15,6 +15,7 @@ None.
 9. A request that's granted deals one copy of the item that was named. It's a draw like any other, so all of these rules cover it.
 10. A request that's refused leaves the bag exactly as it was. It doesn't even begin a round.
 11. A request never overrules a cooldown or a plan. It's granted just when an ordinary draw could deal that item, for some random numbers.
+12. With the usual effort, asking for a wait takes about as long as README.md says, at most. A larger effort takes longer only in proportion.
 
 ## Other rules
 - A round begins at its first draw. So an edit made after one round's last draw is in time for the next.

@@ -8,6 +8,7 @@ import ./outlook {
   Path, Pile, can_wait, choice_is_allowed, deal_is_a_step, dealt, follow, is_choice, outlook_of,
   pile_of, piles_of, ready, refill_is_foreseen,
 }
+import ./plan { Planner }
 import ./proofs/alike { are_alike, live, twin }
 import ./proofs/finishing
 import ./proofs/reaching { reaches }
@@ -16,9 +17,9 @@ import ./stock { Planning, Slot, Stock, are_sound }
 // Every state's clock is set to this, which leaves room before it for the longest cooldown.
 const normal_clock = Size.largest()
 
-// Returns none if the search would take more than `effort`, which counts the slots that it looks at
-// and the work of planning.
-internal fn longest_wait(stock: Stock, index: Size, effort: Size) -> Int? {
+// Returns none if the search would take more effort than the planner has left. That counts the
+// slots that it looks at, as well as the planner's own work.
+internal fn longest_wait(stock: Stock, index: Size, edit planner: Planner) -> Int? {
   proved require stock.has_next_round(index)
   claim if result is some(draws) { not can_wait(outlook_of(stock, index), draws + 1) }
   claim if result is some(draws) { can_wait(outlook_of(stock, index), draws) }
@@ -27,7 +28,7 @@ internal fn longest_wait(stock: Stock, index: Size, effort: Size) -> Int? {
   slots.swap(0, index)
   start = Stock.new(slots, stock.clock, stock.planning)
   proof swap_is_alike(stock, index, start)
-  graph = try explore(start, effort)
+  graph = try explore(start, edit planner)
   runs = longest_runs(graph)
   longest = runs.max() else never
   proof no_wait_is_longer(outlook_of(stock, index), graph, runs, longest)
@@ -39,7 +40,7 @@ internal fn longest_wait(stock: Stock, index: Size, effort: Size) -> Int? {
 // is dealt.
 type Graph = Map<Stock, List<Size>>
 
-fn explore(take start: Stock, effort: Size) -> Graph? {
+fn explore(take start: Stock, edit planner: Planner) -> Graph? {
   proved require start.has_next_round(0)
   claim if result is some(graph) { is_well_formed(graph) and is_complete(graph, graph.size) }
   claim if result is some(graph) { has_only_real_steps(graph) }
@@ -49,19 +50,18 @@ fn explore(take start: Stock, effort: Size) -> Graph? {
 
   var graph = Graph(), spent = 0, at = 0
   graph[normalized(start)] = []
-  planning_cost = graph.key_at(0).planning_cost()
   spec first = state_at(graph, 0)
   while at < graph.size {
     // A plain check needs this to see that the loop ends, as it does when a program adds the
     // package.
-    invariant 0 <= spent <= effort and 0 <= at <= graph.size and 0 < graph.size <= spent + 1
+    invariant 0 <= spent <= Size.largest() and 0 <= at <= graph.size and 0 < graph.size <= spent + 1
     invariant is_well_formed(graph) and is_complete(graph, at) and state_at(graph, 0) == first
-    decreases effort + 1 - at
+    decreases Size.largest() + 1 - at
 
     state = copy graph.key_at(at)
     choices = state.choices()
     for done, choice in choices {
-      invariant 0 <= spent <= effort and at < graph.size <= spent + 1
+      invariant 0 <= spent <= Size.largest() and at < graph.size <= spent + 1
       invariant is_well_formed(graph) and is_complete(graph, at) and state_at(graph, 0) == first
       invariant has_only_real_steps(graph) and state_at(graph, at) == state
       invariant every k in 0..done {
@@ -75,9 +75,9 @@ fn explore(take start: Stock, effort: Size) -> Graph? {
         continue
       }
 
-      spent += state.slots.size + planning_cost
-      if spent > effort { return none }
-      if not state.plan_allows(choice) { continue }
+      spent += state.slots.size
+      if spent > planner.effort_left { return none }
+      if not state.plan_allows(choice, edit planner) { continue }
       add_step(edit graph, at, choice, after_dealing(state, choice))
     }
 

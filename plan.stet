@@ -1,12 +1,12 @@
 // Looks ahead to the end of a round, for a clean finish: an order for all the copies that are left
-// that breaks no cooldown. Nothing is kept from one look to the next, so there's no plan that an
-// edit or a put-back could leave out of date.
+// that breaks no cooldown. A bag keeps nothing from one call to the next, so there's no plan that
+// an edit or a put-back could leave out of date.
 
 part proofs/looking
 
 import ./finishes {
-  can_deal, can_deal_urgently, copies_in, forecast_of, is_clear, is_more_urgent, is_most_urgent,
-  is_plainly_blocked, keeps_clear, span_of,
+  can_deal, can_deal_urgently, copies_in, forecast_of, has_clean_finish, is_clear, is_more_urgent,
+  is_most_urgent, is_plainly_blocked, keeps_clear, span_of,
 }
 import ./outlook { Pile, dealt }
 import ./proofs/alike
@@ -18,6 +18,9 @@ pub const max_searched_draws = 12
 // With more, only one order is. That takes a step for each draw that's left, before every draw, so
 // beyond this many the bag doesn't look at all.
 pub const max_planned_draws = 10_000
+
+// `search` makes a state of about this many needs for each unit of effort. It was measured.
+const needs_per_effort = 4
 
 // What a round that plans has ahead of it.
 pub type Forecast =
@@ -46,7 +49,20 @@ fn Need.tidied(self) -> Need {
   if @left == 1 { Need { ..self, cooldown: 0 } } else { self }
 }
 
-internal fn forecast(needs: [Need]) -> Forecast {
+// Does the looking for one call of the bag. Two looks at rounds of the same size can differ in cost
+// a thousandfold, so each is charged for the work that it does. A look always runs to its end, and
+// a caller with a limit stops once no effort is left. `verdicts` has the searches made so far.
+pub type Planner { pub readonly effort_left: Size, verdicts: Map<List<Need>, Bool> }
+  claim every needs, verdict in @verdicts { verdict == has_clean_finish(as_piles(needs)) }
+
+// `effort` is in the units of `longest_wait`'s.
+internal fn Planner.new(effort: Size = Size.largest()) -> Planner {
+  Planner { effort_left: effort, verdicts: Map() }
+}
+
+fn Planner.spend(edit self, effort: Size) { @effort_left -= min(effort, @effort_left) }
+
+internal fn Planner.forecast(edit self, needs: [Need]) -> Forecast {
   proved require needs.sum(need => need.left) <= Size.largest()
   claim result == forecast_of(as_piles(needs))
 
@@ -55,24 +71,29 @@ internal fn forecast(needs: [Need]) -> Forecast {
   proof finishing.plainly_blocked_is_blocked(as_piles(needs))
   proof finishing.urgent_order_is_clean(as_piles(needs), draws)
   if is_hopeless(needs, draws) { return :blocked }
-  if draws <= max_planned_draws and can_rush(needs, draws) { return :clear }
+  if draws <= max_planned_draws {
+    @spend(rush_cost(needs.size, draws))
+    if can_rush(needs, draws) { return :clear }
+  }
+
   if draws > max_searched_draws { return :unknown }
-  if search(needs, draws) { :clear } else { :blocked }
+  if @can_finish(needs, draws) { :clear } else { :blocked }
 }
 
 // Whether the slot may be dealt: it leaves the forecast clear, or that isn't clear anyway.
-internal fn allows(needs: [Need], index: Size) -> Bool {
+internal fn Planner.allows(edit self, needs: [Need], index: Size) -> Bool {
   proved require needs.sum(need => need.left) <= Size.largest()
   proved require index < needs.size and needs[index].left > 0
   claim result == keeps_clear(as_piles(needs), index)
 
-  forecast(after_dealing(needs, index)) == :clear or forecast(needs) != :clear
+  @forecast(after_dealing(needs, index)) == :clear or @forecast(needs) != :clear
 }
 
-// About how long a look ahead takes, in units of `longest_wait`'s effort. The constants were
-// measured. It's 0 for a small round, where a look takes about as long as the rest of a step.
-internal fn cost(items: Size, draws: Size) -> Size {
-  min(draws, max_planned_draws) * (min(items, max_planned_draws) + 64) / 1024
+// About how much effort `can_rush` takes. The constants were measured. It's 0 for a round of a few
+// draws, where that takes about as long as the rest of a step.
+internal fn rush_cost(items: Size, draws: Size) -> Size {
+  queued = min(items, max_planned_draws)
+  min(draws, max_planned_draws) * (min(3 * queued, queued + 100) + 80) / 1024
 }
 
 // The ready slots that no other ready one is more urgent than.
@@ -149,9 +170,24 @@ fn enqueue(edit queue: List<Need>, need: Need) -> Size {
   at
 }
 
-// Whether there's a clean finish. It follows all of the orders together, a draw at a time, so that
-// those which reach the same state are only followed once.
-fn search(needs: [Need], draws: Size) -> Bool {
+// Whether there's a clean finish. The search for a wait asks about the same round many times over.
+fn Planner.can_finish(edit self, needs: [Need], draws: Size) -> Bool {
+  proved require draws == copies_in(as_piles(needs))
+  claim result == can_deal(as_piles(needs), draws)
+
+  tidy = tidied(needs)
+  proof finishing.same_copies(as_piles(needs), as_piles(tidy))
+  proof finishing.same_finishes(as_piles(needs), as_piles(tidy), draws)
+  if @verdicts.get(tidy) is some(known) { return known }
+
+  verdict = @search(tidy, draws)
+  @verdicts[tidy] = verdict
+  verdict
+}
+
+// Follows all of the orders together, a draw at a time, so that those which reach the same state
+// are only followed once.
+fn Planner.search(edit self, needs: [Need], draws: Size) -> Bool {
   proved require draws == copies_in(as_piles(needs))
   claim result == can_deal(as_piles(needs), draws)
 
@@ -159,14 +195,14 @@ fn search(needs: [Need], draws: Size) -> Bool {
   for done in 0..draws {
     invariant can_deal(as_piles(needs), draws) == any_can_deal(states, draws - done)
 
-    states = next_states(states, draws - done)
+    states = @next_states(states, draws - done)
   }
 
   not states.is_empty()
 }
 
 // The different states that a clean draw leads to, from those that aren't hopeless.
-fn next_states(states: [List<Need>], draws: Size) -> List<List<Need>> {
+fn Planner.next_states(edit self, states: [List<Need>], draws: Size) -> List<List<Need>> {
   proved require draws > 0 and every state in states { copies_in(as_piles(state)) == draws }
   claim every state in result { copies_in(as_piles(state)) == draws - 1 }
   claim any_can_deal(result, draws - 1) == any_can_deal(states, draws)
@@ -188,6 +224,7 @@ fn next_states(states: [List<Need>], draws: Size) -> List<List<Need>> {
         })
 
       if not need.is_ready() { continue }
+      @spend(state.size.ceil_div(needs_per_effort))
       after = tidied(after_dealing(state, at))
       proof finishing.draw_uses_one(piles, at)
       proof finishing.same_copies(dealt(piles, at), as_piles(after))

@@ -8,7 +8,7 @@ import ./finishes {
 }
 import ./odds { is_fair, is_lottery, is_planned_lottery, may_deal, tickets_before, tickets_of }
 import ./outlook { Pile, piles_of }
-import ./plan { Forecast, Need, as_piles }
+import ./plan { Forecast, Need, Planner, as_piles }
 import ./proofs/alike
 import ./proofs/finishing { ask_the_same, needs_of }
 
@@ -162,7 +162,8 @@ internal fn Stock.forecast(self) -> Forecast? {
   prove ahead.slots == @upcoming_slots()
   proof refill_keeps_the_piles(self, ahead)
   proof needs_show_the_round(ahead, needs)
-  plan.forecast(needs)
+  var planner = Planner.new()
+  planner.forecast(needs)
 }
 
 fn Stock.needs(self) -> List<Need> {
@@ -244,7 +245,8 @@ internal fn Stock.request(edit self, index: Size) -> Deal fails Refusal {
   proof refill_keeps_the_piles(self, ahead)
   early_by = slot.cooling(ahead.clock)
   if early_by > ahead.least_cooling() { fail :cooling(early_by) }
-  if not ahead.plan_allows(index) { fail :spoils_plan }
+  var planner = Planner.new()
+  if not ahead.plan_allows(index, edit planner) { fail :spoils_plan }
 
   self = ahead
   dealt_before = slot.dealt_at
@@ -328,7 +330,7 @@ internal fn Stock.choices(self) -> List<Size> {
 }
 
 // Whether planning lets the next draw come from this slot, which is one of the `choices`.
-internal fn Stock.plan_allows(self, index: Size) -> Bool {
+internal fn Stock.plan_allows(self, index: Size, edit planner: Planner) -> Bool {
   proved require index < @slots.size and @slots[index].left > 0
   claim result == @lets_deal(index)
 
@@ -336,12 +338,12 @@ internal fn Stock.plan_allows(self, index: Size) -> Bool {
   needs = @needs()
   proof needs_show_the_round(self, needs)
   proof finishing.same_keeps_clear(as_piles(needs), @piles(), index, index)
-  plan.allows(needs, index)
+  planner.allows(needs, index)
 }
 
 // The `choices` that keep a clear round so. In a large round it would be slow to try each, so these
 // are just the most urgent, which need no trying.
-internal fn Stock.safe_choices(self) -> List<Size> {
+internal fn Stock.safe_choices(self, edit planner: Planner) -> List<Size> {
   proved require not @is_between_rounds() and @is_clear()
   claim not result.is_empty() and every choice in result {
     choice < @slots.size and may_deal(@slots, @clock, @slots[choice]) and @lets_deal(choice)
@@ -363,7 +365,7 @@ internal fn Stock.safe_choices(self) -> List<Size> {
         safe.has(index) == (choices[..done].has(index) and @lets_deal(index))
       }
 
-      if @plan_allows(choice) { safe.push(choice) }
+      if @plan_allows(choice, edit planner) { safe.push(choice) }
     }
   } else {
     needs = @needs()
@@ -375,11 +377,11 @@ internal fn Stock.safe_choices(self) -> List<Size> {
   safe
 }
 
-// About the most effort that `plan_allows` takes, in this round or a later one.
+// A guess at the effort of a typical `plan_allows`, which comes halfway through a round.
 internal fn Stock.planning_cost(self) -> Size {
   now = if @planning.this_round { @draws_left() } else { 0 }
   later = if @planning.next_round { @next_round_size() } else { 0 }
-  plan.cost(@slots.size, max(now, later))
+  plan.rush_cost(@slots.size, max(now, later) / 2)
 }
 
 // Picks the slot to deal in a round that plans, from those that have `cooling` draws left to cool.
@@ -393,16 +395,17 @@ fn Stock.pick_by_plan(self, cooling: Size, edit rng: Rng) -> Size {
 
   proof round_is_under_way(self)
   proof finishing.forecast_is_true(@piles())
+  var planner = Planner.new()
   if @draws_left() > plan.max_searched_draws {
     // The usual draw is nearly always allowed, so it's the only one that's tried.
     usual = @pick(cooling, edit rng)
-    if @plan_allows(usual) { return usual }
+    if @plan_allows(usual, edit planner) { return usual }
   } else if @forecast() != :clear {
     return @pick(cooling, edit rng)
   }
 
   proof safe_slots_may_be_dealt(self)
-  shortlist = @with_only(@safe_choices())
+  shortlist = @with_only(@safe_choices(edit planner))
   prove shortlist.slots == odds.only_safe(@slots, @piles())
   shortlist.pick(cooling, edit rng)
 }

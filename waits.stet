@@ -9,6 +9,7 @@ import ./outlook {
   Future, Path, Pile, can_wait, dealt, follow, is_choice, is_over, outlook_of, pile_of, piles_of,
   ready, refilled,
 }
+import ./plan { Planner }
 import ./proofs/alike
 import ./proofs/reaching { reaches }
 import ./stock { Slot, Stock }
@@ -37,9 +38,10 @@ internal fn longest(stock: Stock, index: Size, effort: Size) -> Wait {
   claim result.draws <= limit(stock, index)
 
   most = ceiling(stock, index)
-  if is_reached(stock, index, most, effort) { return Wait { draws: most, is_exact: true } }
+  var planner = Planner.new(effort)
+  if is_reached(stock, index, most, edit planner) { return Wait { draws: most, is_exact: true } }
 
-  match futures.longest_wait(stock, index, effort) {
+  match futures.longest_wait(stock, index, edit planner) {
     some(draws) => Wait { draws, is_exact: true }
     none => Wait { draws: most, is_exact: false }
   }
@@ -112,7 +114,7 @@ fn sum_of_largest(take copies: List<Size>, count: Size) -> Int {
 
 // Whether `target` is reached by dealing the item as early as it can be in one round, and as late
 // in the next. A long cooldown may take several rounds to move it to the front.
-fn is_reached(stock: Stock, index: Size, target: Int, effort: Size) -> Bool {
+fn is_reached(stock: Stock, index: Size, target: Int, edit planner: Planner) -> Bool {
   proved require stock.has_next_round(index)
   claim if result { can_wait(outlook_of(stock, index), target) }
 
@@ -125,8 +127,9 @@ fn is_reached(stock: Stock, index: Size, target: Int, effort: Size) -> Bool {
   proof alike.live_slots_are_alike(stock, index, hurried, at)
   proof reaching.reaches_the_start(start, outlook_of(hurried, at))
 
+  // This keeps it from beginning rounds that it's unlikely to have the effort for.
   slots_per_draw = hurried.slots.size + hurried.planning_cost() * slots_per_effort
-  var draws_to_spend = effort * slots_per_effort / slots_per_draw
+  var draws_to_spend = planner.effort_left * slots_per_effort / slots_per_draw
   loop {
     invariant hurried.has_next_round(at) and reaches(start, outlook_of(hurried, at), 0)
     decreases target - longest
@@ -134,23 +137,32 @@ fn is_reached(stock: Stock, index: Size, target: Int, effort: Size) -> Bool {
     draws_to_spend -= hurried.draws_left() + hurried.next_round_size()
     if draws_to_spend < 0 { return false }
 
-    tail = hurry(edit hurried, at, proof_only(start))
+    tail = hurry(edit hurried, at, edit planner, proof_only(start)) else return false
     spec emptied = hurried
     hurried.refill()
     proof outlook.refill_is_foreseen(emptied, hurried, at)
-    wait = stall(copy hurried, at, tail, proof_only(start))
+    wait = stall(copy hurried, at, tail, edit planner, proof_only(start))
     if wait >= target { return wait == target }
     if wait <= longest { return false }
     longest = wait
   }
 }
 
-// Finishes the round, dealing the item whenever it may be. Returns the draws since its last copy.
-// `start` is the outlook that these draws go on from.
-fn hurry(edit stock: Stock, index: Size, start: ProofOnly<List<Pile>>) -> Int {
+// Finishes the round, dealing the item whenever it may be. Returns the draws since its last copy,
+// or none if the effort runs out. `start` is the outlook that these draws go on from.
+fn hurry(
+  edit stock: Stock,
+  index: Size,
+  edit planner: Planner,
+  start: ProofOnly<List<Pile>>,
+) -> Int? {
   proved require stock.has_next_round(index) and reaches(start, outlook_of(stock, index), 0)
-  claim stock.has_next_round(index) and stock.is_between_rounds()
-  claim 0 <= result <= Size.largest() and reaches(start, outlook_of(stock, index), result)
+  claim stock.has_next_round(index)
+  claim if result is some(tail) {
+    stock.is_between_rounds()
+      and 0 <= tail <= Size.largest()
+      and reaches(start, outlook_of(stock, index), tail)
+  }
 
   var waited = 0
   spec total = stock.total_left()
@@ -158,9 +170,13 @@ fn hurry(edit stock: Stock, index: Size, start: ProofOnly<List<Pile>>) -> Int {
     invariant stock.has_next_round(index) and stock.total_left() == total - done
     invariant 0 <= waited <= done and reaches(start, outlook_of(stock, index), waited)
 
+    if planner.effort_left == 0 { return none }
     choices = stock.choices()
     var next = if choices.has(index) { index } else { most_pressing(stock, choices) else never }
-    if not stock.plan_allows(next) { next = most_pressing(stock, stock.safe_choices()) else never }
+    if not stock.plan_allows(next, edit planner) {
+      next = most_pressing(stock, stock.safe_choices(edit planner)) else never
+    }
+
     spec before = stock
     stock.deal(next)
     proof reaching.deal_reaches(start, before, next, stock, index, waited)
@@ -171,7 +187,13 @@ fn hurry(edit stock: Stock, index: Size, start: ProofOnly<List<Pile>>) -> Int {
 }
 
 // Deals other items for as long as it may, and returns the wait that began with `tail` draws.
-fn stall(take stock: Stock, index: Size, tail: Int, start: ProofOnly<List<Pile>>) -> Int {
+fn stall(
+  take stock: Stock,
+  index: Size,
+  tail: Int,
+  edit planner: Planner,
+  start: ProofOnly<List<Pile>>,
+) -> Int {
   proved require 0 <= tail <= Size.largest() and reaches(start, outlook_of(stock, index), tail)
   claim can_wait(start, result)
 
@@ -180,7 +202,7 @@ fn stall(take stock: Stock, index: Size, tail: Int, start: ProofOnly<List<Pile>>
     invariant waited == tail + done and reaches(start, outlook_of(stock, index), waited)
 
     next = most_pressing(stock, stock.choices().filter(choice => choice != index)) else break
-    if not stock.plan_allows(next) { break }
+    if planner.effort_left == 0 or not stock.plan_allows(next, edit planner) { break }
     spec before = stock
     stock.deal(next)
     proof reaching.deal_reaches(start, before, next, stock, index, waited)

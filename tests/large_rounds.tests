@@ -183,3 +183,8 @@ test "planning counts toward a wait's effort, so the largest round doesn't hang"
   bag = planning_bag_of(1, [('a', 5000, 1), ('b', 3000, 1), ('c', 2000, 1)])
   expect bag.longest_wait('a', effort: 100_000) is some(wait) and not wait.is_exact
 }
+
+test "ten items that are alike get an exact wait" {
+  expect bag_of_groups(1, [(10, 2, 6)]).longest_wait(each(0, 9))
+    == Wait { draws: 24, is_exact: true }
+}
