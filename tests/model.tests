@@ -42,16 +42,30 @@ pub fn Model.early_by(self, item: Char) -> Int {
   max(@entries[item].cooldown - between, 0)
 }
 
-// Tries every order of the copies that are left.
+// Tries every order of the copies that are left, but goes on only once from each state.
 pub fn Model.has_clean_finish(self) -> Bool {
-  @left.is_empty() or @entries.any((item, _) => @begins_clean_finish(item))
+  var pending: List<Model> = [self], seen = Set<(List<Char>, List<Int>)>()
+  while pending.pop() is some(model) {
+    if model.left.is_empty() { return true }
+    if not seen.add((model.left, model.entries.map((item, _) => model.early_by(item)))) { continue }
+
+    for item, _ in model.entries {
+      if model.after_clean_draw(item) is some(after) { pending.push(after) }
+    }
+  }
+
+  false
+}
+
+fn Model.after_clean_draw(self, item: Char) -> Model? {
+  if not @left.has(item) or @early_by(item) > 0 { return none }
+  var after = self
+  after.deal(item)
+  after
 }
 
 fn Model.begins_clean_finish(self, item: Char) -> Bool {
-  if not @left.has(item) or @early_by(item) > 0 { return false }
-  var after = self
-  after.deal(item)
-  after.has_clean_finish()
+  @after_clean_draw(item) is some(after) and after.has_clean_finish()
 }
 
 // This is the forecast of a bag that never gives up.
