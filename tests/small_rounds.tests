@@ -1,0 +1,30 @@
+// Planning in rounds of 13 to 24 draws that are small because they have at most four items.
+
+import shufflebag { Wait }
+import ./helpers { bag_of, order_of, planning_bag_of }
+
+const sounds: List<(Char, Int, Int)> = [('a', 6, 1), ('b', 5, 2), ('c', 4, 3)]
+
+test "three sounds with one clean order are always dealt in it" (seed: Int) {
+  var bag = planning_bag_of(seed, sounds)
+  expect bag.forecast() == :clear
+  expect bag.request('a') fails :spoils_plan
+  expect bag.request('c') fails :spoils_plan
+  expect order_of(bag.peek(15)) == "bcabacabacabacb"
+}
+
+test "the stated waits allow for planning a small round" {
+  (item, planned, unplanned) = each(('a', 6, 6), ('b', 5, 5), ('c', 6, 7))
+  expect planning_bag_of(1, sounds).longest_wait(item) == Wait { draws: planned, is_exact: true }
+  expect bag_of(1, sounds).longest_wait(item) == Wait { draws: unplanned, is_exact: true }
+}
+
+test "a small round of 13 with no clean finish is blocked" {
+  expect planning_bag_of(1, [('a', 5, 2), ('b', 5, 2), ('c', 3, 3)]).forecast() == :blocked
+}
+
+test "a tight round of 24 is clear, and breaks no cooldown" (seed: Int) {
+  bag = planning_bag_of(seed, [('a', 7, 2), ('b', 6, 3), ('c', 6, 2), ('d', 5, 4)])
+  expect bag.forecast() == :clear
+  expect bag.peek(24).all(draw => not draw.broke_cooldown())
+}
