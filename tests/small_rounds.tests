@@ -1,7 +1,7 @@
 // Planning in rounds of 13 to 24 draws that are small because they have at most four items.
 
 import shufflebag { Wait }
-import ./helpers { bag_of, order_of, planning_bag_of }
+import ./helpers { bag_of, deal, order_of, planning_bag_of }
 
 const sounds: List<(Char, Int, Int)> = [('a', 6, 1), ('b', 5, 2), ('c', 4, 3)]
 
@@ -27,4 +27,22 @@ test "a tight round of 24 is clear, and breaks no cooldown" (seed: Int) {
   bag = planning_bag_of(seed, [('a', 7, 2), ('b', 6, 3), ('c', 6, 2), ('d', 5, 4)])
   expect bag.forecast() == :clear
   expect bag.peek(24).all(draw => not draw.broke_cooldown())
+}
+
+const open_start: List<(Char, Int, Int)> = [('a', 3, 3), ('b', 5, 2), ('c', 3, 4), ('d', 4, 0)]
+
+test "each request of a clean order is granted" (seed: Int) {
+  var bag = planning_bag_of(seed, open_start)
+  for item in "dbacbdabcdabdcb".chars {
+    expect bag.forecast() == :clear
+    expect bag.request(item).early_by == 0
+  }
+}
+
+test "a small round that any item can open favors none of its copies" {
+  set_time_limit(120s)
+  firsts = List.filled_by(3000, seed => planning_bag_of(seed, open_start).peek()[0].item)
+  for (item, copies, _) in open_start {
+    expect (firsts.count(first => first == item) - 200 * copies).abs() <= 90
+  }
 }
