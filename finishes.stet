@@ -8,6 +8,8 @@ pub spec fn is_ready(pile: Pile) -> Bool { pile.left > 0 and pile.cooling == 0 }
 
 pub spec fn copies_in(piles: [Pile]) -> Int { piles.sum(pile => pile.left) }
 
+pub spec fn items_in(piles: [Pile]) -> Int { piles.count(pile => pile.left > 0) }
+
 // Whether that many draws can be made without breaking a cooldown.
 pub spec fn can_deal(piles: [Pile], draws: Int) -> Bool {
   decreases max(draws, 0)
@@ -20,7 +22,9 @@ pub spec fn can_deal(piles: [Pile], draws: Int) -> Bool {
 pub spec fn has_clean_finish(piles: [Pile]) -> Bool { can_deal(piles, copies_in(piles)) }
 
 // Whether the round is small enough that the bag may never give up.
-pub spec fn is_small(piles: [Pile]) -> Bool { copies_in(piles) <= 12 }
+pub spec fn is_small(piles: [Pile]) -> Bool {
+  copies_in(piles) <= 12 or (copies_in(piles) <= 24 and items_in(piles) <= 4)
+}
 
 pub spec fn span_of(pile: Pile) -> Int { (pile.left - 1) * (pile.cooldown + 1) }
 

@@ -1,5 +1,5 @@
 import shufflebag { Bag, Draw, Rule, Wait }
-import ./helpers { bag_of, deal }
+import ./helpers { bag_of, deal, planning_bag_of }
 import ./model { Entry, Model }
 
 const items: List<Char> = ['a', 'b', 'c', 'd']
@@ -228,6 +228,42 @@ test "each request is answered as the model says, all through three rounds" (
     }
 
     step_both(edit bag, edit model, :draw(1))
+  }
+}
+
+type Plenty = Int where 3 <= it <= 7
+type Slack = Int where 0 <= it <= 2
+
+// Each cooldown is near the longest that lets the item's copies fit. A round with a fifth item, or
+// over 24 draws, only becomes small along the way.
+test "a tight round agrees with the plain model whenever it's small" (
+  seed: Int,
+  rules: [(Plenty, Slack); 4],
+  has_fifth: Bool,
+) {
+  set_time_limit(120s)
+  size = rules.sum(rule => rule.0) + Int(has_fifth)
+  var entries: List<(Char, Int, Int)> = [('e', Int(has_fifth), 0)]
+  for pick, (copies, slack) in rules {
+    entries.push((items[pick], copies, max((size - 1) / (copies - 1) - 1 - slack, 0)))
+  }
+
+  var bag = planning_bag_of(seed, entries), model = Model { will_plan: true }
+  for (item, copies, cooldown) in entries { model.set(item, copies, cooldown) }
+  for _ in 0..2 * size {
+    model.refill_if_empty()
+    if not model.is_small() {
+      model.deal(deal(edit bag, 1)[0].item)
+      continue
+    }
+
+    expect bag.forecast() == model.forecast()
+    for item in items {
+      var asked = copy bag, asked_model = copy model
+      request_from_both(edit asked, edit asked_model, item)
+    }
+
+    _ = draw_from_both(edit bag, edit model)
   }
 }
 

@@ -99,7 +99,7 @@ test "each forecast is true, is kept, and comes back with a put-back" (seed: Int
   for _ in 0..40 {
     model.refill_if_empty()
     forecast = bag.forecast()
-    expect forecast == model.forecast() or (forecast == :unknown and model.left.size > 12)
+    expect forecast == model.forecast() or (forecast == :unknown and not model.is_small())
 
     _ = bag.draw()
     bag.put_back()

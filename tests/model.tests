@@ -68,6 +68,10 @@ fn Model.begins_clean_finish(self, item: Char) -> Bool {
   @after_clean_draw(item) is some(after) and after.has_clean_finish()
 }
 
+pub fn Model.is_small(self) -> Bool {
+  @left.size <= 12 or (@left.size <= 24 and Set.of(@left).size <= 4)
+}
+
 // This is the forecast of a bag that never gives up.
 pub fn Model.forecast(self) -> Forecast? {
   var model = self
