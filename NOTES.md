@@ -11,7 +11,7 @@ None.
 5. A draw that's put back leaves no trace in the round, in the cooldowns or in the forecast.
 6. An edit never changes the round that's under way, and is in force from the next one. Turning planning on or off is an edit.
 7. Once the forecast is clear, no later draw of that round breaks a cooldown, unless a draw made before that forecast is put back, or the bag is edited before the round begins.
-8. The forecast never says blocked when there's a clean finish, which is an order for the round's remaining copies that breaks no cooldown.
+8. The forecast never says blocked when there's a clean finish, which is an order for the round's remaining copies that breaks no cooldown. In a small round, it's clear just when there's one. A round is small if it has 12 draws or fewer left, or has 24 or fewer left and at most four different items with copies left.
 9. A request that's granted deals one copy of the item that was named. It's a draw like any other, so all of these rules cover it.
 10. A request that's refused leaves the bag exactly as it was. It doesn't even begin a round.
 11. A request never overrules a cooldown or a plan. It's granted just when an ordinary draw could deal that item, for some random numbers.
@@ -20,8 +20,8 @@ None.
 ## Other rules
 - A round begins at its first draw. So an edit made after one round's last draw is in time for the next.
 - Unless the forecast is clear, each ordinary draw is equally likely to be any copy that's left of an item that's ready. If none is ready, it's a copy of an item that's closest to ready.
-- While the forecast is clear, the bag deals only a ready copy that leaves a clean finish. With 12 draws or fewer left, each such copy is equally likely, and the forecast is never unknown.
-- With more left, the bag vouches for a copy if always dealing the most urgent ready item would finish cleanly after it. It makes the usual draw, and if it can't vouch for that, draws again among the most urgent. With more than 10,000 left, it doesn't look for a finish.
+- While the forecast is clear, the bag deals only a ready copy that leaves a clean finish. In a small round, each such copy is equally likely, and the forecast is never unknown.
+- In a larger round, the bag vouches for a copy if always dealing the most urgent ready item would finish cleanly after it, or if it leaves a small round that has a clean finish. It makes the usual draw, and if it can't vouch for that, draws again among the most urgent. With more than 10,000 left, it doesn't look for a finish.
 - A planning bag looks again before each draw, and no further than the round's end.
 - A request uses no random number, and deals the bag's own value of the item.
 - Between rounds, a request is for the next round's first draw, as the edits stand. If that round would be empty, it doesn't hold the item.

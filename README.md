@@ -69,7 +69,7 @@ A request that's granted is a draw like any other, and can be put back. Between 
 | `:not_in_round` | The round doesn't hold the item. One that was added during a round has to wait for the next. |
 | `:used_up` | The round's copies of the item have all been dealt. |
 | `:cooling(draws)` | The item has that many draws left to cool, and another is ready, or closer to it. If none is closer, the request is granted, and the draw says how early it is. |
-| `:spoils_plan` | The round plans ahead, and its forecast is clear but wouldn't be after this draw. With more than 12 draws left, there may be a clean finish that the bag didn't find. |
+| `:spoils_plan` | The round plans ahead, and its forecast is clear but wouldn't be after this draw. In a small round, that means that there's a clean finish now and none after it. In a larger one, there may be one that the bag didn't find. |
 
 ## Planning ahead
 
@@ -98,12 +98,12 @@ Between rounds, the forecast is for the next round, and an edit may change it. A
 
 **A tight bag has fewer orders with planning,** so it's easier to predict. With copies of 3, 2 and 1 and cooldowns of 1, a first round has 10 orders in place of 16. Above, "step" is about every other draw.
 
-**When it gives up** depends on how many draws are left in the round.
-- With 12 or fewer, it never does, and each ready copy that leaves a clean finish is equally likely.
-- With up to 10,000, it tries one order, which always deals the ready item whose copies need the most room. That suits ordinary bags, but can miss a clean finish in a very tight one. While it's clear, the bag makes the usual draw, and if that order wouldn't then finish cleanly, deals one of the most urgent items in its place.
+**When it gives up** depends on what's left of the round. A round is *small* if it has 12 draws or fewer left, or has 24 or fewer left and at most four different items with copies left.
+- In a small round, it never does, and each ready copy that leaves a clean finish is equally likely.
+- In any other with up to 10,000 draws left, it tries one order, which always deals the ready item whose copies need the most room. That suits ordinary bags, but can miss a clean finish in a very tight one. While it's clear, the bag makes the usual draw, and if the forecast wouldn't then be clear, deals one of the most urgent items in its place.
 - With more, it doesn't look for a finish until the round is down to 10,000.
 
-Above 12, the forecast is only blocked if nothing is ready, or if one item's copies can't fit. Any other round that has no clean finish is unknown.
+Until a round is small, the forecast is only blocked if nothing is ready, or if one item's copies can't fit. Any other round that has no clean finish is unknown.
 
 ## Waits
 
@@ -121,7 +121,8 @@ Planning looks through the rest of the round before each draw, and a forecast or
 
 | A bag that plans | A draw takes about |
 |-|-|
-| 12 draws a round or fewer | 1 µs, and 1.5 ms in the hardest round that we found |
+| 12 draws a round or fewer | 1 µs, and 2.5 ms in the hardest round that we found |
+| 4 items, 24 draws a round | 1 µs, and 3 ms in the hardest round that we found |
 | 200 items, 330 draws a round | 15 µs |
 | 1,000 items, 1,650 draws | 0.1 ms |
 | 3 items, 10,000 draws | 0.1 ms |
@@ -156,11 +157,11 @@ These are proved for bags of Int, with any number of items and any random number
 
 **Odds**
 - Only an ordinary draw uses up random numbers, and it takes them from the generator that you gave.
-- Each copy that may be dealt is equally likely, if the generator's numbers are. In a clear round with 12 draws or fewer left, those are the ready copies that leave a clean finish.
-- In a clear round with more left, the odds needn't be equal. The bag picks evenly among the ready copies, and if its one order wouldn't then finish cleanly, picks again among the most urgent.
+- Each copy that may be dealt is equally likely, if the generator's numbers are. In a small round that's clear, those are the ready copies that leave a clean finish.
+- In a larger one that's clear, the odds needn't be equal. The bag picks evenly among the ready copies, and if the forecast wouldn't then be clear, picks again among the most urgent.
 
 **Forecasts**
-- A clear forecast has a clean finish, and a blocked one has none. With 12 draws or fewer left, it's never unknown. There's a forecast just when the round in question plans and isn't empty.
+- A clear forecast has a clean finish, and a blocked one has none. In a small round it's never unknown, so it's clear just when there's a clean finish. There's a forecast just when the round in question plans and isn't empty.
 - Once the forecast is clear, it stays clear to the round's end, and no cooldown is broken. That holds unless you edit the bag before the round begins, or put back a draw from before the forecast.
 
 **Waits**

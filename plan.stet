@@ -12,11 +12,13 @@ import ./outlook { Pile, dealt }
 import ./proofs/alike
 import ./proofs/finishing { ask_the_same, bare_pile, need_of, needs_of }
 
-// With this many draws left or fewer, every order is tried.
-pub const max_searched_draws = 12
+// Whether every order is tried, in a round that has this many draws and different items left.
+internal fn is_searched(draws: Int, items: Int) -> Bool {
+  draws <= 12 or (draws <= 24 and items <= 4)
+}
 
-// With more, only one order is. That takes a step for each draw that's left, before every draw, so
-// beyond this many the bag doesn't look at all.
+// In a larger round, only one order is. That takes a step for each draw that's left, before every
+// draw, so beyond this many the bag doesn't look at all.
 pub const max_planned_draws = 10_000
 
 // `search` makes a state of about this many needs for each unit of effort. It was measured.
@@ -76,7 +78,9 @@ internal fn Planner.forecast(edit self, needs: [Need]) -> Forecast {
     if can_rush(needs, draws) { return :clear }
   }
 
-  if draws > max_searched_draws { return :unknown }
+  items = needs.count(need => need.left > 0)
+  prove items == finishes.items_in(as_piles(needs))
+  if not is_searched(draws, items) { return :unknown }
   if @can_finish(needs, draws) { :clear } else { :blocked }
 }
 

@@ -179,7 +179,7 @@ pub fn Bag.will_plan(self) -> Bool { @stock.planning.next_round }
 
 // Whether the rest of the round can be dealt without breaking a cooldown. Between rounds it's about
 // the next one, as the edits stand. Returns none if that round doesn't plan, or would be empty.
-// With 12 draws or fewer left, it's never unknown.
+// It's never unknown with 12 draws or fewer left, or with 24 or fewer of at most four items.
 pub fn Bag.forecast(self) -> Forecast? {
   claim result == @stock.true_forecast()
   claim (result is not none)

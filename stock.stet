@@ -166,6 +166,14 @@ internal fn Stock.forecast(self) -> Forecast? {
   planner.forecast(needs)
 }
 
+fn Stock.is_small(self) -> Bool {
+  proved require not @is_between_rounds()
+  claim result == is_small(@piles())
+
+  proof round_is_under_way(self)
+  plan.is_searched(@draws_left(), @slots.count(slot => slot.left > 0))
+}
+
 fn Stock.needs(self) -> List<Need> {
   claim are_needs_of(self, result)
 
@@ -354,7 +362,7 @@ internal fn Stock.safe_choices(self, edit planner: Planner) -> List<Size> {
   proof round_is_under_way(self)
   proof safe_slots_may_be_dealt(self)
   var safe = List<Size>()
-  if @draws_left() <= plan.max_searched_draws {
+  if @is_small() {
     choices = @choices()
     prove every index in 0..@slots.size {
       is_safe(@piles(), index) == (choices.has(index) and @lets_deal(index))
@@ -396,7 +404,7 @@ fn Stock.pick_by_plan(self, cooling: Size, edit rng: Rng) -> Size {
   proof round_is_under_way(self)
   proof finishing.forecast_is_true(@piles())
   var planner = Planner.new()
-  if @draws_left() > plan.max_searched_draws {
+  if not @is_small() {
     // The usual draw is nearly always allowed, so it's the only one that's tried.
     usual = @pick(cooling, edit rng)
     if @plan_allows(usual, edit planner) { return usual }

@@ -62,7 +62,7 @@ pub proof fn safe_slots_may_be_dealt(stock: Stock) {
   }
 
   claim every at, slot in stock.slots {
-    if stock.total_left() <= 12
+    if is_small(piles)
         and slot.left > 0
         and slot.still_to_cool(stock.clock) == 0
         and stock.lets_deal(at) {

@@ -2,7 +2,7 @@
 
 import ../finishes {
   can_deal, can_deal_urgently, copies_in, forecast_of, has_clean_finish, is_clear, is_more_urgent,
-  is_most_urgent, is_plainly_blocked, is_ready, is_safe, is_small, keeps_clear, span_of,
+  is_most_urgent, is_plainly_blocked, is_ready, is_safe, is_small, items_in, keeps_clear, span_of,
 }
 import ../outlook { Pile, dealt }
 import ../stock { Planning }
@@ -65,6 +65,16 @@ pub proof fn same_copies(a: [Pile], b: [Pile]) {
   alike.alike_to_the_live(needs_of(a), live(needs_of(b)))
   prove copies_in(a) == copies_in(needs_of(a))
   prove copies_in(b) == copies_in(needs_of(b))
+}
+
+proof fn same_items(a: [Pile], b: [Pile]) {
+  require ask_the_same(a, b)
+  claim items_in(a) == items_in(b)
+
+  prove is_permutation(live(needs_of(a)), live(needs_of(b)))
+  prove items_in(live(needs_of(a))) == items_in(live(needs_of(b)))
+  prove items_in(a) == items_in(live(needs_of(a)))
+  prove items_in(b) == items_in(live(needs_of(b)))
 }
 
 pub proof fn same_after_a_draw(a: [Pile], b: [Pile], i: Int, j: Int) {
@@ -167,6 +177,7 @@ pub proof fn same_forecast(a: [Pile], b: [Pile]) {
   claim is_clear(a) == is_clear(b) and forecast_of(a) == forecast_of(b)
 
   same_copies(a, b)
+  same_items(a, b)
   same_finishes(a, b, copies_in(a))
 }
 

@@ -1,4 +1,4 @@
-// Planning in rounds of more than 12 draws, where the bag may give up.
+// Planning in rounds of more than 12 draws, where the bag may give up until the round is small.
 
 import random
 import shufflebag { Bag, Draw, Wait }
@@ -75,7 +75,9 @@ test "planning begins once 10,000 draws are left" {
 
 test "in place of a draw that it can't vouch for, the bag favors none of the most urgent" {
   // Any order that doesn't open with a or b is too late for one of them.
-  var bag = planning_bag_of(1, [('a', 5, 2), ('b', 5, 2), ('c', 4, 0)]), seen = Map<Char, Int>()
+  copies = each(5, 9)
+  var bag = planning_bag_of(1, [('a', copies, 2), ('b', copies, 2), ('c', copies - 1, 0)])
+  var seen = Map<Char, Int>()
   for _ in 0..4000 {
     seen.increment(deal(edit bag, 1)[0].item)
     bag.put_back()
@@ -86,10 +88,14 @@ test "in place of a draw that it can't vouch for, the bag favors none of the mos
 
 type Copies = Int where 2 <= it <= 5
 type Cooldown = Int where 0 <= it <= 4
-type Rules = [(Copies, Cooldown); 4]
+type Spare = Int where 0 <= it <= 3
+
+// Any copies of the fifth item keep a round of over 12 draws from being small.
+data Rules { four: [(Copies, Cooldown); 4], fifth: (Spare, Cooldown) }
 
 fn entries_of(rules: Rules) -> List<(Char, Int, Int)> {
-  List.filled_by(4, at => ("abcd".char_list()[at], rules[at].0, rules[at].1))
+  List.filled_by(4, at => ("abcd".char_list()[at], rules.four[at].0, rules.four[at].1))
+    + [('e', rules.fifth.0, rules.fifth.1)]
 }
 
 test "each forecast is true, is kept, and comes back with a put-back" (seed: Int, rules: Rules) {
@@ -141,7 +147,7 @@ test "no requests spoil a clear round, or keep an item waiting longer than was s
   wait = bag.longest_wait('a', effort: 20_000) else panic("the item is in the next round")
 
   // Every draw is a request, and a is asked for first in one round and last in the next.
-  var wishes = "abcd".char_list()
+  var wishes = "abcde".char_list()
   for _ in 0..80 {
     was_clear = bag.forecast() == :clear
     draw = first_granted(edit bag, wishes) else panic("the next ordinary draw is always granted")

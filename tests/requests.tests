@@ -115,10 +115,11 @@ test "a blocked round has no plan to spoil" {
 
 test "a large clear round grants what it can vouch for, and not just the most urgent" {
   // Any order that doesn't open with a or b is too late for one of them.
-  var tight = planning_bag_of(1, [('a', 5, 2), ('b', 5, 2), ('c', 4, 0)])
+  copies = each(5, 9)
+  var tight = planning_bag_of(1, [('a', copies, 2), ('b', copies, 2), ('c', copies - 1, 0)])
   expect tight.request('c') fails :spoils_plan
 
-  var roomy = planning_bag_of(1, [('a', 5, 2), ('b', 5, 2), ('c', 5, 0)])
+  var roomy = planning_bag_of(1, [('a', copies, 2), ('b', copies, 2), ('c', copies, 0)])
   expect roomy.request('c').item == 'c' and roomy.forecast() == :clear
 }
 

@@ -19,7 +19,9 @@ test "the stated waits allow for planning a small round" {
   expect bag_of(1, sounds).longest_wait(item) == Wait { draws: unplanned, is_exact: true }
 }
 
-test "a small round of 13 with no clean finish is blocked" {
+test "a small round with no clean finish is blocked" {
+  expect planning_bag_of(1, [('a', 4, 0), ('b', 4, 0), ('c', 4, 4), ('d', 4, 3)]).forecast()
+    == :blocked
   expect planning_bag_of(1, [('a', 5, 2), ('b', 5, 2), ('c', 3, 3)]).forecast() == :blocked
 }
 
@@ -27,6 +29,20 @@ test "a tight round of 24 is clear, and breaks no cooldown" (seed: Int) {
   bag = planning_bag_of(seed, [('a', 7, 2), ('b', 6, 3), ('c', 6, 2), ('d', 5, 4)])
   expect bag.forecast() == :clear
   expect bag.peek(24).all(draw => not draw.broke_cooldown())
+}
+
+test "a round with a 25th draw or a fifth item isn't small" {
+  expect planning_bag_of(1, [('a', 9, 2), ('b', 9, 2), ('c', 7, 0)]).forecast() == :unknown
+  expect planning_bag_of(1, [('a', 5, 2), ('b', 5, 2), ('c', 1, 0), ('d', 1, 0), ('e', 1, 0)])
+      .forecast()
+    == :unknown
+}
+
+test "an item whose copies are used up doesn't keep a round from being small" {
+  var bag = planning_bag_of(1, [('a', 5, 2), ('b', 5, 2), ('c', 2, 11), ('d', 1, 0), ('e', 1, 0)])
+  expect bag.forecast() == :unknown
+  _ = bag.request('e')
+  expect bag.forecast() == :blocked
 }
 
 const open_start: List<(Char, Int, Int)> = [('a', 3, 3), ('b', 5, 2), ('c', 3, 4), ('d', 4, 0)]
