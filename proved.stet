@@ -143,6 +143,20 @@ pub fn no_wait_passes_the_stated_one(
   true
 }
 
+// The twin is the same bag with planning off, in this round and the next.
+pub proof fn planning_never_lengthens_a_stated_wait(
+  bag: Bag<Int>,
+  twin: Bag<Int>,
+  item: Int,
+  effort: Size,
+) {
+  require twin.stock_now() == bag.stock_now().without_planning()
+  require twin.slot_of(item) == bag.slot_of(item)
+  claim if twin.longest_wait(item, effort) is some(unplanned) {
+    bag.longest_wait(item, effort) is some(planned) and planned.draws <= unplanned.draws
+  }
+}
+
 // Draws in the middle of a round, and puts the draw back.
 pub fn putting_back_undoes_a_draw(edit bag: Bag<Int>, wish: Int?) -> Bool {
   proved require not bag.is_between_rounds()

@@ -116,6 +116,8 @@ internal fn Stock.set_next_rule(edit self, index: Size, rule: Rule) {
 
 internal fn Stock.set_next_planning(edit self, is_on: Bool) { @planning.next_round = is_on }
 
+internal fn Stock.without_planning(self) -> Stock { Stock { ..self, planning: Planning {} } }
+
 internal fn Stock.draws_left(self) -> Int {
   claim result == @total_left() and 0 <= result <= Size.largest()
   claim never panics

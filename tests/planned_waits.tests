@@ -1,6 +1,7 @@
 // Planning only takes futures away, so it never makes a stated wait longer.
 
-import ./helpers { planning_bag_of }
+import shufflebag { Bag }
+import ./helpers { bag_of, planning_bag_of }
 
 fn stated_wait(entries: [(Char, Int, Int)]) -> Int? {
   planning_bag_of(1, entries).longest_wait('a')?.draws
@@ -13,4 +14,42 @@ test "a bag that plans states the short wait that it has without planning" {
   six = [('a', 3, 2), ('b', 3, 5), ('c', 3, 1), ('d', 2, 5), ('e', 4, 6), ('f', 3, 4)]
   expect stated_wait(six) == 22
   expect stated_wait([('a', 5000, 1), ('b', 5000, 1)]) == 1
+}
+
+type Copies = Int where 0 <= it <= 60
+type Cooldown = Int where 0 <= it <= 3
+type Rules = [(Copies, Cooldown); 3]
+type Draws = Int where 0 <= it <= 100
+type Planning = both | this_round | next_round
+
+test "with any effort, a bag states no longer a wait than its twin that never plans" (
+  seed: Int,
+  rules: Rules,
+  next: Rules?,
+  draws: Draws,
+  planning: Planning,
+) {
+  set_time_limit(120s)
+  var bag = bag_of(seed, []), twin = bag_of(seed, [])
+  bag.set_planning(planning != :next_round)
+  set_both(edit bag, edit twin, rules)
+  for draw in bag.peek(draws) { _ = (bag.request(draw.item), twin.request(draw.item)) }
+  set_both(edit bag, edit twin, next else rules)
+  bag.set_planning(planning != :this_round)
+
+  for item in bag.items() {
+    for effort in [0, 30, 100, 300, 1000, 3000] {
+      expect bag.longest_wait(item, effort) is some(planned)
+        and twin.longest_wait(item, effort) is some(unplanned)
+        and planned.draws <= unplanned.draws
+    }
+  }
+}
+
+fn set_both(edit bag: Bag<Char>, edit twin: Bag<Char>, rules: Rules) {
+  for at, (copies, cooldown) in rules {
+    item = "abc".char_list()[at]
+    bag.set(item, copies, cooldown)
+    twin.set(item, copies, cooldown)
+  }
 }
