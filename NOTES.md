@@ -16,6 +16,7 @@ None.
 10. A request that's refused leaves the bag exactly as it was. It doesn't even begin a round.
 11. A request never overrules a cooldown or a plan. It's granted just when an ordinary draw could deal that item, for some random numbers.
 12. With the usual effort, asking for a wait takes about as long as README.md says, at most. A larger effort takes longer only in proportion.
+13. With the same effort, a bag never states a longer wait than it would with planning off in this round and the next.
 
 ## Other rules
 - A round begins at its first draw. So an edit made after one round's last draw is in time for the next.
@@ -32,5 +33,5 @@ None.
 - Putting a draw back doesn't rewind the random numbers. The next draw is a fresh one, which may or may not be the same item.
 - Putting back a round's first draw doesn't undo the refill. So an edit that's made next still waits for the round after.
 - An item's wait is the most draws in a row that can go by without it, from now on, whatever the random numbers and requests are.
-- The stated wait is exact where a bounded search finds it, and otherwise is a limit that's marked as not exact. With the usual effort, it's exact for up to four items with at most 12 draws a round and no cooldown above 12.
+- The stated wait is exact where a bounded search finds it, and otherwise is a limit that's marked as not exact. So a wait that was only found with planning off isn't marked as exact, even if it can happen. With the usual effort, it's exact for up to four items with at most 12 draws a round and no cooldown above 12.
 - A bag doesn't get faster again when it shrinks.

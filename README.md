@@ -111,7 +111,7 @@ A stated wait holds for any random numbers and requests, from when you ask until
 
 `longest_wait` returns `draws`, which is never exceeded, and `is_exact`, which says that a wait of just that length can happen. The answer is usually exact for a handful of items, and for up to about a thousand whose cooldowns are short next to a round. For a bag that's larger, or has seven or more items with cooldowns near that number, the search may give up, after at most about a quarter of a second and 150 MB. `draws` may then be well above the real longest wait, such as 30 for 18. Pass a larger `effort` than the default of 1,000,000 to let it go further.
 
-The wait allows for planning, in this round and the next. With the usual effort, it's always exact for up to four items with at most 12 draws a round and no cooldown above 12. Planning makes the search slower, up to about half a second, and it gives up on more bags of a dozen items or more. The limit that it then states takes no account of planning, and may be well above the real wait.
+The wait allows for planning, in this round and the next. With the usual effort, it's always exact for up to four items with at most 12 draws a round and no cooldown above 12. Planning makes the search slower, so it gives up on more bags. It then searches again as if planning were off, which makes up to about half a second in all. So **planning never makes a stated wait longer.** But the second answer isn't marked as exact, since planning may rule out a wait that long.
 
 ## Costs
 
@@ -166,6 +166,7 @@ These are proved for bags of Int, with any number of items and any random number
 
 **Waits**
 - No item waits longer than `longest_wait` said, with any effort, and that's never more than `wait_limit`. Both count from when you ask, and hold only until the next edit or put-back.
+- With the same effort, `longest_wait` never states a longer wait than it would for the same bag with planning off, in this round and the next.
 - If `longest_wait` says that it's exact, some run of random numbers gives a wait just that long. That needn't be a run that your seed, or any seed, produces.
 
 **Crashes**
@@ -187,7 +188,7 @@ The proofs take the claims of Stet's own libraries as given, such as those on so
 - The wording of a refusal.
 - That the slots of removed items are reused.
 
-The times and memory above were measured by hand. test/planning.sh only checks that some large bags that plan take under ten seconds each.
+The times and memory above were measured by hand, in an optimized native build. test/planning.sh only checks that some large bags that plan take under ten seconds each. test/waits.sh checks that a wait takes under two seconds for each million of effort, in two hard bags and 280 drawn ones.
 
 ## What's checked at run time
 

@@ -9,6 +9,7 @@ import ./finishes { is_small }
 import ./odds { holds_ticket, tickets_before }
 import ./outlook { Path, can_wait, draw_is_a_step, follow, is_choice, outlook_of, path_shows_wait }
 import ./proofs/finishing
+import ./proofs/unplanned
 import ./shufflebag { Bag, Draw }
 import ./stock { Stock }
 
@@ -152,8 +153,15 @@ pub proof fn planning_never_lengthens_a_stated_wait(
 ) {
   require twin.stock_now() == bag.stock_now().without_planning()
   require twin.slot_of(item) == bag.slot_of(item)
-  claim if twin.longest_wait(item, effort) is some(unplanned) {
-    bag.longest_wait(item, effort) is some(planned) and planned.draws <= unplanned.draws
+  claim if twin.longest_wait(item, effort) is some(without) {
+    bag.longest_wait(item, effort) is some(planned) and planned.draws <= without.draws
+  }
+
+  spec index = bag.slot_of(item)
+  prove bag.next_rule(item) == twin.next_rule(item)
+  prove identical(twin.stock_now(), bag.stock_now().without_planning())
+  if bag.longest_wait(item, effort) is some(planned) {
+    unplanned.allows_every_wait(bag.stock_now(), index, planned.draws)
   }
 }
 

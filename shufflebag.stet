@@ -398,7 +398,8 @@ fn Bag.describe(self, deal: Deal) -> Draw<T> {
 // the next round, whose wait has no end.
 //
 // Cooldowns make this a search, whose time and memory are in proportion to `effort` at most. If
-// that isn't enough, the answer is still never exceeded, but it isn't marked as exact.
+// that isn't enough, the answer is still never exceeded, but it isn't marked as exact. With the
+// same effort, it's never longer than it would be with planning off.
 pub fn Bag.longest_wait(self, item: T, effort: Size = default_effort) -> Wait? {
   // proved.stet shows that the waits that `can_wait` allows are just those of real draws.
   claim (result is none) == (@next_rule(item) is none)

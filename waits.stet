@@ -12,7 +12,8 @@ import ./outlook {
 import ./plan { Planner }
 import ./proofs/alike
 import ./proofs/reaching { reaches }
-import ./stock { Slot, Stock }
+import ./proofs/unplanned
+import ./stock { Planning, Slot, Stock }
 
 // Following one order looks at about this many slots in the time that the search takes for one.
 const slots_per_effort = 16
@@ -29,13 +30,36 @@ internal fn limit(stock: Stock, index: Size) -> Int {
   max(stock.others_left(index), others_next) + others_next
 }
 
-// A bag with many items has too many futures to search, but also so much freedom that one unlucky
-// order usually reaches the ceiling, which settles the matter. Tight bags need the search.
+// Planning only takes futures away, but it makes the search give up sooner. Then the wait without
+// planning is a limit too. That search gets the whole effort again, so that it finds all that it
+// would for a bag that doesn't plan.
 internal fn longest(stock: Stock, index: Size, effort: Size) -> Wait {
   proved require stock.has_next_round(index) and stock.has_distinct_draws()
-  claim not can_wait(outlook_of(stock, index), result.draws + 1)
-  claim if result.is_exact { can_wait(outlook_of(stock, index), result.draws) }
-  claim result.draws <= limit(stock, index)
+  claim is_true_wait(stock, index, result) and result.draws <= limit(stock, index)
+  claim if stock.planning == (Planning {}) {
+    result == find_longest(stock, index, effort)
+  } else {
+    result.is_exact or result.draws <= find_longest(stock.without_planning(), index, effort).draws
+  }
+
+  wait = find_longest(stock, index, effort)
+  if wait.is_exact or stock.planning == (Planning {}) { return wait }
+
+  without = find_longest(stock.without_planning(), index, effort)
+  proof unplanned.allows_every_wait(stock, index, without.draws + 1)
+  Wait { draws: min(wait.draws, without.draws), is_exact: false }
+}
+
+spec fn is_true_wait(stock: Stock, index: Int, wait: Wait) -> Bool {
+  piles = outlook_of(stock, index)
+  not can_wait(piles, wait.draws + 1) and if wait.is_exact { can_wait(piles, wait.draws) }
+}
+
+// A bag with many items has too many futures to search, but also so much freedom that one unlucky
+// order usually reaches the ceiling, which settles the matter. Tight bags need the search.
+fn find_longest(stock: Stock, index: Size, effort: Size) -> Wait {
+  proved require stock.has_next_round(index) and stock.has_distinct_draws()
+  claim is_true_wait(stock, index, result) and result.draws <= limit(stock, index)
 
   most = ceiling(stock, index)
   var planner = Planner.new(effort)

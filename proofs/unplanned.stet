@@ -1,0 +1,73 @@
+// Planning only takes choices away, so any wait that can happen with it can happen without it.
+
+import ../outlook {
+  Future, Path, Pile, can_wait, dealt, follow, is_choice, outlook_of, piles_of, ready,
+}
+import ../stock { Planning, Stock }
+
+spec fn unplanned(piles: [Pile]) -> [Pile] {
+  piles.map(pile => Pile { ..pile, planning: Planning {} })
+}
+
+proof fn refill_is_the_same(piles: [Pile]) {
+  claim ready(unplanned(piles)) == unplanned(ready(piles))
+}
+
+proof fn allows_every_choice(piles: [Pile], choice: Int) {
+  require is_choice(piles, choice)
+  claim is_choice(unplanned(piles), choice)
+  claim ready(dealt(unplanned(piles), choice)) == unplanned(ready(dealt(piles, choice)))
+
+  prove dealt(unplanned(piles), choice) == unplanned(dealt(piles, choice))
+
+  refill_is_the_same(dealt(piles, choice))
+}
+
+proof fn allows_every_path(piles: [Pile], choices: [Int]) {
+  claim if follow(piles, choices) is some(future) {
+    follow(unplanned(piles), choices) == some(Future { ..future, piles: unplanned(future.piles) })
+  }
+
+  if choices.last() is some(choice) {
+    allows_every_path(piles, choices[..choices.size - 1])
+    if follow(piles, choices[..choices.size - 1]) is some(before)
+        and is_choice(before.piles, choice) {
+      allows_every_choice(before.piles, choice)
+    }
+  }
+}
+
+proof fn allows_the_wait(piles: [Pile], draws: Int, fewer: Int) {
+  require can_wait(piles, draws), fewer <= draws
+  claim can_wait(unplanned(piles), fewer)
+
+  unfold can_wait(piles, draws)
+  prove every path: Path {
+    if follow(piles, path.choices) is some(future) and future.waited >= fewer {
+      can_wait(unplanned(piles), fewer)
+    }
+  } by {
+    allows_every_path(piles, path.choices)
+    outlook.path_shows_wait(unplanned(piles), path, fewer)
+  }
+}
+
+pub proof fn allows_every_wait(stock: Stock, index: Int, draws: Int) {
+  claim every fewer: Int {
+    if fewer <= draws and can_wait(outlook_of(stock, index), draws) {
+      can_wait(outlook_of(stock.without_planning(), index), fewer)
+    }
+  }
+
+  spec unready = piles_of(stock.slots, stock.clock, stock.planning, index)
+  prove piles_of(stock.slots, stock.clock, Planning {}, index) == unplanned(unready)
+  refill_is_the_same(unready)
+  prove outlook_of(stock.without_planning(), index) == unplanned(outlook_of(stock, index))
+  prove every fewer: Int {
+    if fewer <= draws and can_wait(outlook_of(stock, index), draws) {
+      can_wait(unplanned(outlook_of(stock, index)), fewer)
+    }
+  } by {
+    allows_the_wait(outlook_of(stock, index), draws, fewer)
+  }
+}
