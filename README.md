@@ -109,9 +109,20 @@ Until a round is small, the forecast is only blocked if nothing is ready, or if 
 
 A stated wait holds for any random numbers and requests, from when you ask until the next edit or put-back. An item that isn't in the next round has none.
 
-`longest_wait` returns `draws`, which is never exceeded, and `is_exact`, which says that a wait of just that length can happen. The answer is usually exact for a handful of items, and for up to about a thousand whose cooldowns are short next to a round. For a bag that's larger, or has seven or more items with cooldowns near that number, the search may give up, after at most about a quarter of a second and 150 MB. `draws` may then be well above the real longest wait, such as 30 for 18. Pass a larger `effort` than the default of 1,000,000 to let it go further.
+`longest_wait` returns `draws`, which is never exceeded, and `is_exact`, which says that a wait of just that length can happen. The answer is usually exact for a handful of items that have a few copies each, and for up to about a thousand whose cooldowns are short next to a round.
 
-The wait allows for planning, in this round and the next. With the usual effort, it's always exact for up to four items with at most 12 draws a round and no cooldown above 12. Planning makes the search slower, so it gives up on more bags. It then searches again as if planning were off, which makes up to about half a second in all. So **planning never makes a stated wait longer.** But the second answer isn't marked as exact, since planning may rule out a wait that long.
+**Many copies can make the search give up, even with two or three items.** So can more items than a thousand, or seven or more with cooldowns near their number. It gives up after at most about a quarter of a second and 150 MB, and `draws` may then be far above the real longest wait. These are the first item's waits, with cooldowns of 1:
+
+| Copies | Planning | Stated wait | Real wait | An `effort` that finds it |
+|-|-|-|-|-|
+| 40, 30, 20 and 10 | off | 90 | 81 | 10,000,000, in under a second |
+| 500, 300 and 200 | on | 800 | 2 | 50,000,000, in about 5 s |
+
+If `is_exact` is false, `draws` is still safe to rely on. To get a closer answer:
+- Pass a larger `effort` than the default of 1,000,000. Time and memory grow in proportion, so ask ahead of time, and not during play.
+- Use fewer copies in the same proportions, which makes the rounds shorter. With planning, copies of 50, 30 and 20 get an exact wait of 2.
+
+The wait allows for planning, in this round and the next. With the usual effort, it's always exact for up to four items with at most 12 draws a round and no cooldown above 12. Planning makes the search slower, so it gives up on more bags. It then searches again as if planning were off, which makes up to about half a second in all, or 0.8 s for the slowest bag that we found, a single item of a billion copies. So **planning never makes a stated wait longer.** But the second answer isn't marked as exact, since planning may rule out a wait that long.
 
 ## Costs
 

@@ -52,6 +52,13 @@ test "a search that runs out of effort says so" {
   expect bag.longest_wait('a', effort: 0) == Wait { draws: 2, is_exact: false }
 }
 
+test "many copies of a few items make the search give up, until it's given more effort" {
+  set_time_limit(120s)
+  bag = bag_of(1, [('a', 40, 1), ('b', 30, 1), ('c', 20, 1), ('d', 10, 1)])
+  expect bag.longest_wait('a') == Wait { draws: 90, is_exact: false }
+  expect bag.longest_wait('a', effort: 10 * default_effort) == Wait { draws: 81, is_exact: true }
+}
+
 test "a removed item's endless cooldown doesn't keep the search from ending" {
   var bag = bag_of(1, [('a', 1, 1), ('b', 1, 1), ('c', 1, Size.largest())])
   _ = deal(edit bag, 3)
