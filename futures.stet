@@ -70,7 +70,6 @@ fn explore(take start: Stock, edit planner: Planner) -> Graph? {
 
       // Equal slots lie side by side, and dealing either one leads to the same state.
       if choice > 1 and state.slots[choice] == state.slots[choice - 1] {
-        prove if is_allowed(state, choice - 1) { covers(graph, at, choice - 1) }
         proof equal_slots_are_covered(graph, at, choice)
         continue
       }

@@ -157,11 +157,11 @@ pub proof fn planning_never_lengthens_a_stated_wait(
     bag.longest_wait(item, effort) is some(planned) and planned.draws <= without.draws
   }
 
-  spec index = bag.slot_of(item)
   prove bag.next_rule(item) == twin.next_rule(item)
-  prove identical(twin.stock_now(), bag.stock_now().without_planning())
+
+  // An exact wait can happen without planning too, so the twin can't state a shorter one.
   if bag.longest_wait(item, effort) is some(planned) {
-    unplanned.allows_every_wait(bag.stock_now(), index, planned.draws)
+    unplanned.allows_every_wait(bag.stock_now(), bag.slot_of(item), planned.draws)
   }
 }
 

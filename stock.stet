@@ -361,7 +361,6 @@ internal fn Stock.safe_choices(self, edit planner: Planner) -> List<Size> {
 
   claim every index in 0..@slots.size { result.has(index) == is_safe(@piles(), index) }
 
-  proof round_is_under_way(self)
   proof safe_slots_may_be_dealt(self)
   var safe = List<Size>()
   if @is_small() {

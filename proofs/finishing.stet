@@ -72,7 +72,6 @@ proof fn same_items(a: [Pile], b: [Pile]) {
   claim items_in(a) == items_in(b)
 
   prove is_permutation(live(needs_of(a)), live(needs_of(b)))
-  prove items_in(live(needs_of(a))) == items_in(live(needs_of(b)))
   prove items_in(a) == items_in(live(needs_of(a)))
   prove items_in(b) == items_in(live(needs_of(b)))
 }

@@ -19,8 +19,6 @@ proof fn allows_every_choice(piles: [Pile], choice: Int) {
   claim ready(dealt(unplanned(piles), choice)) == unplanned(ready(dealt(piles, choice)))
 
   prove dealt(unplanned(piles), choice) == unplanned(dealt(piles, choice))
-
-  refill_is_the_same(dealt(piles, choice))
 }
 
 proof fn allows_every_path(piles: [Pile], choices: [Int]) {
@@ -41,14 +39,12 @@ proof fn allows_the_wait(piles: [Pile], draws: Int, fewer: Int) {
   require can_wait(piles, draws), fewer <= draws
   claim can_wait(unplanned(piles), fewer)
 
-  unfold can_wait(piles, draws)
   prove every path: Path {
     if follow(piles, path.choices) is some(future) and future.waited >= fewer {
       can_wait(unplanned(piles), fewer)
     }
   } by {
     allows_every_path(piles, path.choices)
-    outlook.path_shows_wait(unplanned(piles), path, fewer)
   }
 }
 
@@ -62,7 +58,6 @@ pub proof fn allows_every_wait(stock: Stock, index: Int, draws: Int) {
   spec unready = piles_of(stock.slots, stock.clock, stock.planning, index)
   prove piles_of(stock.slots, stock.clock, Planning {}, index) == unplanned(unready)
   refill_is_the_same(unready)
-  prove outlook_of(stock.without_planning(), index) == unplanned(outlook_of(stock, index))
   prove every fewer: Int {
     if fewer <= draws and can_wait(outlook_of(stock, index), draws) {
       can_wait(unplanned(outlook_of(stock, index)), fewer)
