@@ -1,3 +1,4 @@
+import shufflebag { Draw }
 import ./helpers { bag_of, deal }
 
 test "repeats stay apart across refills" (seed: Int) {
@@ -63,6 +64,27 @@ test "an item that sits out a round keeps its cooldown, however it was left out"
   bag.set('b')
   _ = bag.draw()
   bag.set('a', 1, 10)
+  expect deal(edit bag, 2).map(draw => (draw.item, draw.early_by)) == [('b', 0), ('a', 8)]
+}
+
+test "a removed item is forgotten at a refill, once its cooldown has passed" (seed: Int) {
+  var bag = bag_of(seed, [('a', 1, 0)])
+  _ = bag.draw()
+  bag.remove('a')
+  bag.set('b')
+  _ = bag.draw()
+  bag.set('a', 1, 10)
+  expect bag.request('a') == Draw { item: 'a', round: 3, ends_round: false, early_by: 0 }
+}
+
+test "an item with no copies is remembered for the cooldown that came with them" (seed: Int) {
+  var bag = bag_of(seed, [('a', 1, 0)])
+  _ = bag.draw()
+  bag.set('a', 0, 5)
+  bag.set('b')
+  _ = bag.draw()
+  bag.set('a', 1, 10)
+  expect bag.request('a') fails :cooling(9)
   expect deal(edit bag, 2).map(draw => (draw.item, draw.early_by)) == [('b', 0), ('a', 8)]
 }
 

@@ -1,4 +1,4 @@
-import ./helpers { bag_of, deal, planning_bag_of }
+import ./helpers { bag_of, deal, expect_clean_order, planning_bag_of }
 
 test "there's no forecast for a round that doesn't plan, or would be empty" {
   expect bag_of(1, [('a', 1, 0)]).forecast() is none
@@ -47,4 +47,24 @@ test "asking for a forecast never changes what is dealt" (seed: Int) {
     expect asked.forecast() is not none
     expect deal(edit asked, 1) == deal(edit twin, 1)
   }
+}
+
+test "a request that makes a round small can clear its forecast, until it's put back" (seed: Int) {
+  var bag = planning_bag_of(seed, [('a', 5, 1), ('b', 3, 3), ('c', 3, 3), ('d', 3, 5), ('e', 1, 0)])
+  expect bag.forecast() == :unknown
+  _ = bag.request('e')
+  expect bag.forecast() == :clear
+  expect_clean_order(bag, "adbacabdcabacd")
+  bag.put_back()
+  expect bag.forecast() == :unknown
+}
+
+test "a clear round grants a request that leaves a small one with a clean finish" (seed: Int) {
+  var bag = planning_bag_of(seed, [('a', 2, 5), ('b', 4, 1), ('c', 4, 2), ('d', 4, 3), ('e', 1, 0)])
+  expect bag.forecast() == :clear
+
+  // Always dealing the most urgent item wouldn't finish cleanly after this.
+  _ = bag.request('e')
+  expect bag.forecast() == :clear
+  expect_clean_order(bag, "cdabcdbcadbcbd")
 }

@@ -25,3 +25,13 @@ pub fn letters(draws: [Draw<Char>]) -> Text { draws.map(draw => "{draw.item}").s
 
 // The items that were drawn, in the order that they came.
 pub fn order_of(draws: [Draw<Char>]) -> Text { draws.map(draw => "{draw.item}").join("") }
+
+// Asks for these items in turn, which have to finish a clear round and break no cooldown.
+pub fn expect_clean_order(take bag: Bag<Char>, order: Str) {
+  for item in order.chars {
+    expect bag.forecast() == :clear
+    expect bag.request(item).early_by == 0
+  }
+
+  expect bag.draws_left() == 0
+}

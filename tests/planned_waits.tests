@@ -1,6 +1,6 @@
 // Planning only takes futures away, so it never makes a stated wait longer.
 
-import shufflebag { Bag }
+import shufflebag { Bag, Wait }
 import ./helpers { bag_of, planning_bag_of }
 
 fn stated_wait(entries: [(Char, Int, Int)]) -> Int? {
@@ -14,6 +14,16 @@ test "a bag that plans states the short wait that it has without planning" {
   six = [('a', 3, 2), ('b', 3, 5), ('c', 3, 1), ('d', 2, 5), ('e', 4, 6), ('f', 3, 4)]
   expect stated_wait(six) == 22
   expect stated_wait([('a', 5000, 1), ('b', 5000, 1)]) == 1
+}
+
+test "a wait that was only found with planning off isn't marked as exact" {
+  set_time_limit(120s)
+  entries = [('a', 5000, 1), ('b', 5000, 1)]
+  plain = bag_of(1, entries)
+  planned = planning_bag_of(1, entries)
+  expect plain.longest_wait('a') == Wait { draws: 1, is_exact: true }
+  expect planned.longest_wait('a') == Wait { draws: 1, is_exact: false }
+  expect plain.wait_limit('a') == 10_000 and planned.wait_limit('a') == 10_000
 }
 
 type Copies = Int where 0 <= it <= 60

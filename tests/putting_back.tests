@@ -1,3 +1,4 @@
+import shufflebag { Draw }
 import ./helpers { bag_of, deal, letters }
 
 test "draws are put back latest first, and the round still holds its copies" (seed: Int) {
@@ -44,4 +45,27 @@ test "nothing is put back from before the latest round" {
   _ = deal(edit bag, 3)
   expect bag.put_back()?.round == 2
   expect bag.put_back() is none and bag.draws_left() == 2
+}
+
+test "putting back a round's first draw keeps the refill, so a removal waits" (seed: Int) {
+  var bag = bag_of(seed, [('a', 3, 0), ('b', 1, 0)])
+  _ = bag.request('b')
+  bag.put_back()
+  bag.remove('a')
+  expect bag.draws_left() == 4
+  for _ in 0..3 { expect bag.request('a').round == 1 }
+  expect deal(edit bag, 2).map(draw => (draw.item, draw.round, draw.ends_round))
+    == [('b', 1, true), ('b', 2, true)]
+}
+
+test "a bag that has run dry can still put back its last draw, and keeps its cooldown" (seed: Int) {
+  var bag = bag_of(seed, [('a', 1, 3)])
+  first = deal(edit bag, 1)[0]
+  bag.remove('a')
+  expect bag.draw() is none
+  expect first.round == 1 and bag.put_back() == first
+  expect bag.draw() == first
+  expect bag.draw() is none
+  bag.set('a', 1, 3)
+  expect bag.draw() == Draw { item: 'a', round: 2, ends_round: true, early_by: 3 }
 }

@@ -1,7 +1,7 @@
 import random
 import shufflebag { Bag, Wait, default_effort }
 import sim
-import ./helpers { bag_of, deal }
+import ./helpers { bag_of, deal, planning_bag_of }
 
 // The longest run without an item in the bag's next draws.
 fn longest_seen<T: Equal>(items: [T], item: T) -> Int {
@@ -50,6 +50,25 @@ test "with cooldowns, the longest wait is met and never passed" {
 test "a search that runs out of effort says so" {
   bag = bag_of(1, [('a', 1, 1), ('b', 1, 1)])
   expect bag.longest_wait('a', effort: 0) == Wait { draws: 2, is_exact: false }
+}
+
+fn expect_least_effort(bag: Bag<Char>, effort: Size) {
+  expect bag.longest_wait('a', effort)?.is_exact == true
+  expect bag.longest_wait('a', effort - 1)?.is_exact == false
+}
+
+// A change to what anything costs would change the wait that some effort states.
+test "each kind of work takes the effort that it always has" {
+  // One unlucky order settles this bag's wait.
+  expect_least_effort(
+    bag_of(1, [('a', 2, 1), ('b', 2, 1), ('c', 2, 1), ('d', 2, 1), ('e', 2, 1)]),
+    10,
+  )
+
+  // These need the search, which with planning looks through small rounds, and then large ones.
+  expect_least_effort(bag_of(1, [('a', 3, 1), ('b', 2, 2), ('c', 1, 3)]), 174)
+  expect_least_effort(planning_bag_of(1, [('a', 6, 1), ('b', 5, 2), ('c', 4, 3)]), 2221)
+  expect_least_effort(planning_bag_of(1, [('a', 50, 1), ('b', 30, 1), ('c', 20, 1)]), 50_965)
 }
 
 test "many copies of a few items make the search give up, until it's given more effort" {
