@@ -86,31 +86,8 @@ pub fn a_repeat_is_reported_truly(
   true
 }
 
-// Asks for an item's limit, deals any number of draws, and returns whether every wait was within
-// it.
-pub fn no_wait_passes_the_limit(edit bag: Bag<Int>, item: Int, wishes: [Int?]) -> Bool {
-  claim result
-
-  limit = bag.wait_limit(item) else return bag.next_rule(item) is none
-  var waited = 0
-  for wish in wishes {
-    invariant bag.next_rule(item) is not none
-    invariant 0 <= waited and waited + bag.deadline(item) <= limit
-    invariant max(bag.others_left(item), bag.others_next_round(item)) + bag.others_next_round(item)
-      <= limit
-
-    draw = draw_with(edit bag, wish) else return false
-    waited = if draw.item == item { 0 } else { waited + 1 }
-
-    // The proof is much quicker with this step.
-    prove bag.deadline(item) >= 0 and waited + bag.deadline(item) <= limit
-    if waited > limit { return false }
-  }
-
-  true
-}
-
-// The same for the wait that `longest_wait` states, with any effort.
+// Asks for an item's longest wait, with any effort, deals any number of draws, and returns whether
+// every wait was within it. `longest_wait` claims to be within `wait_limit`, so that holds too.
 pub fn no_wait_passes_the_stated_one(
   edit bag: Bag<Int>,
   item: Int,

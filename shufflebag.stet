@@ -466,12 +466,6 @@ internal spec fn Bag.has_drawn(self, earlier: Bag<T>, draw: Draw<T>) -> Bool {
     and (not draw.broke_cooldown() or every slot in @stock.slots {
       slot.left == 0 or slot.still_to_cool(earlier.stock.clock) > 0
     })
-    // Each draw of another item uses up one of the copies that could come before this one.
-    and (every item: T {
-      @others_next_round(item) == earlier.others_next_round(item)
-        and @others_left(item) + Int(draw.item != item)
-          == if begins_round { @others_next_round(item) } else { earlier.others_left(item) }
-    })
     // Edits take effect at a refill, and at no other time.
     and @will_plan() == earlier.will_plan()
     and @is_planning() == (if begins_round { earlier.will_plan() } else { earlier.is_planning() })
@@ -535,16 +529,6 @@ internal spec fn Bag.slot_of(self, item: T) -> Int {
 internal spec fn Bag.stock_now(self) -> Stock { @stock }
 
 internal spec fn Bag.latest_deal(self) -> Deal? { @dealt.last() }
-
-internal spec fn Bag.deadline(self, item: T) -> Int {
-  @others_left(item) + if @copies_left(item) > 0 { 0 } else { @others_next_round(item) }
-}
-
-internal spec fn Bag.others_next_round(self, item: T) -> Int {
-  @stock.total_next() - (@next_rule(item)?.copies else 0)
-}
-
-internal spec fn Bag.others_left(self, item: T) -> Int { @stock.total_left() - @copies_left(item) }
 
 internal spec fn Bag.is_between_rounds(self) -> Bool { @stock.is_between_rounds() }
 

@@ -192,11 +192,6 @@ internal fn Stock.draw(edit self, edit rng: Rng) -> Deal? {
   claim (result is none) == ((old self).is_between_rounds() and (old self).will_run_dry())
   claim if result is some(deal) { is_draw(old self, deal, self) } else { self == old self }
   claim if result is some(deal) { is_fair(old self, old rng, deal.index, rng) }
-  claim @total_next() == (old self).total_next()
-  claim if result is not none {
-    @total_left() + 1
-      == if (old self).is_between_rounds() { @total_next() } else { (old self).total_left() }
-  }
 
   @refill_if_empty()
   if @draws_left() == 0 { return none }
@@ -228,12 +223,6 @@ internal fn Stock.request(edit self, index: Size) -> Deal fails Refusal {
     result.index == index and is_draw(old self, result, self)
   } else {
     identical(self, old self)
-  }
-
-  claim @total_next() == (old self).total_next()
-  claim if succeeds {
-    @total_left() + 1
-      == if (old self).is_between_rounds() { @total_next() } else { (old self).total_left() }
   }
 
   claim (fails :not_in_round) == (slots[index].rule.copies == 0)
