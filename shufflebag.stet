@@ -227,22 +227,7 @@ pub fn Bag.draw(edit self) -> Draw<T>? {
 
   claim result is none or (old @stock).can_count_a_draw()
 
-  spec earlier = @upcoming_history()
-  begins_round = @stock.draws_left() == 0
-  prove every index, slot in @stock.slots {
-    history.is_latest(earlier, earlier.size, index, @stock.upcoming(slot).dealt_at)
-  }
-
-  deal = try @stock.draw(edit @rng)
-  prove history.is_latest(earlier, earlier.size, deal.index, deal.dealt_before)
-  if begins_round {
-    @dealt.clear()
-    replace_labels(edit @labels, replace(edit @replacements, Map()))
-  }
-
-  @dealt.push(deal)
-  @history = proof_only(earlier + [some(deal.index)])
-  @describe(deal)
+  @make_draw(none) catch _ { never }
 }
 
 // Deals one copy of this item as the next draw, with no random number. The value dealt is the bag's
@@ -278,18 +263,27 @@ pub fn Bag.request(edit self, item: T) -> Draw<T> fails Refusal {
     is_closest_to_ready(piles, named) and (old @stock).true_forecast() == :clear
   }
 
-  spec earlier = @upcoming_history()
   index = @index_of(item) else fail :not_in_round
-  begins_round = @stock.draws_left() == 0
-  prove every at, slot in @stock.slots {
-    history.is_latest(earlier, earlier.size, at, @stock.upcoming(slot).dealt_at)
-  }
-
   proof outlook.watching_changes_no_plan(@stock, index, index)
   proof stock.forecast_is_true(@stock)
-  deal = @stock.request(index)
+  @make_draw(index) else never
+}
+
+// Deals from the slot that was requested, or at random if none was, and records the draw. Only a
+// request can be refused, and only a random draw can find the bag empty. Dealing and recording are
+// one function, since the bag's claims don't hold in between. Without `inline`, a draw is slower.
+inline fn Bag.make_draw(edit self, requested: Size?) -> Draw<T>? fails Refusal {
+  proved require if requested is some(index) { index < @labels.size }
+
+  spec earlier = @upcoming_history()
+  prove every index, slot in @stock.slots {
+    history.is_latest(earlier, earlier.size, index, @stock.upcoming(slot).dealt_at)
+  }
+
+  round_before = @stock.round
+  deal = if requested is some(index) { @stock.request(index) } else { try @stock.draw(edit @rng) }
   prove history.is_latest(earlier, earlier.size, deal.index, deal.dealt_before)
-  if begins_round {
+  if deal.round > round_before {
     @dealt.clear()
     replace_labels(edit @labels, replace(edit @replacements, Map()))
   }

@@ -205,9 +205,7 @@ internal fn Stock.draw(edit self, edit rng: Rng) -> Deal? {
     @pick(early_by, edit rng)
   }
 
-  dealt_before = @slots[index].dealt_at
-  @deal(index)
-  Deal { index, round: @round, ends_round: @draws_left() == 0, early_by, dealt_before }
+  @draw_from(index, early_by)
 }
 
 // Deals a copy from this slot, if `draw` could have. Every rule about cooldowns, plans and waits
@@ -248,7 +246,14 @@ internal fn Stock.request(edit self, index: Size) -> Deal fails Refusal {
   if not ahead.plan_allows(index, edit planner) { fail :spoils_plan }
 
   self = ahead
-  dealt_before = slot.dealt_at
+  @draw_from(index, early_by)
+}
+
+// Deals a copy from the slot that a draw picked or a request named, and says what happened.
+fn Stock.draw_from(edit self, index: Size, early_by: Size) -> Deal {
+  proved require index < @slots.size and @slots[index].left > 0
+
+  dealt_before = @slots[index].dealt_at
   @deal(index)
   Deal { index, round: @round, ends_round: @draws_left() == 0, early_by, dealt_before }
 }
