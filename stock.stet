@@ -1,6 +1,8 @@
 // What a bag holds, and how it deals. Items are known here only by the index of their slot.
+// stock_planning.stet has what planning adds to a draw, and stock_terms.stet has the definitions
+// that the claims use.
 
-part proofs/choosing
+part stock_planning, stock_terms, proofs/choosing
 
 import random { Rng }
 import ./finishes {
@@ -152,40 +154,6 @@ internal fn Stock.deadline(self, index: Size) -> Int {
   @others_left(index) + if @slots[index].left > 0 { 0 } else { @others_next_round(index) }
 }
 
-// The forecast for the round that the next draw belongs to.
-internal fn Stock.forecast(self) -> Forecast? {
-  claim result == @true_forecast()
-
-  var ahead = copy self
-  ahead.refill_if_empty()
-  if ahead.draws_left() == 0 or not ahead.planning.this_round { return none }
-
-  needs = ahead.needs()
-  prove ahead.slots == @upcoming_slots()
-  proof refill_keeps_the_piles(self, ahead)
-  proof needs_show_the_round(ahead, needs)
-  var planner = Planner.new()
-  planner.forecast(needs)
-}
-
-fn Stock.is_small(self) -> Bool {
-  proved require not @is_between_rounds()
-  claim result == is_small(@piles())
-
-  proof round_is_under_way(self)
-  plan.is_searched(@draws_left(), @slots.count(slot => slot.left > 0))
-}
-
-fn Stock.needs(self) -> List<Need> {
-  claim are_needs_of(self, result)
-
-  @slots.map(slot => Need {
-    left: slot.left,
-    cooldown: slot.rule.cooldown,
-    cooling: slot.cooling(@clock),
-  })
-}
-
 // Deals one copy, after a refill if the round is over. Returns none if there's nothing to refill
 // with.
 internal fn Stock.draw(edit self, edit rng: Rng) -> Deal? {
@@ -333,106 +301,6 @@ internal fn Stock.choices(self) -> List<Size> {
   choices
 }
 
-// Whether planning lets the next draw come from this slot, which is one of the `choices`.
-internal fn Stock.plan_allows(self, index: Size, edit planner: Planner) -> Bool {
-  proved require index < @slots.size and @slots[index].left > 0
-  claim result == @lets_deal(index)
-
-  if not @planning.this_round { return true }
-  needs = @needs()
-  proof needs_show_the_round(self, needs)
-  proof finishing.same_keeps_clear(as_piles(needs), @piles(), index, index)
-  planner.allows(needs, index)
-}
-
-// The `choices` that keep a clear round so. In a large round it would be slow to try each, so these
-// are just the most urgent, which need no trying.
-internal fn Stock.safe_choices(self, edit planner: Planner) -> List<Size> {
-  proved require not @is_between_rounds() and @is_clear()
-  claim not result.is_empty() and every choice in result {
-    choice < @slots.size and may_deal(@slots, @clock, @slots[choice]) and @lets_deal(choice)
-  }
-
-  claim every index in 0..@slots.size { result.has(index) == is_safe(@piles(), index) }
-
-  proof safe_slots_may_be_dealt(self)
-  var safe = List<Size>()
-  if @is_small() {
-    choices = @choices()
-    prove every index in 0..@slots.size {
-      is_safe(@piles(), index) == (choices.has(index) and @lets_deal(index))
-    }
-
-    for done, choice in choices {
-      invariant every index in 0..@slots.size {
-        safe.has(index) == (choices[..done].has(index) and @lets_deal(index))
-      }
-
-      if @plan_allows(choice, edit planner) { safe.push(choice) }
-    }
-  } else {
-    needs = @needs()
-    proof urgency_is_the_same(self, needs)
-    safe = plan.most_urgent(needs)
-  }
-
-  prove every index in 0..@slots.size { safe.has(index) == is_safe(@piles(), index) }
-  safe
-}
-
-// A guess at the effort of a typical `plan_allows`, which comes halfway through a round.
-internal fn Stock.planning_cost(self) -> Size {
-  now = if @planning.this_round { @draws_left() } else { 0 }
-  later = if @planning.next_round { @next_round_size() } else { 0 }
-  plan.rush_cost(@slots.size, max(now, later) / 2)
-}
-
-// Picks the slot to deal in a round that plans, from those that have `cooling` draws left to cool.
-fn Stock.pick_by_plan(self, cooling: Size, edit rng: Rng) -> Size {
-  proved require @planning.this_round
-  proved require any slot in @slots { slot.left > 0 and slot.still_to_cool(@clock) == cooling }
-  proved require every slot in @slots { slot.left == 0 or cooling <= slot.still_to_cool(@clock) }
-  claim result < @slots.size and @slots[result].left > 0 and @lets_deal(result)
-  claim is_planned_lottery(@slots, @clock, @piles(), old rng, result, rng)
-  claim @slots[result].still_to_cool(@clock) == cooling
-
-  proof round_is_under_way(self)
-  proof finishing.forecast_is_true(@piles())
-  var planner = Planner.new()
-  if not @is_small() {
-    // The usual draw is nearly always allowed, so it's the only one that's tried.
-    usual = @pick(cooling, edit rng)
-    if @plan_allows(usual, edit planner) { return usual }
-  } else if @forecast() != :clear {
-    return @pick(cooling, edit rng)
-  }
-
-  proof safe_slots_may_be_dealt(self)
-  shortlist = @with_only(@safe_choices(edit planner))
-  prove shortlist.slots == odds.only_safe(@slots, @piles())
-  shortlist.pick(cooling, edit rng)
-}
-
-// A stock in which only these slots have their copies.
-fn Stock.with_only(self, indexes: [Size]) -> Stock {
-  proved require every index in indexes { index < @slots.size }
-  claim result.clock == @clock and result.slots.size == @slots.size
-  claim every index, slot in @slots {
-    result.slots[index] == if indexes.has(index) { slot } else { Slot { ..slot, left: 0 } }
-  }
-
-  var slots = @slots.map(slot => Slot { ..slot, left: 0 })
-  for done, index in indexes {
-    invariant slots.size == @slots.size and every at, slot in @slots {
-      slots[at] == if indexes[..done].has(at) { slot } else { Slot { ..slot, left: 0 } }
-    }
-
-    slots[index] = @slots[index]
-  }
-
-  Stock.new(slots, @clock)
-}
-
 // Picks one of the copies that have `cooling` draws left to cool, each equally likely. Without
 // `inline` here and on `refill_if_empty`, planning's calls of them slow down a draw that doesn't
 // plan.
@@ -474,164 +342,4 @@ internal fn Stock.deal(edit self, index: Size) {
   @slots[index].left -= 1
   @slots[index].dealt_at = @clock
   @clock += 1
-}
-
-// The claims above are written in terms of these definitions, which are never compiled.
-
-// No round holds more copies than a Size can count, and no item was dealt in the future.
-pub spec fn are_sound(slots: [Slot], clock: Int) -> Bool {
-  clock >= 0
-    and slots.sum(slot => slot.rule.copies) <= Size.largest()
-    and slots.sum(slot => slot.next_rule.copies) <= Size.largest()
-    and every slot in slots {
-      slot.left <= slot.rule.copies and slot.was_dealt_before(clock)
-    }
-}
-
-pub spec fn Slot.was_dealt_before(self, clock: Int) -> Bool {
-  if @dealt_at is some(at) { 0 <= at < clock }
-}
-
-pub spec fn Stock.total_left(self) -> Int { @slots.sum(slot => slot.left) }
-
-pub spec fn Stock.total_next(self) -> Int { @slots.sum(slot => slot.next_rule.copies) }
-
-pub spec fn Stock.is_between_rounds(self) -> Bool {
-  every slot in @slots { slot.left == 0 }
-}
-
-pub spec fn Stock.will_run_dry(self) -> Bool {
-  every slot in @slots { slot.next_rule.copies == 0 }
-}
-
-// Whether the counts of draws and rounds can take another draw without overflowing.
-pub spec fn Stock.can_count_a_draw(self) -> Bool {
-  @clock < Int.max_value() and @round + Int(@is_between_rounds()) <= Int.max_value()
-}
-
-// Whether the slot has copies in the next round.
-pub spec fn Stock.has_next_round(self, index: Int) -> Bool {
-  0 <= index < @slots.size and @slots[index].next_rule.copies > 0
-}
-
-// No two items were dealt by the same draw. A Bag's history shows this.
-pub spec fn Stock.has_distinct_draws(self) -> Bool {
-  every i in 0..@slots.size {
-    every j in 0..i {
-      @slots[i].dealt_at is none or @slots[i].dealt_at != @slots[j].dealt_at
-    }
-  }
-}
-
-pub spec fn Slot.still_to_cool(self, clock: Int) -> Int {
-  if @dealt_at is some(at) { max(at + @rule.cooldown + 1 - clock, 0) } else { 0 }
-}
-
-// What `copies_cooling_for` returns.
-pub spec fn Slot.weight(self, cooling: Int, clock: Int) -> Int {
-  if @still_to_cool(clock) == cooling { @left } else { 0 }
-}
-
-pub spec fn Slot.refilled(self, clock: Int) -> Slot {
-  slot = Slot { ..self, rule: @next_rule, left: @next_rule.copies }
-  if slot.left == 0 and slot.still_to_cool(clock) == 0 {
-    Slot { ..slot, dealt_at: none }
-  } else {
-    slot
-  }
-}
-
-pub spec fn Planning.refilled(self) -> Planning { Planning { ..self, this_round: @next_round } }
-
-pub spec fn Stock.upcoming_planning(self) -> Planning {
-  if @is_between_rounds() { @planning.refilled() } else { @planning }
-}
-
-// A slot as the next draw will find it, after the refill if one is due.
-pub spec fn Stock.upcoming(self, slot: Slot) -> Slot {
-  if @is_between_rounds() { slot.refilled(@clock) } else { slot }
-}
-
-pub spec fn is_draw(before: Stock, deal: Deal, after: Stock) -> Bool {
-  after.slots.size == before.slots.size
-    and deal.index < before.slots.size
-    and after.clock == before.clock + 1
-    and after.round == before.round + Int(before.is_between_rounds())
-    and after.planning == before.upcoming_planning()
-    and before.lets_deal(deal.index)
-    and deal.round == after.round
-    and deal.ends_round == after.is_between_rounds()
-    and every index, earlier in before.slots {
-      slot = before.upcoming(earlier)
-      now = after.slots[index]
-      if index == deal.index {
-        now.rule == slot.rule
-          and now.next_rule == slot.next_rule
-          and now.left == slot.left - 1
-          and now.dealt_at == before.clock
-          and deal.dealt_before == slot.dealt_at
-          and deal.early_by == slot.still_to_cool(before.clock)
-      } else {
-        now == slot and (slot.left == 0 or slot.still_to_cool(before.clock) >= deal.early_by)
-      }
-    }
-}
-
-pub spec fn is_deal(before: Stock, index: Int, after: Stock) -> Bool {
-  0 <= index < before.slots.size
-    and before.slots[index].left > 0
-    and after.clock == before.clock + 1
-    and after.planning == before.planning
-    and after.slots == before.slots.with_item_at(index, Slot {
-      ..before.slots[index],
-      left: before.slots[index].left - 1,
-      dealt_at: before.clock,
-    })
-}
-
-pub spec fn is_undoing(before: Stock, deal: Deal, after: Stock) -> Bool {
-  deal.index < before.slots.size
-    and after.clock == before.clock - 1
-    and after.planning == before.planning
-    and after.slots.size == before.slots.size
-    and every index, slot in before.slots {
-      now = after.slots[index]
-      if index == deal.index {
-        now.rule == slot.rule and now.left == slot.left + 1 and now.dealt_at == deal.dealt_before
-      } else {
-        now == slot
-      }
-    }
-}
-
-pub spec fn Stock.to_deadline(self, index: Int) -> Int {
-  require 0 <= index < @slots.size
-
-  slot = @slots[index]
-  @total_left() - slot.left + if slot.left > 0 { 0 } else { @total_next() - slot.next_rule.copies }
-}
-
-pub spec fn Stock.upcoming_slots(self) -> [Slot] { @slots.map(slot => @upcoming(slot)) }
-
-// The round that the next draw belongs to.
-pub spec fn Stock.piles(self) -> [Pile] {
-  opaque
-  piles_of(@upcoming_slots(), @clock, @upcoming_planning(), -1)
-}
-
-// Whether planning has nothing against the next draw coming from this slot.
-pub spec fn Stock.lets_deal(self, index: Int) -> Bool {
-  not @upcoming_planning().this_round or keeps_clear(@piles(), index)
-}
-
-pub spec fn Stock.is_clear(self) -> Bool {
-  @upcoming_planning().this_round and finishes.is_clear(@piles())
-}
-
-pub spec fn Stock.true_forecast(self) -> Forecast? {
-  if not @upcoming_planning().this_round or (@is_between_rounds() and @will_run_dry()) {
-    return none
-  }
-
-  forecast_of(@piles())
 }
