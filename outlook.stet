@@ -6,6 +6,10 @@ import ./odds
 import ./proofs/finishing
 import ./stock { Deal, Planning, Slot, Stock }
 
+// Stands for a slot's index where there's no such slot, so no pile has it. Watching it watches no
+// pile, and it's never a choice.
+pub const no_slot = -1
+
 // All of a slot that its future depends on. `cooling` is how many draws it has yet to cool, and
 // `next_cooling` is how many it would have by the next round's rule. The watched pile is that of
 // the item whose wait is in question, and `planning` is the stock's.

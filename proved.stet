@@ -344,8 +344,12 @@ pub proof fn allowed_choices_hold_tickets(stock: Stock, watched: Size, choice: S
 
   outlook.watching_changes_no_plan(stock, choice, watched)
   spec piles = stock.piles()
-  prove piles
-    == outlook.piles_of(stock.upcoming_slots(), stock.clock, stock.upcoming_planning(), -1)
+  prove piles == outlook.piles_of(
+    stock.upcoming_slots(),
+    stock.clock,
+    stock.upcoming_planning(),
+    outlook.no_slot,
+  )
   prove odds.may_deal(stock.upcoming_slots(), stock.clock, stock.upcoming_slots()[choice])
   if stock.is_clear() and is_small(piles) {
     prove finishing.are_counts(piles)

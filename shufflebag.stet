@@ -9,7 +9,7 @@ import random { Rng }
 import ./finishes { has_clean_finish, is_small }
 import ./history { History }
 import ./odds
-import ./outlook { Pile, can_wait, is_choice, is_closest_to_ready, outlook_of }
+import ./outlook { Pile, can_wait, is_choice, is_closest_to_ready, no_slot, outlook_of }
 import ./plan
 import ./stock { Deal, Stock }
 import ./waits
@@ -516,8 +516,9 @@ spec fn Bag.upcoming_history(self) -> [Size?] {
 
 internal spec fn Bag.outlook(self, item: T) -> [Pile] { outlook_of(@stock, @slot_of(item)) }
 
+// An item that the bag doesn't know has no slot, so the claims of `request` still cover it.
 internal spec fn Bag.slot_of(self, item: T) -> Int {
-  if @index_of(item) is some(index) { index } else { -1 }
+  if @index_of(item) is some(index) { index } else { no_slot }
 }
 
 internal spec fn Bag.stock_now(self) -> Stock { @stock }

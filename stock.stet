@@ -9,7 +9,7 @@ import ./finishes {
   copies_in, forecast_of, is_most_urgent, is_ready, is_safe, is_small, keeps_clear, span_of,
 }
 import ./odds { is_fair, is_lottery, is_planned_lottery, may_deal, tickets_before, tickets_of }
-import ./outlook { Pile, piles_of }
+import ./outlook { Pile, no_slot, piles_of }
 import ./plan { Forecast, Need, Planner, as_piles }
 import ./proofs/alike
 import ./proofs/finishing { ask_the_same, needs_of }
@@ -170,7 +170,7 @@ internal fn Stock.draw(edit self, edit rng: Rng) -> Deal? {
   index = if @planning.this_round {
     @pick_by_plan(early_by, edit rng)
   } else {
-    @pick(early_by, edit rng)
+    pick(@slots, @clock, early_by, edit rng)
   }
 
   @draw_from(index, early_by)
@@ -304,30 +304,29 @@ internal fn Stock.choices(self) -> List<Size> {
 // Picks one of the copies that have `cooling` draws left to cool, each equally likely. Without
 // `inline` here and on `refill_if_empty`, planning's calls of them slow down a draw that doesn't
 // plan.
-inline fn Stock.pick(self, cooling: Size, edit rng: Rng) -> Size {
-  proved require any slot in @slots { slot.left > 0 and slot.still_to_cool(@clock) == cooling }
-  proved require every slot in @slots { slot.left == 0 or cooling <= slot.still_to_cool(@clock) }
-  claim result < @slots.size and @slots[result].left > 0
-  claim is_lottery(@slots, @clock, old rng, result, rng)
-  claim @slots[result].still_to_cool(@clock) == cooling
+inline fn pick(slots: [Slot], clock: Int, cooling: Size, edit rng: Rng) -> Size {
+  proved require are_sound(slots, clock)
+  proved require any slot in slots { slot.left > 0 and slot.still_to_cool(clock) == cooling }
+  proved require every slot in slots { slot.left == 0 or cooling <= slot.still_to_cool(clock) }
+  claim result < slots.size and slots[result].left > 0
+  claim is_lottery(slots, clock, old rng, result, rng)
+  claim slots[result].still_to_cool(clock) == cooling
 
-  spec total = @slots.sum(slot => slot.weight(cooling, @clock))
+  spec total = slots.sum(slot => slot.weight(cooling, clock))
   prove 1 <= total <= Size.largest()
-  prove every n in 0..=@slots.size {
-    @slots[..n].sum(slot => slot.weight(cooling, @clock)) <= total
+  prove every n in 0..=slots.size { slots[..n].sum(slot => slot.weight(cooling, clock)) <= total }
+
+  prove every n in 0..=slots.size {
+    tickets_before(slots, clock, n) == slots[..n].sum(slot => slot.weight(cooling, clock))
   }
 
-  prove every n in 0..=@slots.size {
-    tickets_before(@slots, @clock, n) == @slots[..n].sum(slot => slot.weight(cooling, @clock))
-  }
-
-  var ticket = rng.below(@slots.sum(slot => slot.copies_cooling_for(cooling, @clock)))
+  var ticket = rng.below(slots.sum(slot => slot.copies_cooling_for(cooling, clock)))
   spec drawn = ticket
-  for index, slot in @slots {
-    invariant 0 <= ticket < @slots[index..].sum(each => each.weight(cooling, @clock))
-    invariant ticket + @slots[..index].sum(each => each.weight(cooling, @clock)) == drawn
+  for index, slot in slots {
+    invariant 0 <= ticket < slots[index..].sum(each => each.weight(cooling, clock))
+    invariant ticket + slots[..index].sum(each => each.weight(cooling, clock)) == drawn
 
-    copies = slot.copies_cooling_for(cooling, @clock)
+    copies = slot.copies_cooling_for(cooling, clock)
     if ticket < copies { return index }
     ticket -= copies
   }

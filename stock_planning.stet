@@ -105,24 +105,25 @@ fn Stock.pick_by_plan(self, cooling: Size, edit rng: Rng) -> Size {
   var planner = Planner.new()
   if not @is_small() {
     // The usual draw is nearly always allowed, so it's the only one that's tried.
-    usual = @pick(cooling, edit rng)
+    usual = pick(@slots, @clock, cooling, edit rng)
     if @plan_allows(usual, edit planner) { return usual }
   } else if @forecast() != :clear {
-    return @pick(cooling, edit rng)
+    return pick(@slots, @clock, cooling, edit rng)
   }
 
   proof safe_slots_may_be_dealt(self)
-  shortlist = @with_only(@safe_choices(edit planner))
-  prove shortlist.slots == odds.only_safe(@slots, @piles())
-  shortlist.pick(cooling, edit rng)
+  shortlist = @shortlist(@safe_choices(edit planner))
+  prove shortlist == odds.only_safe(@slots, @piles())
+  pick(shortlist, @clock, cooling, edit rng)
 }
 
-// A stock in which only these slots have their copies.
-fn Stock.with_only(self, indexes: [Size]) -> Stock {
+// The slots for a `pick` that only these can win. The others are emptied and not left out, so that
+// the winner's index is its index in the stock.
+fn Stock.shortlist(self, indexes: [Size]) -> List<Slot> {
   proved require every index in indexes { index < @slots.size }
-  claim result.clock == @clock and result.slots.size == @slots.size
+  claim result.size == @slots.size and are_sound(result, @clock)
   claim every index, slot in @slots {
-    result.slots[index] == if indexes.has(index) { slot } else { Slot { ..slot, left: 0 } }
+    result[index] == if indexes.has(index) { slot } else { Slot { ..slot, left: 0 } }
   }
 
   var slots = @slots.map(slot => Slot { ..slot, left: 0 })
@@ -134,5 +135,5 @@ fn Stock.with_only(self, indexes: [Size]) -> Stock {
     slots[index] = @slots[index]
   }
 
-  Stock.new(slots, @clock)
+  slots
 }

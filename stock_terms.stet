@@ -138,10 +138,10 @@ pub spec fn Stock.to_deadline(self, index: Int) -> Int {
 
 pub spec fn Stock.upcoming_slots(self) -> [Slot] { @slots.map(slot => @upcoming(slot)) }
 
-// The round that the next draw belongs to.
+// The round that the next draw belongs to. No wait is in question, so no pile is watched.
 pub spec fn Stock.piles(self) -> [Pile] {
   opaque
-  piles_of(@upcoming_slots(), @clock, @upcoming_planning(), -1)
+  piles_of(@upcoming_slots(), @clock, @upcoming_planning(), no_slot)
 }
 
 // Whether planning has nothing against the next draw coming from this slot.

@@ -25,12 +25,12 @@ spec fn are_needs_of(stock: Stock, needs: [Need]) -> Bool {
 pub proof fn round_is_under_way(stock: Stock) {
   require not stock.is_between_rounds()
   claim stock.upcoming_slots() == stock.slots and stock.upcoming_planning() == stock.planning
-  claim stock.piles() == piles_of(stock.slots, stock.clock, stock.planning, -1)
+  claim stock.piles() == piles_of(stock.slots, stock.clock, stock.planning, no_slot)
   claim copies_in(stock.piles()) == stock.total_left() and stock.total_left() > 0
   claim finishing.are_counts(stock.piles())
 
   prove stock.upcoming_slots() == stock.slots
-  prove stock.piles() == piles_of(stock.slots, stock.clock, stock.planning, -1)
+  prove stock.piles() == piles_of(stock.slots, stock.clock, stock.planning, no_slot)
 }
 
 proof fn refill_keeps_the_piles(before: Stock, after: Stock) {
@@ -99,7 +99,8 @@ pub proof fn clear_draw_stays_clear(before: Stock, deal: Deal, after: Stock) {
   spec piles = before.piles()
   spec next = outlook.dealt(piles, deal.index)
   forecast_is_true(before)
-  prove piles == piles_of(before.upcoming_slots(), before.clock, before.upcoming_planning(), -1)
+  prove piles
+    == piles_of(before.upcoming_slots(), before.clock, before.upcoming_planning(), no_slot)
   prove copies_in(piles) > 0
   prove finishes.is_clear(next)
   if not deal.ends_round {
