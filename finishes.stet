@@ -1,5 +1,5 @@
 // What a clean finish is, when a forecast is clear, and which draws planning allows. These
-// definitions are only for claims.
+// definitions are only for claims, and proofs/true_forecasts.stet has the lemmas about them.
 
 import ./outlook { Pile, dealt }
 import ./plan { Forecast }

@@ -6,12 +6,12 @@ part proofs/search
 import ./odds
 import ./outlook {
   Path, Pile, can_wait, choice_is_allowed, deal_is_a_step, dealt, follow, is_choice, outlook_of,
-  pile_of, piles_of, ready, refill_is_foreseen,
+  pile_of, piles_of, refilled_if_over, refill_is_foreseen,
 }
 import ./plan { Planner }
 import ./proofs/alike { are_alike, live, twin }
-import ./proofs/finishing
 import ./proofs/reaching { reaches }
+import ./proofs/true_forecasts
 import ./stock { Planning, Slot, Stock, are_sound }
 
 // Every state's clock is set to this, which leaves room before it for the longest cooldown.
@@ -19,7 +19,7 @@ const normal_clock = Size.largest()
 
 // Returns none if the search would take more effort than the planner has left. That counts the
 // slots that it looks at, as well as the planner's own work.
-internal fn longest_wait(stock: Stock, index: Size, edit planner: Planner) -> Int? {
+internal fn exact_wait(stock: Stock, index: Size, edit planner: Planner) -> Int? {
   proved require stock.has_next_round(index)
   claim if result is some(draws) { not can_wait(outlook_of(stock, index), draws + 1) }
   claim if result is some(draws) { can_wait(outlook_of(stock, index), draws) }
@@ -136,7 +136,7 @@ fn normalized(take stock: Stock) -> Stock {
   prove stock.slots == given.upcoming_slots()
   proof refill_is_foreseen(given, stock, 0)
   prove not stock.is_between_rounds() and stock.to_deadline(0) == given.to_deadline(0)
-  spec ready_stock = stock
+  spec refilled_stock = stock
   clock = stock.clock
   planning = stock.planning
   var slots = stock.into_slots()
@@ -157,7 +157,7 @@ fn normalized(take stock: Stock) -> Stock {
   slots[1..].sort_by(sort_key)
   prove slots[0] == unsorted[0] and is_permutation(slots, unsorted)
   normal = Stock.new(slots, normal_clock, planning)
-  proof normal_is_alike(ready_stock, kept, unsorted, normal)
+  proof normal_is_alike(refilled_stock, kept, unsorted, normal)
   normal
 }
 

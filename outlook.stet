@@ -3,7 +3,7 @@
 
 import ./finishes { keeps_clear }
 import ./odds
-import ./proofs/finishing
+import ./proofs/true_forecasts
 import ./stock { Deal, Planning, Slot, Stock }
 
 // Stands for a slot's index where there's no such slot, so no pile has it. Watching it watches no
@@ -49,7 +49,7 @@ pub spec fn piles_of(slots: [Slot], clock: Int, planning: Planning, watched: Int
 
 // A stock's piles as its next draw will find them.
 pub spec fn outlook_of(stock: Stock, watched: Int) -> [Pile] {
-  ready(piles_of(stock.slots, stock.clock, stock.planning, watched))
+  refilled_if_over(piles_of(stock.slots, stock.clock, stock.planning, watched))
 }
 
 pub spec fn Pile.cooled(self) -> Pile {
@@ -76,7 +76,7 @@ pub spec fn is_over(piles: [Pile]) -> Bool {
   every pile in piles { pile.left == 0 }
 }
 
-pub spec fn ready(piles: [Pile]) -> [Pile] {
+pub spec fn refilled_if_over(piles: [Pile]) -> [Pile] {
   if is_over(piles) { refilled(piles) } else { piles }
 }
 
@@ -104,7 +104,7 @@ pub spec fn Future.then(self, choice: Int) -> Future {
   require 0 <= choice < @piles.size
 
   Future {
-    piles: ready(dealt(@piles, choice)),
+    piles: refilled_if_over(dealt(@piles, choice)),
     waited: if @piles[choice].is_watched { 0 } else { @waited + 1 },
   }
 }
@@ -136,7 +136,8 @@ pub proof fn draw_is_a_step(before: Stock, deal: Deal, after: Stock, watched: In
   require stock.is_draw(before, deal, after)
   claim is_choice(outlook_of(before, watched), deal.index)
   claim outlook_of(before, watched)[deal.index].is_watched == (deal.index == watched)
-  claim outlook_of(after, watched) == ready(dealt(outlook_of(before, watched), deal.index))
+  claim outlook_of(after, watched)
+    == refilled_if_over(dealt(outlook_of(before, watched), deal.index))
 
   watching_changes_no_plan(before, deal.index, watched)
   prove piles_of(after.slots, after.clock, after.planning, watched)
@@ -156,7 +157,7 @@ pub proof fn choice_is_allowed(stock: Stock, choice: Int, watched: Int) {
 pub proof fn deal_is_a_step(before: Stock, choice: Int, after: Stock, watched: Int) {
   require stock.is_deal(before, choice, after)
   claim outlook_of(before, watched).size == before.slots.size
-  claim outlook_of(after, watched) == ready(dealt(outlook_of(before, watched), choice))
+  claim outlook_of(after, watched) == refilled_if_over(dealt(outlook_of(before, watched), choice))
 
   prove piles_of(after.slots, after.clock, after.planning, watched)
     == dealt(outlook_of(before, watched), choice)
@@ -179,8 +180,8 @@ pub proof fn watching_changes_no_plan(stock: Stock, choice: Int, watched: Int) {
   }
 
   prove piles == piles_of(stock.upcoming_slots(), stock.clock, stock.upcoming_planning(), watched)
-  prove finishing.needs_of(piles) == finishing.needs_of(stock.piles())
+  prove true_forecasts.needs_of(piles) == true_forecasts.needs_of(stock.piles())
   if piles[choice].left > 0 {
-    finishing.same_keeps_clear(piles, stock.piles(), choice, choice)
+    true_forecasts.same_keeps_clear(piles, stock.piles(), choice, choice)
   }
 }

@@ -10,12 +10,10 @@ import ./finishes {
 }
 import ./outlook { Pile, dealt }
 import ./proofs/alike
-import ./proofs/finishing { ask_the_same, bare_pile, need_of, needs_of }
+import ./proofs/true_forecasts { ask_the_same, bare_pile, need_of, needs_of }
 
-// Whether every order is tried, in a round that has this many draws and different items left.
-internal fn is_searched(draws: Int, items: Int) -> Bool {
-  draws <= 12 or (draws <= 24 and items <= 4)
-}
+// Whether a round with this many draws and different items left is small, so every order is tried.
+internal fn is_small(draws: Int, items: Int) -> Bool { draws <= 12 or (draws <= 24 and items <= 4) }
 
 // In a larger round, only one order is. That takes a step for each draw that's left, before every
 // draw, so beyond this many the bag doesn't look at all.
@@ -35,11 +33,14 @@ pub data Need { left: Size, cooldown: Size, cooling: Size }
 
 fn Need.is_ready(self) -> Bool { @left > 0 and @cooling == 0 }
 
-// The fewest draws that can follow the item's next copy, up to and including its last.
+// The fewest draws that can follow an item's next copy, up to and including its last. Each factor is
+// worked out as an Int and then widened, which makes the product quicker.
+internal fn span(left: Size, cooldown: Size) -> i128 { i128(left - 1) * i128(cooldown + 1) }
+
 fn Need.span(self) -> i128 {
   claim result == span_of(@pile())
 
-  i128(@left - 1) * (@cooldown + 1)
+  span(@left, @cooldown)
 }
 
 // Ranks items from least to most urgent. Of two that are as urgent, the readier comes later, so
@@ -70,8 +71,8 @@ internal fn Planner.forecast(edit self, needs: [Need]) -> Forecast {
 
   draws = needs.sum(need => need.left)
   prove draws == copies_in(as_piles(needs))
-  proof finishing.plainly_blocked_is_blocked(as_piles(needs))
-  proof finishing.urgent_order_is_clean(as_piles(needs), draws)
+  proof true_forecasts.plainly_blocked_is_blocked(as_piles(needs))
+  proof true_forecasts.urgent_order_is_clean(as_piles(needs), draws)
   if is_hopeless(needs, draws) { return :blocked }
   if draws <= max_planned_draws {
     @spend(rush_cost(needs.size, draws))
@@ -80,7 +81,7 @@ internal fn Planner.forecast(edit self, needs: [Need]) -> Forecast {
 
   items = needs.count(need => need.left > 0)
   prove items == finishes.items_in(as_piles(needs))
-  if not is_searched(draws, items) { return :unknown }
+  if not is_small(draws, items) { return :unknown }
   if @can_finish(needs, draws) { :clear } else { :blocked }
 }
 
@@ -138,7 +139,7 @@ fn can_rush(needs: [Need], draws: Size) -> Bool {
 
   // The queue is in order of rank, and each `cooling` there counts from the first draw.
   var queue = tidied(needs)
-  proof finishing.same_finishes(as_piles(needs), as_piles(queue), draws)
+  proof true_forecasts.same_finishes(as_piles(needs), as_piles(queue), draws)
   prove piles_after(queue, 0) == as_piles(queue)
   proof if draws > 0 { hopeful_cooldowns_are_short(queue, draws) }
   for done in 0..draws {
@@ -180,8 +181,8 @@ fn Planner.can_finish(edit self, needs: [Need], draws: Size) -> Bool {
   claim result == can_deal(as_piles(needs), draws)
 
   tidy = tidied(needs)
-  proof finishing.same_copies(as_piles(needs), as_piles(tidy))
-  proof finishing.same_finishes(as_piles(needs), as_piles(tidy), draws)
+  proof true_forecasts.same_copies(as_piles(needs), as_piles(tidy))
+  proof true_forecasts.same_finishes(as_piles(needs), as_piles(tidy), draws)
   if @verdicts.get(tidy) is some(known) { return known }
 
   verdict = @search(tidy, draws)
@@ -218,7 +219,7 @@ fn Planner.next_states(edit self, states: [List<Need>], draws: Size) -> List<Lis
       == any k in 0..done { can_deal(as_piles(states[k]), draws) }
 
     spec piles = as_piles(state)
-    proof finishing.plainly_blocked_is_blocked(piles)
+    proof true_forecasts.plainly_blocked_is_blocked(piles)
     if is_hopeless(state, draws) { continue }
     spec was_found = any_can_deal(next, draws - 1)
     for at, need in state {
@@ -230,9 +231,9 @@ fn Planner.next_states(edit self, states: [List<Need>], draws: Size) -> List<Lis
       if not need.is_ready() { continue }
       @spend(state.size.ceil_div(needs_per_effort))
       after = tidied(after_dealing(state, at))
-      proof finishing.draw_uses_one(piles, at)
-      proof finishing.same_copies(dealt(piles, at), as_piles(after))
-      proof finishing.same_finishes(dealt(piles, at), as_piles(after), draws - 1)
+      proof true_forecasts.draw_uses_one(piles, at)
+      proof true_forecasts.same_copies(dealt(piles, at), as_piles(after))
+      proof true_forecasts.same_finishes(dealt(piles, at), as_piles(after), draws - 1)
       next.push(after)
     }
   }

@@ -8,7 +8,7 @@ must only panic explicitly
 import ./finishes { is_small }
 import ./odds { holds_ticket, tickets_before }
 import ./outlook { Path, can_wait, draw_is_a_step, follow, is_choice, outlook_of, path_shows_wait }
-import ./proofs/finishing
+import ./proofs/true_forecasts
 import ./proofs/unplanned
 import ./shufflebag { Bag, Draw }
 import ./stock { Stock }
@@ -352,8 +352,8 @@ pub proof fn allowed_choices_hold_tickets(stock: Stock, watched: Size, choice: S
   )
   prove odds.may_deal(stock.upcoming_slots(), stock.clock, stock.upcoming_slots()[choice])
   if stock.is_clear() and is_small(piles) {
-    prove finishing.are_counts(piles)
-    finishing.safe_keeps_clear(piles, choice)
+    prove true_forecasts.are_counts(piles)
+    true_forecasts.safe_keeps_clear(piles, choice)
     prove finishes.is_safe(piles, choice)
   }
 

@@ -401,7 +401,7 @@ pub fn Bag.longest_wait(self, item: T, effort: Size = default_effort) -> Wait? {
   claim if result is some(wait) and wait.is_exact { can_wait(@outlook(item), wait.draws) }
   claim if result is some(wait) { @wait_limit(item) is some(limit) and wait.draws <= limit }
 
-  waits.longest(@stock, try @index_in_next_round(item), effort)
+  waits.stated_wait(@stock, try @index_in_next_round(item), effort)
 }
 
 // A quick limit on `longest_wait`, with no search. It counts only copies, so cooldowns may keep

@@ -12,7 +12,7 @@ import ./odds { is_fair, is_lottery, is_planned_lottery, may_deal, tickets_befor
 import ./outlook { Pile, no_slot, piles_of }
 import ./plan { Forecast, Need, Planner, as_piles }
 import ./proofs/alike
-import ./proofs/finishing { ask_the_same, needs_of }
+import ./proofs/true_forecasts { ask_the_same, needs_of }
 
 // How many times an item is dealt in each round, and how many other draws should pass before it
 // returns.

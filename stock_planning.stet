@@ -24,7 +24,7 @@ fn Stock.is_small(self) -> Bool {
   claim result == is_small(@piles())
 
   proof round_is_under_way(self)
-  plan.is_searched(@draws_left(), @slots.count(slot => slot.left > 0))
+  plan.is_small(@draws_left(), @slots.count(slot => slot.left > 0))
 }
 
 fn Stock.needs(self) -> List<Need> {
@@ -45,7 +45,7 @@ internal fn Stock.plan_allows(self, index: Size, edit planner: Planner) -> Bool 
   if not @planning.this_round { return true }
   needs = @needs()
   proof needs_show_the_round(self, needs)
-  proof finishing.same_keeps_clear(as_piles(needs), @piles(), index, index)
+  proof true_forecasts.same_keeps_clear(as_piles(needs), @piles(), index, index)
   planner.allows(needs, index)
 }
 
@@ -101,7 +101,7 @@ fn Stock.pick_by_plan(self, cooling: Size, edit rng: Rng) -> Size {
   claim @slots[result].still_to_cool(@clock) == cooling
 
   proof round_is_under_way(self)
-  proof finishing.forecast_is_true(@piles())
+  proof true_forecasts.forecast_is_true(@piles())
   var planner = Planner.new()
   if not @is_small() {
     // The usual draw is nearly always allowed, so it's the only one that's tried.

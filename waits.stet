@@ -7,7 +7,7 @@ part proofs/ceiling
 import ./futures
 import ./outlook {
   Future, Path, Pile, can_wait, dealt, follow, is_choice, is_over, outlook_of, pile_of, piles_of,
-  ready, refilled,
+  refilled, refilled_if_over,
 }
 import ./plan { Planner }
 import ./proofs/alike
@@ -30,22 +30,25 @@ internal fn limit(stock: Stock, index: Size) -> Int {
   max(stock.others_left(index), others_next) + others_next
 }
 
-// Planning only takes futures away, but it makes the search give up sooner. Then the wait without
-// planning is a limit too. That search gets the whole effort again, so that it finds all that it
-// would for a bag that doesn't plan.
-internal fn longest(stock: Stock, index: Size, effort: Size) -> Wait {
+// What `Bag.longest_wait` answers: one `exact_or_ceiling`, or the better of two for a bag that
+// plans. Planning only takes futures away, but it makes the search give up sooner. Then the wait
+// without planning is a limit too.
+internal fn stated_wait(stock: Stock, index: Size, effort: Size) -> Wait {
   proved require stock.has_next_round(index) and stock.has_distinct_draws()
   claim is_true_wait(stock, index, result) and result.draws <= limit(stock, index)
   claim if stock.planning == (Planning {}) {
-    result == find_longest(stock, index, effort)
+    result == exact_or_ceiling(stock, index, effort)
   } else {
-    result.is_exact or result.draws <= find_longest(stock.without_planning(), index, effort).draws
+    result.is_exact
+      or result.draws <= exact_or_ceiling(stock.without_planning(), index, effort).draws
   }
 
-  wait = find_longest(stock, index, effort)
+  wait = exact_or_ceiling(stock, index, effort)
   if wait.is_exact or stock.planning == (Planning {}) { return wait }
 
-  without = find_longest(stock.without_planning(), index, effort)
+  // This gets the whole effort again, so that it finds all that it would for a bag that doesn't
+  // plan.
+  without = exact_or_ceiling(stock.without_planning(), index, effort)
   proof unplanned.allows_every_wait(stock, index, without.draws + 1)
   Wait { draws: min(wait.draws, without.draws), is_exact: false }
 }
@@ -55,9 +58,11 @@ spec fn is_true_wait(stock: Stock, index: Int, wait: Wait) -> Bool {
   not can_wait(piles, wait.draws + 1) and if wait.is_exact { can_wait(piles, wait.draws) }
 }
 
+// One try at the exact wait, which settles for `ceiling` if the effort runs out.
+//
 // A bag with many items has too many futures to search, but also so much freedom that one unlucky
 // order usually reaches the ceiling, which settles the matter. Tight bags need the search.
-fn find_longest(stock: Stock, index: Size, effort: Size) -> Wait {
+fn exact_or_ceiling(stock: Stock, index: Size, effort: Size) -> Wait {
   proved require stock.has_next_round(index) and stock.has_distinct_draws()
   claim is_true_wait(stock, index, result) and result.draws <= limit(stock, index)
 
@@ -65,7 +70,7 @@ fn find_longest(stock: Stock, index: Size, effort: Size) -> Wait {
   var planner = Planner.new(effort)
   if is_reached(stock, index, most, edit planner) { return Wait { draws: most, is_exact: true } }
 
-  match futures.longest_wait(stock, index, edit planner) {
+  match futures.exact_wait(stock, index, edit planner) {
     some(draws) => Wait { draws, is_exact: true }
     none => Wait { draws: most, is_exact: false }
   }
@@ -196,9 +201,9 @@ fn hurry(
 
     if planner.effort_left == 0 { return none }
     choices = stock.choices()
-    var next = if choices.has(index) { index } else { most_pressing(stock, choices) else never }
+    var next = if choices.has(index) { index } else { with_longest_span(stock, choices) else never }
     if not stock.plan_allows(next, edit planner) {
-      next = most_pressing(stock, stock.safe_choices(edit planner)) else never
+      next = with_longest_span(stock, stock.safe_choices(edit planner)) else never
     }
 
     spec before = stock
@@ -225,7 +230,7 @@ fn stall(
   for done in 0..stock.draws_left() {
     invariant waited == tail + done and reaches(start, outlook_of(stock, index), waited)
 
-    next = most_pressing(stock, stock.choices().filter(choice => choice != index)) else break
+    next = with_longest_span(stock, stock.choices().filter(choice => choice != index)) else break
     if planner.effort_left == 0 or not stock.plan_allows(next, edit planner) { break }
     spec before = stock
     stock.deal(next)
@@ -237,13 +242,13 @@ fn stall(
 }
 
 // The choice whose copies will take longest to deal, which is the likeliest to be left cooling at
-// the end of the round.
-fn most_pressing(stock: Stock, choices: [Size]) -> Size? {
+// the end of the round. Planning's most urgent item also goes by span, but breaks ties another way.
+fn with_longest_span(stock: Stock, choices: [Size]) -> Size? {
   proved require every choice in choices { choice < stock.slots.size }
   claim if result is some(choice) { choices.has(choice) } else { choices.is_empty() }
 
   choices.max_by(choice => {
     slot = stock.slots[choice]
-    i128(slot.left - 1) * (slot.rule.cooldown + 1)
+    plan.span(slot.left, slot.rule.cooldown)
   })
 }

@@ -2,10 +2,10 @@
 // search relies on that when it treats such states as one.
 
 import ../outlook {
-  Pile, dealt, is_choice, is_over, outlook_of, pile_of, piles_of, ready, refilled,
+  Pile, dealt, is_choice, is_over, outlook_of, pile_of, piles_of, refilled_if_over, refilled,
 }
 import ../stock { Planning, Slot, Stock }
-import ./finishing
+import ./true_forecasts
 
 pub spec fn is_live(pile: Pile) -> Bool { pile.left != 0 or pile.next_copies != 0 }
 
@@ -48,9 +48,9 @@ proof fn gone_stay_gone(piles: [Pile]) {
   if piles.size > 0 { gone_stay_gone(piles[..piles.size - 1]) }
 }
 
-pub proof fn alike_when_ready(a: [Pile], b: [Pile]) {
+pub proof fn alike_when_refilled(a: [Pile], b: [Pile]) {
   require are_alike(a, b)
-  claim are_alike(ready(a), ready(b))
+  claim are_alike(refilled_if_over(a), refilled_if_over(b))
 
   prove is_over(a) == is_over(b)
   prove are_alike(refilled(a), refilled(b)) by {
@@ -67,8 +67,8 @@ pub proof fn has_a_twin(a: [Pile], b: [Pile], choice: Int) {
   prove every pile in b { pile.left == 0 or a.has(pile) }
   prove b.has(a[choice])
 
-  finishing.alike_ask_the_same(a, b)
-  finishing.same_keeps_clear(a, b, choice, twin(b, a[choice]))
+  true_forecasts.alike_ask_the_same(a, b)
+  true_forecasts.same_keeps_clear(a, b, choice, twin(b, a[choice]))
 }
 
 pub proof fn alike_when_cooled(a: [Pile], b: [Pile]) {
@@ -82,10 +82,10 @@ pub proof fn alike_when_cooled(a: [Pile], b: [Pile]) {
 
 pub proof fn alike_after_a_draw(a: [Pile], b: [Pile], i: Int, j: Int) {
   require are_alike(a, b), 0 <= i < a.size, 0 <= j < b.size, a[i] == b[j]
-  claim are_alike(ready(dealt(a, i)), ready(dealt(b, j)))
+  claim are_alike(refilled_if_over(dealt(a, i)), refilled_if_over(dealt(b, j)))
 
   alike_when_cooled(a, b)
-  alike_when_ready(dealt(a, i), dealt(b, j))
+  alike_when_refilled(dealt(a, i), dealt(b, j))
 }
 
 pub proof fn alike_to_the_live(a: [Pile], b: [Pile]) {
@@ -108,7 +108,7 @@ pub proof fn live_slots_are_alike(stock: Stock, index: Int, kept: Stock, at: Int
   spec all = piles_of(stock.slots, stock.clock, stock.planning, index)
   spec some_piles = piles_of(kept.slots, kept.clock, kept.planning, at)
   live_piles_keep_their_order(stock.slots, stock.clock, stock.planning, index, at)
-  alike_when_ready(all, some_piles)
+  alike_when_refilled(all, some_piles)
 }
 
 proof fn live_piles_keep_their_order(

@@ -134,7 +134,7 @@ spec fn is_under_ceiling(piles: [Pile], waited: Int, index: Int, tail: Int, most
 
 proof fn refill_stays_under(piles: [Pile], waited: Int, index: Int, tail: Int, most: Int) {
   require is_under_ceiling(piles, waited, index, tail, most)
-  claim is_under_ceiling(ready(piles), waited, index, tail, most)
+  claim is_under_ceiling(refilled_if_over(piles), waited, index, tail, most)
 }
 
 proof fn draw_keeps_staggered(piles: [Pile], choice: Int) {
@@ -203,13 +203,13 @@ proof fn path_stays_under(piles: [Pile], choices: [Int], index: Int, tail: Int, 
 
 proof fn ceiling_holds(piles: [Pile], index: Int, tail: Int, most: Int) {
   require is_under_ceiling(piles, 0, index, tail, most)
-  claim not can_wait(ready(piles), most + 1)
+  claim not can_wait(refilled_if_over(piles), most + 1)
 
   refill_stays_under(piles, 0, index, tail, most)
   prove every path: Path {
-    if follow(ready(piles), path.choices) is some(future) { future.waited <= most }
+    if follow(refilled_if_over(piles), path.choices) is some(future) { future.waited <= most }
   } by {
-    path_stays_under(ready(piles), path.choices, index, tail, most)
+    path_stays_under(refilled_if_over(piles), path.choices, index, tail, most)
   }
 }
 

@@ -11,7 +11,7 @@ proof fn needs_show_the_round(stock: Stock, needs: [Need]) {
 
   prove needs_of(as_piles(needs)) == needs_of(stock.piles())
 
-  finishing.same_forecast(as_piles(needs), stock.piles())
+  true_forecasts.same_forecast(as_piles(needs), stock.piles())
 }
 
 spec fn are_needs_of(stock: Stock, needs: [Need]) -> Bool {
@@ -27,7 +27,7 @@ pub proof fn round_is_under_way(stock: Stock) {
   claim stock.upcoming_slots() == stock.slots and stock.upcoming_planning() == stock.planning
   claim stock.piles() == piles_of(stock.slots, stock.clock, stock.planning, no_slot)
   claim copies_in(stock.piles()) == stock.total_left() and stock.total_left() > 0
-  claim finishing.are_counts(stock.piles())
+  claim true_forecasts.are_counts(stock.piles())
 
   prove stock.upcoming_slots() == stock.slots
   prove stock.piles() == piles_of(stock.slots, stock.clock, stock.planning, no_slot)
@@ -71,14 +71,14 @@ pub proof fn safe_slots_may_be_dealt(stock: Stock) {
   }
 
   round_is_under_way(stock)
-  finishing.some_pile_is_safe(piles)
+  true_forecasts.some_pile_is_safe(piles)
   prove every at in 0..piles.size {
     (if is_safe(piles, at) { is_ready(piles[at]) and keeps_clear(piles, at) })
       and if is_small(piles) and is_ready(piles[at]) and keeps_clear(piles, at) {
         is_safe(piles, at)
       }
   } by {
-    finishing.safe_keeps_clear(piles, at)
+    true_forecasts.safe_keeps_clear(piles, at)
   }
 }
 
@@ -89,7 +89,7 @@ pub proof fn forecast_is_true(stock: Stock) {
   claim if forecast == :blocked { not finishes.has_clean_finish(stock.piles()) }
   claim if forecast == :unknown { not is_small(stock.piles()) }
 
-  finishing.forecast_is_true(stock.piles())
+  true_forecasts.forecast_is_true(stock.piles())
 }
 
 pub proof fn clear_draw_stays_clear(before: Stock, deal: Deal, after: Stock) {
@@ -129,6 +129,6 @@ pub proof fn same_moment_same_forecast(earlier: Stock, now: Stock) {
   require is_same_moment(earlier, now)
   claim now.true_forecast() == earlier.true_forecast()
 
-  finishing.empty_piles_ask_nothing(earlier.piles(), now.piles())
-  finishing.same_forecast(earlier.piles(), now.piles())
+  true_forecasts.empty_piles_ask_nothing(earlier.piles(), now.piles())
+  true_forecasts.same_forecast(earlier.piles(), now.piles())
 }

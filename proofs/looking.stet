@@ -80,7 +80,7 @@ proof fn rush_step(
 
   // The queue is in order, so its last ready entry is the most urgent.
   prove is_most_urgent(piles, at)
-  finishing.any_most_urgent_will_do(piles, at, draws - done)
+  true_forecasts.any_most_urgent_will_do(piles, at, draws - done)
   prove dealt(piles, at) == others[..at] + [piles[at].drawn()] + others[at..]
   if queue[at].left > 1 {
     prove is_permutation(dealt(piles, at), after)
@@ -88,8 +88,8 @@ proof fn rush_step(
     prove alike.live(dealt(piles, at)) == alike.live(others)
   }
 
-  finishing.alike_ask_the_same(dealt(piles, at), after)
-  finishing.same_finishes(dealt(piles, at), after, draws - done - 1)
+  true_forecasts.alike_ask_the_same(dealt(piles, at), after)
+  true_forecasts.same_finishes(dealt(piles, at), after, draws - done - 1)
 }
 
 spec fn any_can_deal(states: [List<Need>], draws: Int) -> Bool {

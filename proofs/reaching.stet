@@ -1,7 +1,7 @@
 // Shows that a wait can happen, by building up a run of allowed draws one at a time.
 
 import ../odds
-import ../outlook { Path, Pile, can_wait, dealt, follow, is_choice, outlook_of, ready }
+import ../outlook { Path, Pile, can_wait, dealt, follow, is_choice, outlook_of, refilled_if_over }
 import ../stock { Stock }
 import ./alike { are_alike, twin }
 
@@ -31,7 +31,7 @@ pub proof fn reaches_the_next(
 ) {
   require reaches(start, piles, waited),
     is_choice(piles, choice),
-    are_alike(ready(dealt(piles, choice)), next)
+    are_alike(refilled_if_over(dealt(piles, choice)), next)
 
   spec longer = if piles[choice].is_watched { 0 } else { waited + 1 }
   claim reaches(start, next, longer)
@@ -44,7 +44,11 @@ pub proof fn reaches_the_next(
       spec further = Path { choices: path.choices + [same] }
       alike.has_a_twin(piles, future.piles, choice)
       alike.alike_after_a_draw(piles, future.piles, choice, same)
-      alike.alike_in_turn(next, ready(dealt(piles, choice)), ready(dealt(future.piles, same)))
+      alike.alike_in_turn(
+        next,
+        refilled_if_over(dealt(piles, choice)),
+        refilled_if_over(dealt(future.piles, same)),
+      )
       prove follow(start, further.choices) == some(future.then(same))
     }
   }

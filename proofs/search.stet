@@ -33,7 +33,8 @@ spec fn is_allowed(state: Stock, choice: Int) -> Bool {
 spec fn leads_to(state: Stock, choice: Int, next: Stock) -> Bool {
   opaque
   piles = outlook_of(state, 0)
-  0 <= choice < piles.size and are_alike(ready(dealt(piles, choice)), outlook_of(next, 0))
+  0 <= choice < piles.size
+    and are_alike(refilled_if_over(dealt(piles, choice)), outlook_of(next, 0))
 }
 
 spec fn is_nearer(next: Stock, state: Stock) -> Bool {
@@ -122,7 +123,7 @@ proof fn swap_is_alike(stock: Stock, index: Int, swapped: Stock) {
   spec moved = piles_of(swapped.slots, swapped.clock, swapped.planning, 0)
   prove moved == piles.swapped(0, index)
   permutation_swapped(piles, 0, index)
-  alike.alike_when_ready(piles, moved)
+  alike.alike_when_refilled(piles, moved)
 }
 
 proof fn normal_is_alike(stock: Stock, kept: [Slot], unsorted: [Slot], normal: Stock) {
@@ -166,7 +167,7 @@ proof fn normal_is_alike(stock: Stock, kept: [Slot], unsorted: [Slot], normal: S
   alike.alike_if_replaced(before, after, 0, 0, watched)
   prove piles_of(stock.slots, stock.clock, stock.planning, 0) == before.with_item_at(0, watched)
   prove piles_of(normal.slots, normal.clock, normal.planning, 0) == after.with_item_at(0, watched)
-  alike.alike_when_ready(
+  alike.alike_when_refilled(
     piles_of(stock.slots, stock.clock, stock.planning, 0),
     piles_of(normal.slots, normal.clock, normal.planning, 0),
   )
@@ -191,7 +192,7 @@ proof fn equal_slots_are_covered(graph: Graph, at: Int, choice: Int) {
 
   spec state = state_at(graph, at)
   spec piles = view(graph, at)
-  finishing.same_keeps_clear(state.piles(), state.piles(), choice, choice - 1)
+  true_forecasts.same_keeps_clear(state.piles(), state.piles(), choice, choice - 1)
   alike.alike_after_a_draw(piles, piles, choice, choice - 1)
   prove every next in 0..graph.size {
     if leads_to(state, choice - 1, state_at(graph, next)) {
@@ -199,8 +200,8 @@ proof fn equal_slots_are_covered(graph: Graph, at: Int, choice: Int) {
     }
   } by {
     alike.alike_in_turn(
-      ready(dealt(piles, choice)),
-      ready(dealt(piles, choice - 1)),
+      refilled_if_over(dealt(piles, choice)),
+      refilled_if_over(dealt(piles, choice - 1)),
       view(graph, next),
     )
   }
@@ -242,7 +243,11 @@ proof fn draw_stays_charted(
       are_alike(future.then(choice).piles, view(graph, next))
     }
   } by {
-    alike.alike_in_turn(future.then(choice).piles, ready(dealt(piles, same)), view(graph, next))
+    alike.alike_in_turn(
+      future.then(choice).piles,
+      refilled_if_over(dealt(piles, same)),
+      view(graph, next),
+    )
   }
 }
 

@@ -1,7 +1,7 @@
 // Planning only takes choices away, so any wait that can happen with it can happen without it.
 
 import ../outlook {
-  Future, Path, Pile, can_wait, dealt, follow, is_choice, outlook_of, piles_of, ready,
+  Future, Path, Pile, can_wait, dealt, follow, is_choice, outlook_of, piles_of, refilled_if_over,
 }
 import ../stock { Planning, Stock }
 
@@ -10,13 +10,14 @@ spec fn unplanned(piles: [Pile]) -> [Pile] {
 }
 
 proof fn refill_is_the_same(piles: [Pile]) {
-  claim ready(unplanned(piles)) == unplanned(ready(piles))
+  claim refilled_if_over(unplanned(piles)) == unplanned(refilled_if_over(piles))
 }
 
 proof fn allows_every_choice(piles: [Pile], choice: Int) {
   require is_choice(piles, choice)
   claim is_choice(unplanned(piles), choice)
-  claim ready(dealt(unplanned(piles), choice)) == unplanned(ready(dealt(piles, choice)))
+  claim refilled_if_over(dealt(unplanned(piles), choice))
+    == unplanned(refilled_if_over(dealt(piles, choice)))
 
   prove dealt(unplanned(piles), choice) == unplanned(dealt(piles, choice))
 }
@@ -55,9 +56,9 @@ pub proof fn allows_every_wait(stock: Stock, index: Int, draws: Int) {
     }
   }
 
-  spec unready = piles_of(stock.slots, stock.clock, stock.planning, index)
-  prove piles_of(stock.slots, stock.clock, Planning {}, index) == unplanned(unready)
-  refill_is_the_same(unready)
+  spec before_refill = piles_of(stock.slots, stock.clock, stock.planning, index)
+  prove piles_of(stock.slots, stock.clock, Planning {}, index) == unplanned(before_refill)
+  refill_is_the_same(before_refill)
   prove every fewer: Int {
     if fewer <= draws and can_wait(outlook_of(stock, index), draws) {
       can_wait(unplanned(outlook_of(stock, index)), fewer)

@@ -1,4 +1,5 @@
-// Why a forecast is true, and depends only on what the items ask of the round.
+// Why a forecast is true, and depends only on what the items ask of the round. These are lemmas
+// about the definitions in finishes.stet.
 
 import ../finishes {
   can_deal, can_deal_urgently, copies_in, forecast_of, has_clean_finish, is_clear, is_more_urgent,
