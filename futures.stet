@@ -3,12 +3,12 @@
 
 part proofs/search
 
+import ./budget { Budget }
 import ./odds
 import ./outlook {
   Path, Pile, can_wait, choice_is_allowed, deal_is_a_step, dealt, follow, is_choice, outlook_of,
   pile_of, piles_of, refilled_if_over, refill_is_foreseen,
 }
-import ./plan { Planner }
 import ./proofs/alike { are_alike, live, twin }
 import ./proofs/reaching { reaches }
 import ./proofs/true_forecasts
@@ -17,9 +17,8 @@ import ./stock { Planning, Slot, Stock, are_sound }
 // Every state's clock is set to this, which leaves room before it for the longest cooldown.
 const normal_clock = Size.largest()
 
-// Returns none if the search would take more effort than the planner has left. That counts the
-// slots that it looks at, as well as the planner's own work.
-internal fn exact_wait(stock: Stock, index: Size, edit planner: Planner) -> Int? {
+// Returns none if the budget runs out.
+internal fn exact_wait(stock: Stock, index: Size, edit budget: Budget) -> Int? {
   proved require stock.has_next_round(index)
   claim if result is some(draws) { not can_wait(outlook_of(stock, index), draws + 1) }
   claim if result is some(draws) { can_wait(outlook_of(stock, index), draws) }
@@ -28,7 +27,7 @@ internal fn exact_wait(stock: Stock, index: Size, edit planner: Planner) -> Int?
   slots.swap(0, index)
   start = Stock.new(slots, stock.clock, stock.planning)
   proof swap_is_alike(stock, index, start)
-  graph = try explore(start, edit planner)
+  graph = try explore(start, edit budget)
   runs = longest_runs(graph)
   longest = runs.max() else never
   proof no_wait_is_longer(outlook_of(stock, index), graph, runs, longest)
@@ -40,7 +39,7 @@ internal fn exact_wait(stock: Stock, index: Size, edit planner: Planner) -> Int?
 // is dealt.
 type Graph = Map<Stock, List<Size>>
 
-fn explore(take start: Stock, edit planner: Planner) -> Graph? {
+fn explore(take start: Stock, edit budget: Budget) -> Graph? {
   proved require start.has_next_round(0)
   claim if result is some(graph) { is_well_formed(graph) and is_complete(graph, graph.size) }
   claim if result is some(graph) { has_only_real_steps(graph) }
@@ -48,20 +47,18 @@ fn explore(take start: Stock, edit planner: Planner) -> Graph? {
     graph.size > 0 and are_alike(outlook_of(old start, 0), view(graph, 0))
   }
 
-  var graph = Graph(), spent = 0, at = 0
+  var graph = Graph(), at = 0
   graph[normalized(start)] = []
   spec first = state_at(graph, 0)
   while at < graph.size {
-    // A plain check needs this to see that the loop ends, as it does when a program adds the
-    // package.
-    invariant 0 <= spent <= Size.largest() and 0 <= at <= graph.size and 0 < graph.size <= spent + 1
+    invariant 0 <= at <= graph.size and 0 < graph.size
     invariant is_well_formed(graph) and is_complete(graph, at) and state_at(graph, 0) == first
     decreases Size.largest() + 1 - at
 
     state = copy graph.key_at(at)
     choices = state.choices()
     for done, choice in choices {
-      invariant 0 <= spent <= Size.largest() and at < graph.size <= spent + 1
+      invariant at < graph.size
       invariant is_well_formed(graph) and is_complete(graph, at) and state_at(graph, 0) == first
       invariant has_only_real_steps(graph) and state_at(graph, at) == state
       invariant every k in 0..done {
@@ -74,9 +71,8 @@ fn explore(take start: Stock, edit planner: Planner) -> Graph? {
         continue
       }
 
-      spent += state.slots.size
-      if spent > planner.effort_left { return none }
-      if not state.plan_allows(choice, edit planner) { continue }
+      if not budget.try_pay_for_step(state.slots.size) { return none }
+      if not state.plan_allows(choice, edit budget) { continue }
       add_step(edit graph, at, choice, after_dealing(state, choice))
     }
 

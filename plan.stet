@@ -4,6 +4,7 @@
 
 part proofs/looking
 
+import ./budget { Budget }
 import ./finishes {
   can_deal, can_deal_urgently, copies_in, forecast_of, has_clean_finish, is_clear, is_more_urgent,
   is_most_urgent, is_plainly_blocked, keeps_clear, span_of,
@@ -19,9 +20,6 @@ internal fn is_small(draws: Int, items: Int) -> Bool { draws <= 12 or (draws <= 
 // draw, so beyond this many the bag doesn't look at all.
 pub const max_planned_draws = 10_000
 
-// `search` makes a state of about this many needs for each unit of effort. It was measured.
-const needs_per_effort = 4
-
 // What a round that plans has ahead of it.
 pub type Forecast =
   | clear    // There's a clean finish, and the bag will deal one.
@@ -33,8 +31,8 @@ pub data Need { left: Size, cooldown: Size, cooling: Size }
 
 fn Need.is_ready(self) -> Bool { @left > 0 and @cooling == 0 }
 
-// The fewest draws that can follow an item's next copy, up to and including its last. Each factor is
-// worked out as an Int and then widened, which makes the product quicker.
+// The fewest draws that can follow an item's next copy, up to and including its last. Each factor
+// is worked out as an Int and then widened, which makes the product quicker.
 internal fn span(left: Size, cooldown: Size) -> i128 { i128(left - 1) * i128(cooldown + 1) }
 
 fn Need.span(self) -> i128 {
@@ -52,20 +50,7 @@ fn Need.tidied(self) -> Need {
   if @left == 1 { Need { ..self, cooldown: 0 } } else { self }
 }
 
-// Does the looking for one call of the bag. Two looks at rounds of the same size can differ in cost
-// a thousandfold, so each is charged for the work that it does. A look always runs to its end, and
-// a caller with a limit stops once no effort is left. `verdicts` has the searches made so far.
-pub type Planner { pub readonly effort_left: Size, verdicts: Map<List<Need>, Bool> }
-  claim every needs, verdict in @verdicts { verdict == has_clean_finish(as_piles(needs)) }
-
-// `effort` is in the units of `longest_wait`'s.
-internal fn Planner.new(effort: Size = Size.largest()) -> Planner {
-  Planner { effort_left: effort, verdicts: Map() }
-}
-
-fn Planner.spend(edit self, effort: Size) { @effort_left -= min(effort, @effort_left) }
-
-internal fn Planner.forecast(edit self, needs: [Need]) -> Forecast {
+internal fn forecast(needs: [Need], edit budget: Budget) -> Forecast {
   proved require needs.sum(need => need.left) <= Size.largest()
   claim result == forecast_of(as_piles(needs))
 
@@ -75,30 +60,24 @@ internal fn Planner.forecast(edit self, needs: [Need]) -> Forecast {
   proof true_forecasts.urgent_order_is_clean(as_piles(needs), draws)
   if is_hopeless(needs, draws) { return :blocked }
   if draws <= max_planned_draws {
-    @spend(rush_cost(needs.size, draws))
+    budget.pay_for_rush(needs.size, draws)
     if can_rush(needs, draws) { return :clear }
   }
 
   items = needs.count(need => need.left > 0)
   prove items == finishes.items_in(as_piles(needs))
   if not is_small(draws, items) { return :unknown }
-  if @can_finish(needs, draws) { :clear } else { :blocked }
+  if can_finish(needs, draws, edit budget) { :clear } else { :blocked }
 }
 
 // Whether the slot may be dealt: it leaves the forecast clear, or that isn't clear anyway.
-internal fn Planner.allows(edit self, needs: [Need], index: Size) -> Bool {
+internal fn allows(needs: [Need], index: Size, edit budget: Budget) -> Bool {
   proved require needs.sum(need => need.left) <= Size.largest()
   proved require index < needs.size and needs[index].left > 0
   claim result == keeps_clear(as_piles(needs), index)
 
-  @forecast(after_dealing(needs, index)) == :clear or @forecast(needs) != :clear
-}
-
-// About how much effort `can_rush` takes. The constants were measured. It's 0 for a round of a few
-// draws, where that takes about as long as the rest of a step.
-internal fn rush_cost(items: Size, draws: Size) -> Size {
-  queued = min(items, max_planned_draws)
-  min(draws, max_planned_draws) * (min(3 * queued, queued + 100) + 80) / 1024
+  forecast(after_dealing(needs, index), edit budget) == :clear
+    or forecast(needs, edit budget) != :clear
 }
 
 // The ready slots that no other ready one is more urgent than.
@@ -176,23 +155,23 @@ fn enqueue(edit queue: List<Need>, need: Need) -> Size {
 }
 
 // Whether there's a clean finish. The search for a wait asks about the same round many times over.
-fn Planner.can_finish(edit self, needs: [Need], draws: Size) -> Bool {
+fn can_finish(needs: [Need], draws: Size, edit budget: Budget) -> Bool {
   proved require draws == copies_in(as_piles(needs))
   claim result == can_deal(as_piles(needs), draws)
 
   tidy = tidied(needs)
   proof true_forecasts.same_copies(as_piles(needs), as_piles(tidy))
   proof true_forecasts.same_finishes(as_piles(needs), as_piles(tidy), draws)
-  if @verdicts.get(tidy) is some(known) { return known }
+  if budget.verdict_on(tidy) is some(known) { return known }
 
-  verdict = @search(tidy, draws)
-  @verdicts[tidy] = verdict
+  verdict = search(tidy, draws, edit budget)
+  budget.keep_verdict(tidy, verdict)
   verdict
 }
 
 // Follows all of the orders together, a draw at a time, so that those which reach the same state
 // are only followed once.
-fn Planner.search(edit self, needs: [Need], draws: Size) -> Bool {
+fn search(needs: [Need], draws: Size, edit budget: Budget) -> Bool {
   proved require draws == copies_in(as_piles(needs))
   claim result == can_deal(as_piles(needs), draws)
 
@@ -200,14 +179,14 @@ fn Planner.search(edit self, needs: [Need], draws: Size) -> Bool {
   for done in 0..draws {
     invariant can_deal(as_piles(needs), draws) == any_can_deal(states, draws - done)
 
-    states = @next_states(states, draws - done)
+    states = next_states(states, draws - done, edit budget)
   }
 
   not states.is_empty()
 }
 
 // The different states that a clean draw leads to, from those that aren't hopeless.
-fn Planner.next_states(edit self, states: [List<Need>], draws: Size) -> List<List<Need>> {
+fn next_states(states: [List<Need>], draws: Size, edit budget: Budget) -> List<List<Need>> {
   proved require draws > 0 and every state in states { copies_in(as_piles(state)) == draws }
   claim every state in result { copies_in(as_piles(state)) == draws - 1 }
   claim any_can_deal(result, draws - 1) == any_can_deal(states, draws)
@@ -229,7 +208,7 @@ fn Planner.next_states(edit self, states: [List<Need>], draws: Size) -> List<Lis
         })
 
       if not need.is_ready() { continue }
-      @spend(state.size.ceil_div(needs_per_effort))
+      budget.pay_for_state(state.size)
       after = tidied(after_dealing(state, at))
       proof true_forecasts.draw_uses_one(piles, at)
       proof true_forecasts.same_copies(dealt(piles, at), as_piles(after))

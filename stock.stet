@@ -5,12 +5,13 @@
 part stock_planning, stock_terms, proofs/choosing
 
 import random { Rng }
+import ./budget { Budget }
 import ./finishes {
   copies_in, forecast_of, is_most_urgent, is_ready, is_safe, is_small, keeps_clear, span_of,
 }
 import ./odds { is_fair, is_lottery, is_planned_lottery, may_deal, tickets_before, tickets_of }
 import ./outlook { Pile, no_slot, piles_of }
-import ./plan { Forecast, Need, Planner, as_piles }
+import ./plan { Forecast, Need, as_piles }
 import ./proofs/alike
 import ./proofs/true_forecasts { ask_the_same, needs_of }
 
@@ -210,8 +211,8 @@ internal fn Stock.request(edit self, index: Size) -> Deal fails Refusal {
   proof refill_keeps_the_piles(self, ahead)
   early_by = slot.cooling(ahead.clock)
   if early_by > ahead.least_cooling() { fail :cooling(early_by) }
-  var planner = Planner.new()
-  if not ahead.plan_allows(index, edit planner) { fail :spoils_plan }
+  var budget = Budget.unlimited()
+  if not ahead.plan_allows(index, edit budget) { fail :spoils_plan }
 
   self = ahead
   @draw_from(index, early_by)

@@ -15,8 +15,8 @@ internal fn Stock.forecast(self) -> Forecast? {
   prove ahead.slots == @upcoming_slots()
   proof refill_keeps_the_piles(self, ahead)
   proof needs_show_the_round(ahead, needs)
-  var planner = Planner.new()
-  planner.forecast(needs)
+  var budget = Budget.unlimited()
+  plan.forecast(needs, edit budget)
 }
 
 fn Stock.is_small(self) -> Bool {
@@ -38,7 +38,7 @@ fn Stock.needs(self) -> List<Need> {
 }
 
 // Whether planning lets the next draw come from this slot, which is one of the `choices`.
-internal fn Stock.plan_allows(self, index: Size, edit planner: Planner) -> Bool {
+internal fn Stock.plan_allows(self, index: Size, edit budget: Budget) -> Bool {
   proved require index < @slots.size and @slots[index].left > 0
   claim result == @lets_deal(index)
 
@@ -46,12 +46,12 @@ internal fn Stock.plan_allows(self, index: Size, edit planner: Planner) -> Bool 
   needs = @needs()
   proof needs_show_the_round(self, needs)
   proof true_forecasts.same_keeps_clear(as_piles(needs), @piles(), index, index)
-  planner.allows(needs, index)
+  plan.allows(needs, index, edit budget)
 }
 
 // The `choices` that keep a clear round so. In a large round it would be slow to try each, so these
 // are just the most urgent, which need no trying.
-internal fn Stock.safe_choices(self, edit planner: Planner) -> List<Size> {
+internal fn Stock.safe_choices(self, edit budget: Budget) -> List<Size> {
   proved require not @is_between_rounds() and @is_clear()
   claim not result.is_empty() and every choice in result {
     choice < @slots.size and may_deal(@slots, @clock, @slots[choice]) and @lets_deal(choice)
@@ -72,7 +72,7 @@ internal fn Stock.safe_choices(self, edit planner: Planner) -> List<Size> {
         safe.has(index) == (choices[..done].has(index) and @lets_deal(index))
       }
 
-      if @plan_allows(choice, edit planner) { safe.push(choice) }
+      if @plan_allows(choice, edit budget) { safe.push(choice) }
     }
   } else {
     needs = @needs()
@@ -82,13 +82,6 @@ internal fn Stock.safe_choices(self, edit planner: Planner) -> List<Size> {
 
   prove every index in 0..@slots.size { safe.has(index) == is_safe(@piles(), index) }
   safe
-}
-
-// A guess at the effort of a typical `plan_allows`, which comes halfway through a round.
-internal fn Stock.planning_cost(self) -> Size {
-  now = if @planning.this_round { @draws_left() } else { 0 }
-  later = if @planning.next_round { @next_round_size() } else { 0 }
-  plan.rush_cost(@slots.size, max(now, later) / 2)
 }
 
 // Picks the slot to deal in a round that plans, from those that have `cooling` draws left to cool.
@@ -102,17 +95,17 @@ fn Stock.pick_by_plan(self, cooling: Size, edit rng: Rng) -> Size {
 
   proof round_is_under_way(self)
   proof true_forecasts.forecast_is_true(@piles())
-  var planner = Planner.new()
+  var budget = Budget.unlimited()
   if not @is_small() {
     // The usual draw is nearly always allowed, so it's the only one that's tried.
     usual = pick(@slots, @clock, cooling, edit rng)
-    if @plan_allows(usual, edit planner) { return usual }
+    if @plan_allows(usual, edit budget) { return usual }
   } else if @forecast() != :clear {
     return pick(@slots, @clock, cooling, edit rng)
   }
 
   proof safe_slots_may_be_dealt(self)
-  shortlist = @shortlist(@safe_choices(edit planner))
+  shortlist = @shortlist(@safe_choices(edit budget))
   prove shortlist == odds.only_safe(@slots, @piles())
   pick(shortlist, @clock, cooling, edit rng)
 }

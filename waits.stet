@@ -4,19 +4,17 @@
 
 part proofs/ceiling
 
+import ./budget { Budget }
 import ./futures
 import ./outlook {
   Future, Path, Pile, can_wait, dealt, follow, is_choice, is_over, outlook_of, pile_of, piles_of,
   refilled, refilled_if_over,
 }
-import ./plan { Planner }
+import ./plan
 import ./proofs/alike
 import ./proofs/reaching { reaches }
 import ./proofs/unplanned
 import ./stock { Planning, Slot, Stock }
-
-// Following one order looks at about this many slots in the time that the search takes for one.
-const slots_per_effort = 16
 
 // No wait is longer than `draws`. If `is_exact`, some random numbers give a wait just that long.
 pub data Wait { draws: Int, is_exact: Bool }
@@ -67,10 +65,10 @@ fn exact_or_ceiling(stock: Stock, index: Size, effort: Size) -> Wait {
   claim is_true_wait(stock, index, result) and result.draws <= limit(stock, index)
 
   most = ceiling(stock, index)
-  var planner = Planner.new(effort)
-  if is_reached(stock, index, most, edit planner) { return Wait { draws: most, is_exact: true } }
+  var budget = Budget.new(effort)
+  if is_reached(stock, index, most, edit budget) { return Wait { draws: most, is_exact: true } }
 
-  match futures.exact_wait(stock, index, edit planner) {
+  match futures.exact_wait(stock, index, edit budget) {
     some(draws) => Wait { draws, is_exact: true }
     none => Wait { draws: most, is_exact: false }
   }
@@ -143,7 +141,7 @@ fn sum_of_largest(take copies: List<Size>, count: Size) -> Int {
 
 // Whether `target` is reached by dealing the item as early as it can be in one round, and as late
 // in the next. A long cooldown may take several rounds to move it to the front.
-fn is_reached(stock: Stock, index: Size, target: Int, edit planner: Planner) -> Bool {
+fn is_reached(stock: Stock, index: Size, target: Int, edit budget: Budget) -> Bool {
   proved require stock.has_next_round(index)
   claim if result { can_wait(outlook_of(stock, index), target) }
 
@@ -156,21 +154,19 @@ fn is_reached(stock: Stock, index: Size, target: Int, edit planner: Planner) -> 
   proof alike.live_slots_are_alike(stock, index, hurried, at)
   proof reaching.reaches_the_start(start, outlook_of(hurried, at))
 
-  // This keeps it from beginning rounds that it's unlikely to have the effort for.
-  slots_per_draw = hurried.slots.size + hurried.planning_cost() * slots_per_effort
-  var draws_to_spend = planner.effort_left * slots_per_effort / slots_per_draw
+  var draws_to_try = budget.draws_to_try(hurried)
   loop {
     invariant hurried.has_next_round(at) and reaches(start, outlook_of(hurried, at), 0)
     decreases target - longest
 
-    draws_to_spend -= hurried.draws_left() + hurried.next_round_size()
-    if draws_to_spend < 0 { return false }
+    draws_to_try -= hurried.draws_left() + hurried.next_round_size()
+    if draws_to_try < 0 { return false }
 
-    tail = hurry(edit hurried, at, edit planner, proof_only(start)) else return false
+    tail = hurry(edit hurried, at, edit budget, proof_only(start)) else return false
     spec emptied = hurried
     hurried.refill()
     proof outlook.refill_is_foreseen(emptied, hurried, at)
-    wait = stall(copy hurried, at, tail, edit planner, proof_only(start))
+    wait = stall(copy hurried, at, tail, edit budget, proof_only(start))
     if wait >= target { return wait == target }
     if wait <= longest { return false }
     longest = wait
@@ -182,7 +178,7 @@ fn is_reached(stock: Stock, index: Size, target: Int, edit planner: Planner) -> 
 fn hurry(
   edit stock: Stock,
   index: Size,
-  edit planner: Planner,
+  edit budget: Budget,
   start: ProofOnly<List<Pile>>,
 ) -> Int? {
   proved require stock.has_next_round(index) and reaches(start, outlook_of(stock, index), 0)
@@ -199,11 +195,11 @@ fn hurry(
     invariant stock.has_next_round(index) and stock.total_left() == total - done
     invariant 0 <= waited <= done and reaches(start, outlook_of(stock, index), waited)
 
-    if planner.effort_left == 0 { return none }
+    if budget.is_spent() { return none }
     choices = stock.choices()
     var next = if choices.has(index) { index } else { with_longest_span(stock, choices) else never }
-    if not stock.plan_allows(next, edit planner) {
-      next = with_longest_span(stock, stock.safe_choices(edit planner)) else never
+    if not stock.plan_allows(next, edit budget) {
+      next = with_longest_span(stock, stock.safe_choices(edit budget)) else never
     }
 
     spec before = stock
@@ -220,7 +216,7 @@ fn stall(
   take stock: Stock,
   index: Size,
   tail: Int,
-  edit planner: Planner,
+  edit budget: Budget,
   start: ProofOnly<List<Pile>>,
 ) -> Int {
   proved require 0 <= tail <= Size.largest() and reaches(start, outlook_of(stock, index), tail)
@@ -231,7 +227,7 @@ fn stall(
     invariant waited == tail + done and reaches(start, outlook_of(stock, index), waited)
 
     next = with_longest_span(stock, stock.choices().filter(choice => choice != index)) else break
-    if planner.effort_left == 0 or not stock.plan_allows(next, edit planner) { break }
+    if budget.is_spent() or not stock.plan_allows(next, edit budget) { break }
     spec before = stock
     stock.deal(next)
     proof reaching.deal_reaches(start, before, next, stock, index, waited)

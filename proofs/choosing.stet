@@ -1,4 +1,4 @@
-// Ties what the planner says of a stock's needs to the stock's own piles.
+// Ties what plan.stet says of a stock's needs to the stock's own piles.
 
 part of stock
 
