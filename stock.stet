@@ -174,7 +174,7 @@ internal fn Stock.draw(edit self, edit rng: Rng) -> Deal? {
     pick(@slots, @clock, early_by, edit rng)
   }
 
-  @draw_from(index, early_by)
+  @draw_from(index, early_by, proof_only(old self))
 }
 
 // Deals a copy from this slot, if `draw` could have. Every rule about cooldowns, plans and waits
@@ -215,12 +215,16 @@ internal fn Stock.request(edit self, index: Size) -> Deal fails Refusal {
   if not ahead.plan_allows(index, edit budget) { fail :spoils_plan }
 
   self = ahead
-  @draw_from(index, early_by)
+  @draw_from(index, early_by, proof_only(old self))
 }
 
 // Deals a copy from the slot that a draw picked or a request named, and says what happened.
-fn Stock.draw_from(edit self, index: Size, early_by: Size) -> Deal {
-  proved require index < @slots.size and @slots[index].left > 0
+// `before` is the stock from before any refill that this draw needed.
+fn Stock.draw_from(edit self, index: Size, early_by: Size, before: ProofOnly<Stock>) -> Deal {
+  proved require @is_upcoming_of(before) and index < @slots.size and before.lets_deal(index)
+  proved require may_deal(@slots, @clock, @slots[index])
+  proved require early_by == @slots[index].still_to_cool(@clock)
+  claim result.index == index and is_draw(before, result, self)
 
   dealt_before = @slots[index].dealt_at
   @deal(index)

@@ -77,6 +77,14 @@ pub spec fn Stock.upcoming(self, slot: Slot) -> Slot {
   if @is_between_rounds() { slot.refilled(@clock) } else { slot }
 }
 
+// Whether this is the earlier stock as its next draw will find it.
+spec fn Stock.is_upcoming_of(self, earlier: Stock) -> Bool {
+  @slots == earlier.upcoming_slots()
+    and @clock == earlier.clock
+    and @round == earlier.round + Int(earlier.is_between_rounds())
+    and @planning == earlier.upcoming_planning()
+}
+
 pub spec fn is_draw(before: Stock, deal: Deal, after: Stock) -> Bool {
   after.slots.size == before.slots.size
     and deal.index < before.slots.size
