@@ -1,6 +1,6 @@
 import shufflebag { Bag, Draw, Rule, Wait }
-import ./helpers { bag_of, deal, planning_bag_of }
-import ./model { Entry, Model }
+import ./helpers { bag_of, deal_one, planning_bag_of, tally_next_draw }
+import ./model { Entry, Model, planning_model_of }
 
 const items: List<Char> = ['a', 'b', 'c', 'd']
 
@@ -90,7 +90,7 @@ fn step_both(edit bag: Bag<Char>, edit model: Model, step: Step) {
 }
 
 test "a bag agrees with the plain model" (seed: Int, steps: List<Step>) {
-  var bag = bag_of(seed, []), model = Model {}
+  var bag = bag_of<Char>(seed, []), model = Model {}
   for step in steps {
     step_both(edit bag, edit model, step)
     expect_same_state(bag, model)
@@ -99,23 +99,19 @@ test "a bag agrees with the plain model" (seed: Int, steps: List<Step>) {
 
 test "the next draw has the model's odds, after any steps" (seed: Int, steps: List<Step>) {
   set_time_limit(120s)
-  var bag = bag_of(seed, []), model = Model {}
+  var bag = bag_of<Char>(seed, []), model = Model {}
   for step in steps { step_both(edit bag, edit model, step) }
   model.refill_if_empty()
   allowed = model.left.filter(item => model.may_deal(item))
   if allowed.is_empty() { return }
 
-  var seen = List<Char>()
-  for _ in 0..2000 {
-    seen.push(deal(edit bag, 1)[0].item)
-    bag.put_back()
-  }
+  seen = tally_next_draw(edit bag, 2000)
 
   // 150 is over six standard deviations, so fair odds miss it less than once in 10^10.
   for item in items {
     share = 2000 * allowed.count(each => each == item) / allowed.size
     expect seen.has(item) == allowed.has(item)
-    expect (seen.count(each => each == item) - share).abs() <= 150
+    expect ((seen.get(item) else 0) - share).abs() <= 150
   }
 }
 
@@ -137,14 +133,14 @@ fn expect_true_wait(bag: Bag<Char>, model: Model, item: Char) {
 
 test "the stated wait holds in every future, after any steps" (seed: Int, steps: List<Step>) {
   set_time_limit(120s)
-  var bag = bag_of(seed, []), model = Model {}
+  var bag = bag_of<Char>(seed, []), model = Model {}
   for step in steps { step_both(edit bag, edit model, step) }
   expect_true_wait(bag, model, 'a')
 }
 
 test "the stated wait is exact for every small bag" {
   set_time_limit(120s)
-  var bag = bag_of(1, []), model = Model {}
+  var bag = bag_of<Char>(1, []), model = Model {}
   step_both(edit bag, edit model, :set(0, each(1..=3), each(0..=3)))
   step_both(edit bag, edit model, :set(1, each(0..=3), each(0, 1, 3)))
   step_both(edit bag, edit model, :set(2, each(0..=2), each(0, 2)))
@@ -154,7 +150,7 @@ test "the stated wait is exact for every small bag" {
 
 // Deals one draw under the first rules, sets the second, and checks the first item's wait.
 fn expect_true_wait_across_edit(rules: [(Copies, Cooldown)], next_rules: [(Copies, Cooldown)]) {
-  var bag = bag_of(1, []), model = Model {}
+  var bag = bag_of<Char>(1, []), model = Model {}
   for pick, (copies, cooldown) in rules {
     step_both(edit bag, edit model, :set(pick, copies, cooldown))
   }
@@ -190,7 +186,7 @@ test "the stated wait is exact whichever rounds plan" (
   count: Count,
 ) {
   set_time_limit(120s)
-  var bag = bag_of(seed, []), model = Model {}
+  var bag = bag_of<Char>(seed, []), model = Model {}
   steps = sets_of(rules) + [:plan(plans), :draw(count)] + sets_of(next_rules)
   for step in steps { step_both(edit bag, edit model, step) }
 
@@ -205,7 +201,7 @@ test "a full bag that plans agrees with the plain model" (
   steps: List<Step>,
 ) {
   set_time_limit(120s)
-  var bag = bag_of(seed, []), model = Model {}
+  var bag = bag_of<Char>(seed, []), model = Model {}
   for step in sets_of(rules) + [:plan(true)] + steps {
     step_both(edit bag, edit model, step)
     expect_same_state(bag, model)
@@ -218,7 +214,7 @@ test "each request is answered as the model says, all through three rounds" (
   plans: Bool,
 ) {
   set_time_limit(120s)
-  var bag = bag_of(seed, []), model = Model {}
+  var bag = bag_of<Char>(seed, []), model = Model {}
   for step in sets_of(rules) + [:plan(plans)] { step_both(edit bag, edit model, step) }
   for _ in 0..3 * rules.sum(rule => rule.0) {
     for item in items {
@@ -248,12 +244,11 @@ test "a tight round agrees with the plain model whenever it's small" (
     entries.push((items[pick], copies, max((size - 1) / (copies - 1) - 1 - slack, 0)))
   }
 
-  var bag = planning_bag_of(seed, entries), model = Model { will_plan: true }
-  for (item, copies, cooldown) in entries { model.set(item, copies, cooldown) }
+  var bag = planning_bag_of(seed, entries), model = planning_model_of(entries)
   for _ in 0..2 * size {
     model.refill_if_empty()
     if not model.is_small() {
-      model.deal(deal(edit bag, 1)[0].item)
+      model.deal(deal_one(edit bag).item)
       continue
     }
 

@@ -1,5 +1,5 @@
 import shufflebag { Draw }
-import ./helpers { bag_of, deal }
+import ./helpers { bag_of, deal, tally_next_draw }
 
 test "repeats stay apart across refills" (seed: Int) {
   var bag = bag_of(seed, [('a', 1, 3), ('b', 1, 3), ('c', 1, 3), ('d', 1, 3), ('e', 1, 3)])
@@ -90,29 +90,20 @@ test "an item with no copies is remembered for the cooldown that came with them"
 
 test "while one item cools, each copy of the others is about equally likely" {
   var bag = bag_of(1, [('a', 1, 0), ('b', 3, 0), ('c', 2, 5), ('d', 2, 0)])
-  var seen = Map<Char, Int>()
   while bag.draw()?.item != 'c' { bag.put_back() }
-  for _ in 0..6000 {
-    seen.increment(deal(edit bag, 1)[0].item)
-    bag.put_back()
-  }
-
+  seen = tally_next_draw(edit bag, 6000)
   expect seen.size == 3
   expect 880 <= seen['a'] <= 1120 and 2850 <= seen['b'] <= 3150 and 1850 <= seen['d'] <= 2150
 }
 
 test "when all are cooling, each copy that's closest to ready is about equally likely" {
-  var bag = bag_of(1, [('a', 1, 0), ('b', 1, 0), ('c', 1, 0)]), seen = Map<Char, Int>()
+  var bag = bag_of(1, [('a', 1, 0), ('b', 1, 0), ('c', 1, 0)])
   order = deal(edit bag, 3).map(draw => draw.item)
 
   // The first two have 4 draws left to cool, and the last has 5.
   bag.set(order[0], 1, 6)
   bag.set(order[1], 3, 5)
   bag.set(order[2], 2, 5)
-  for _ in 0..4000 {
-    seen.increment(deal(edit bag, 1)[0].item)
-    bag.put_back()
-  }
-
+  seen = tally_next_draw(edit bag, 4000)
   expect seen.size == 2 and 890 <= seen[order[0]] <= 1110
 }

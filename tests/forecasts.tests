@@ -2,7 +2,7 @@ import ./helpers { bag_of, deal, expect_clean_order, planning_bag_of }
 
 test "there's no forecast for a round that doesn't plan, or would be empty" {
   expect bag_of(1, [('a', 1, 0)]).forecast() is none
-  var bag = planning_bag_of(1, [])
+  var bag = planning_bag_of<Char>(1, [])
   expect bag.forecast() is none
   bag.set('a')
   _ = bag.draw()

@@ -1,20 +1,10 @@
 // Planning in rounds of more than 12 draws, where the bag may give up until the round is small.
 
-import random
 import shufflebag { Bag, Draw, Wait }
-import ./helpers { bag_of, deal, planning_bag_of }
-import ./model { Model }
-
-// Makes a bag from groups of items, each with their number, copies and cooldown.
-fn bag_of_groups(seed: Int, groups: [(Int, Int, Int)]) -> Bag<Int> {
-  var bag = Bag<Int>.new(random.new(seed))
-  bag.set_planning(true)
-  for group, (count, copies, cooldown) in groups {
-    for member in 0..count { bag.set(group * 10_000 + member, copies, cooldown) }
-  }
-
-  bag
+import ./helpers {
+  bag_of, deal, deal_one, groups_of, longest_seen, planning_bag_of, tally_next_draw,
 }
+import ./model { planning_model_of }
 
 // Deals 100 rounds, which all have to be clear, clean and different, and returns their orders.
 fn expect_100_clean_rounds(take bag: Bag<Int>) -> List<List<Int>> {
@@ -46,12 +36,13 @@ test "tips, sounds and questions each deal 100 clean rounds" {
     else => [(5, 4, 5), (10, 2, 8), (25, 1, 15)]
   }
 
-  _ = expect_100_clean_rounds(bag_of_groups(each(1..=3), groups))
+  _ = expect_100_clean_rounds(planning_bag_of(each(1..=3), groups_of(groups)))
 }
 
 test "a playlist deals 100 clean rounds, which many different songs open" {
   set_time_limit(120s)
-  orders = expect_100_clean_rounds(bag_of_groups(1, [(10, 6, 20), (40, 3, 40), (150, 1, 100)]))
+  songs = groups_of([(10, 6, 20), (40, 3, 40), (150, 1, 100)])
+  orders = expect_100_clean_rounds(planning_bag_of(1, songs))
   expect Set.of(orders.map(order => order[0])).size >= 40
 }
 
@@ -77,12 +68,7 @@ test "in place of a draw that it can't vouch for, the bag favors none of the mos
   // Any order that doesn't open with a or b is too late for one of them.
   copies = each(5, 9)
   var bag = planning_bag_of(1, [('a', copies, 2), ('b', copies, 2), ('c', copies - 1, 0)])
-  var seen = Map<Char, Int>()
-  for _ in 0..4000 {
-    seen.increment(deal(edit bag, 1)[0].item)
-    bag.put_back()
-  }
-
+  seen = tally_next_draw(edit bag, 4000)
   expect seen.size == 2 and 1850 <= seen['a'] <= 2150
 }
 
@@ -100,8 +86,7 @@ fn entries_of(rules: Rules) -> List<(Char, Int, Int)> {
 
 test "each forecast is true, is kept, and comes back with a put-back" (seed: Int, rules: Rules) {
   set_time_limit(120s)
-  var bag = planning_bag_of(seed, entries_of(rules)), model = Model { will_plan: true }
-  for (item, copies, cooldown) in entries_of(rules) { model.set(item, copies, cooldown) }
+  var bag = planning_bag_of(seed, entries_of(rules)), model = planning_model_of(entries_of(rules))
   for _ in 0..40 {
     model.refill_if_empty()
     forecast = bag.forecast()
@@ -111,7 +96,7 @@ test "each forecast is true, is kept, and comes back with a put-back" (seed: Int
     bag.put_back()
     expect bag.forecast() == forecast
 
-    draw = deal(edit bag, 1)[0]
+    draw = deal_one(edit bag)
     expect model.is_closest_to_ready(draw.item)
     model.deal(draw.item)
     if forecast == :clear {
@@ -126,10 +111,6 @@ test "until it's clear, a bag deals just as one that doesn't plan" (seed: Int, r
     if bag.forecast() == :clear { break }
     expect bag.draw() == twin.draw()
   }
-}
-
-fn longest_seen(draws: [Draw<Char>], item: Char) -> Int {
-  draws.split_where(draw => draw.item == item).map(run => run.size).max() else 0
 }
 
 test "no wait passes the stated one" (seed: Int, rules: Rules) {
@@ -191,6 +172,6 @@ test "planning counts toward a wait's effort, so the largest round doesn't hang"
 }
 
 test "ten items that are alike get an exact wait" {
-  expect bag_of_groups(1, [(10, 2, 6)]).longest_wait(each(0, 9))
+  expect planning_bag_of(1, groups_of([(10, 2, 6)])).longest_wait(each(0, 9))
     == Wait { draws: 24, is_exact: true }
 }

@@ -15,6 +15,12 @@ pub data Model {
   will_plan: Bool = false,
 }
 
+pub fn planning_model_of(entries: [(Char, Int, Int)]) -> Model {
+  var model = Model { will_plan: true }
+  for (item, copies, cooldown) in entries { model.set(item, copies, cooldown) }
+  model
+}
+
 pub fn Model.set(edit self, item: Char, copies: Int, cooldown: Int) {
   known = [cooldown, @entries.get(item)?.cooldown else 0, @next_entries.get(item)?.cooldown else 0]
   longest = known.max() else 0

@@ -1,7 +1,7 @@
 // Planning only takes futures away, so it never makes a stated wait longer.
 
-import shufflebag { Bag, Wait }
-import ./helpers { bag_of, planning_bag_of }
+import shufflebag { Wait }
+import ./helpers { bag_of, fill, planning_bag_of }
 
 fn stated_wait(entries: [(Char, Int, Int)]) -> Int? {
   planning_bag_of(1, entries).longest_wait('a')?.draws
@@ -32,6 +32,10 @@ type Rules = [(Copies, Cooldown); 3]
 type Draws = Int where 0 <= it <= 100
 type Planning = both | this_round | next_round
 
+fn three_items(rules: Rules) -> List<(Int, Int, Int)> {
+  List.filled_by(3, item => (item, rules[item].0, rules[item].1))
+}
+
 test "with any effort, a bag states no longer a wait than its twin that never plans" (
   seed: Int,
   rules: Rules,
@@ -40,11 +44,11 @@ test "with any effort, a bag states no longer a wait than its twin that never pl
   planning: Planning,
 ) {
   set_time_limit(120s)
-  var bag = bag_of(seed, []), twin = bag_of(seed, [])
+  var bag = bag_of(seed, three_items(rules)), twin = bag_of(seed, three_items(rules))
   bag.set_planning(planning != :next_round)
-  set_both(edit bag, edit twin, rules)
   for draw in bag.peek(draws) { _ = (bag.request(draw.item), twin.request(draw.item)) }
-  set_both(edit bag, edit twin, next else rules)
+  fill(edit bag, three_items(next else rules))
+  fill(edit twin, three_items(next else rules))
   bag.set_planning(planning != :this_round)
 
   for item in bag.items() {
@@ -53,13 +57,5 @@ test "with any effort, a bag states no longer a wait than its twin that never pl
         and twin.longest_wait(item, effort) is some(unplanned)
         and planned.draws <= unplanned.draws
     }
-  }
-}
-
-fn set_both(edit bag: Bag<Char>, edit twin: Bag<Char>, rules: Rules) {
-  for at, (copies, cooldown) in rules {
-    item = "abc".char_list()[at]
-    bag.set(item, copies, cooldown)
-    twin.set(item, copies, cooldown)
   }
 }

@@ -1,5 +1,5 @@
 import shufflebag { Bag }
-import ./helpers { bag_of, deal, order_of, planning_bag_of }
+import ./helpers { bag_of, deal, deal_one, order_of, planning_bag_of, tally_next_draw }
 
 const loose: List<(Char, Int, Int)> = [('a', 3, 1), ('b', 2, 1), ('c', 1, 1)]
 const tight: List<(Char, Int, Int)> = [('a', 3, 1), ('b', 2, 2), ('c', 1, 3)]
@@ -43,15 +43,14 @@ test "each ready copy that leaves a clean finish is about equally likely" {
 }
 
 test "a blocked round deals by the usual odds, and plans again once the trouble is past" {
-  var bag = having_dealt(0, tight, true, "abacba"), seen = Map<Char, Int>()
-  for _ in 0..6000 {
-    expect bag.forecast() == :blocked
-    draw = deal(edit bag, 1)[0]
+  var bag = having_dealt(0, tight, true, "abacba")
+  seen = tally_next_draw(edit bag, 6000, (edit blocked) => {
+    expect blocked.forecast() == :blocked
+    draw = deal_one(edit blocked)
     expect draw.early_by == 1
-    expect bag.forecast() == if draw.item == 'c' { :blocked } else { :clear }
-    seen.increment(draw.item)
-    bag.put_back()
-  }
+    expect blocked.forecast() == if draw.item == 'c' { :blocked } else { :clear }
+    draw
+  })
 
   expect 2850 <= seen['a'] <= 3150 and 1850 <= seen['b'] <= 2150 and 880 <= seen['c'] <= 1120
 }

@@ -1,5 +1,5 @@
 import shufflebag { Draw }
-import ./helpers { bag_of, deal, letters }
+import ./helpers { bag_of, deal, deal_one, letters, tally_next_draw }
 
 test "draws are put back latest first, and the round still holds its copies" (seed: Int) {
   var bag = bag_of(seed, [('a', 3, 1), ('b', 2, 1)])
@@ -20,13 +20,8 @@ test "a draw that's put back neither starts a cooldown nor shortens one" {
 }
 
 test "the draw after a put-back is a fresh one" {
-  var bag = bag_of(1, [('a', 1, 5), ('b', 1, 5), ('c', 1, 5)]), seen = Set<Char>()
-  for _ in 0..30 {
-    seen.add(deal(edit bag, 1)[0].item)
-    bag.put_back()
-  }
-
-  expect seen.size == 3
+  var bag = bag_of(1, [('a', 1, 5), ('b', 1, 5), ('c', 1, 5)])
+  expect tally_next_draw(edit bag, 30).size == 3
 }
 
 test "putting back a round's last draw reopens it, and an edit still waits" {
@@ -60,7 +55,7 @@ test "putting back a round's first draw keeps the refill, so a removal waits" (s
 
 test "a bag that has run dry can still put back its last draw, and keeps its cooldown" (seed: Int) {
   var bag = bag_of(seed, [('a', 1, 3)])
-  first = deal(edit bag, 1)[0]
+  first = deal_one(edit bag)
   bag.remove('a')
   expect bag.draw() is none
   expect first.round == 1 and bag.put_back() == first

@@ -16,7 +16,7 @@ test "a refusal says why, and leaves a peek true" (seed: Int) {
   expect bag.request('z') fails :not_in_round
   expect deal(edit bag, 8) == peeked
 
-  var empty = bag_of(seed, [])
+  var empty = bag_of<Char>(seed, [])
   expect empty.request('z') fails :not_in_round
 }
 

@@ -13,7 +13,7 @@ test "each round holds exactly the stated copies" (seed: Int) {
 }
 
 test "an empty bag deals nothing until it's filled" {
-  var bag = bag_of(1, [])
+  var bag = bag_of<Char>(1, [])
   expect bag.draw() is none
   bag.set('a')
   expect bag.draw()?.round == 1

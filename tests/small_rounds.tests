@@ -1,7 +1,7 @@
 // Planning in rounds of 13 to 24 draws that are small because they have at most four items.
 
 import shufflebag { Wait }
-import ./helpers { bag_of, deal, order_of, planning_bag_of }
+import ./helpers { bag_of, expect_clean_order, order_of, planning_bag_of }
 
 const sounds: List<(Char, Int, Int)> = [('a', 6, 1), ('b', 5, 2), ('c', 4, 3)]
 
@@ -48,11 +48,7 @@ test "an item whose copies are used up doesn't keep a round from being small" {
 const open_start: List<(Char, Int, Int)> = [('a', 3, 3), ('b', 5, 2), ('c', 3, 4), ('d', 4, 0)]
 
 test "each request of a clean order is granted" (seed: Int) {
-  var bag = planning_bag_of(seed, open_start)
-  for item in "dbacbdabcdabdcb".chars {
-    expect bag.forecast() == :clear
-    expect bag.request(item).early_by == 0
-  }
+  expect_clean_order(planning_bag_of(seed, open_start), "dbacbdabcdabdcb")
 }
 
 test "a small round that any item can open favors none of its copies" {

@@ -1,19 +1,13 @@
-import random
 import shufflebag { Bag, Wait, default_effort }
 import sim
-import ./helpers { bag_of, deal, planning_bag_of }
-
-// The longest run without an item in the bag's next draws.
-fn longest_seen<T: Equal>(items: [T], item: T) -> Int {
-  items.split_where(each => each == item).map(run => run.size).max() else 0
-}
+import ./helpers { bag_of, deal, fill, groups_of, longest_seen, planning_bag_of }
 
 test "without cooldowns, the limit is met and never passed" {
   var bag = bag_of(1, [('a', 3, 0), ('b', 2, 0), ('c', 1, 0)])
   limits = bag.items().map(item => bag.wait_limit(item))
   expect limits == [6, 8, 10]
 
-  dealt = deal(edit bag, 12_000).map(draw => draw.item)
+  dealt = deal(edit bag, 12_000)
   expect bag.items().map(item => longest_seen(dealt, item)) == [6, 8, 10]
 }
 
@@ -41,7 +35,7 @@ test "two items that have to alternate wait for one draw" {
 test "with cooldowns, the longest wait is met and never passed" {
   var bag = bag_of(1, [('a', 3, 1), ('b', 2, 2), ('c', 1, 3)])
   stated = bag.items().map(item => bag.longest_wait(item))
-  dealt = deal(edit bag, 12_000).map(draw => draw.item)
+  dealt = deal(edit bag, 12_000)
   for at, item in bag.items() {
     expect stated[at] == Wait { draws: longest_seen(dealt, item), is_exact: true }
   }
@@ -85,55 +79,48 @@ test "a removed item's endless cooldown doesn't keep the search from ending" {
   expect bag.longest_wait('a') == Wait { draws: 1, is_exact: true }
 }
 
-fn large_bag(size: Int, copies: fn(Int) -> Size, cooldown: fn(Int) -> Size) -> Bag<Int> {
-  var bag = Bag<Int>.new(random.new(1))
-  for item in 0..size { bag.set(item, copies(item), cooldown(item)) }
-  bag
+// Items from `first` up, with 1 to 5 copies and cooldowns of 1 to 7.
+fn assorted(first: Int, count: Size) -> List<(Int, Int, Int)> {
+  List.filled_by(count, at => (first + at, 1 + at % 5, 1 + at % 7))
 }
 
 test "a large bag with room to spare gets an exact wait, before and during a round" {
   // The 300 copies include 3 of item 2, whose cooldown of 3 puts 6 other draws between them.
-  var bag = large_bag(100, item => 1 + item % 5, item => 1 + item % 7)
+  var bag = bag_of(1, assorted(0, 100))
   for _ in 0..each(0, 150, 300) { _ = bag.draw() }
   expect bag.longest_wait(2) == Wait { draws: 297 - 6 + 297, is_exact: true }
 }
 
 test "a bag whose items were all replaced gets an exact wait, like a new one" {
   set_time_limit(120s)
-  var bag = large_bag(1000, item => 1 + item % 5, item => 1 + item % 7)
+  var bag = bag_of(1, assorted(0, 1000))
   _ = bag.draw()
-  for item in 0..1000 {
-    bag.remove(item)
-    bag.set(1000 + item, 1 + item % 5, 1 + item % 7)
-  }
-
+  for item in 0..1000 { bag.remove(item) }
+  fill(edit bag, assorted(1000, 1000))
   for _ in 0..bag.draws_left() + 3000 { _ = bag.draw() }
   expect bag.longest_wait(1002) == Wait { draws: 2997 - 6 + 2997, is_exact: true }
 }
 
 test "a cooldown of most of a round still allows the first to become the last" {
-  var bag = large_bag(40, _ => 1, _ => 35)
+  var bag = bag_of(1, groups_of([(40, 1, 35)]))
   for _ in 0..40 { _ = bag.draw() }
   expect bag.longest_wait(each(0, 17)) == Wait { draws: 78, is_exact: true }
 }
 
 test "a cooldown of a whole round fixes the order" {
-  expect large_bag(40, _ => 1, _ => 39).longest_wait(0) == Wait { draws: 39, is_exact: true }
+  expect bag_of(1, groups_of([(40, 1, 39)])).longest_wait(0) == Wait { draws: 39, is_exact: true }
 }
 
 test "the largest numbers give a limit that isn't exact" {
   half = Size.largest() / 2
-  bag = large_bag(2, _ => half, _ => Size.largest())
+  bag = bag_of(1, groups_of([(2, half, Size.largest())]))
   expect bag.longest_wait(0, effort: 1000) == Wait { draws: 2 * half, is_exact: false }
 }
 
 test "the stated wait allows for dozens of items that cool at once" {
-  var bag = Bag<Int>.new(random.new(0))
-  for item in 0..30 { bag.set(item, 2, 99) }
+  var bag = bag_of(0, groups_of([(30, 2, 99)]))
   expect bag.draw()?.item != 0
-  for item in 0..30 {
-    bag.set(item, 2, if item == 0 { 60 } else { 0 })
-  }
+  fill(edit bag, groups_of([(1, 2, 60), (29, 2, 0)]))
 
   // If item 0 is dealt second, 28 draws follow it in this round, and 58 go before it in the next.
   expect bag.longest_wait(0, effort: 0) is some(wait) and wait.draws >= 86
@@ -146,21 +133,20 @@ type Cooldown = Int where 0 <= it <= 130
 type Rules = [(Copies, Cooldown); 2]
 
 // Gives the first rule to every tenth item, and the second to the rest.
-fn set_crowd(edit bag: Bag<Int>, size: Crowd, rules: Rules) {
-  for item in 0..size {
+fn crowd(size: Crowd, rules: Rules) -> List<(Int, Int, Int)> {
+  List.filled_by(size, item => {
     (copies, cooldown) = rules[Int(item % 10 != 0)]
-    bag.set(item, copies, cooldown)
-  }
+    (item, copies, cooldown)
+  })
 }
 
 test "no wait in a crowded bag passes the stated one" (size: Crowd, rules: Rules, next: Rules) {
   set_time_limit(120s)
-  var bag = Bag<Int>.new(random.new(Sim.below(1000)))
-  set_crowd(edit bag, size, rules)
+  var bag = bag_of(Sim.below(1000), crowd(size, rules))
   for _ in 0..1 + Sim.below(size) { _ = bag.draw() }
-  set_crowd(edit bag, size, next)
+  fill(edit bag, crowd(size, next))
 
-  dealt = bag.peek(12 * size).map(draw => draw.item)
+  dealt = bag.peek(12 * size)
   for item in 0..size {
     expect bag.longest_wait(item, effort: 0) is some(wait)
       and longest_seen(dealt, item) <= wait.draws
@@ -177,16 +163,15 @@ test "items that are gone make no difference to a stated wait" (
   effort: Effort,
 ) {
   set_time_limit(120s)
-  var fresh = Bag<Int>.new(random.new(1)), used = Bag<Int>.new(random.new(1))
 
   // The other items come first, and some of them are still cooling when they go.
-  for item in -gone..0 { used.set(item, cooldown: Sim.below(400)) }
+  var used = bag_of(1, List.filled_by(gone, at => (at - gone, 1, Sim.below(400))))
   _ = used.draw()
   for item in -gone..0 { used.remove(item) }
-  set_crowd(edit used, size, rules)
+  fill(edit used, crowd(size, rules))
   for _ in 0..used.draws_left() { _ = used.draw() }
 
-  set_crowd(edit fresh, size, rules)
+  fresh = bag_of(1, crowd(size, rules))
   item = Sim.below(size)
   expect used.longest_wait(item, effort) == fresh.longest_wait(item, effort)
 }
@@ -194,16 +179,16 @@ test "items that are gone make no difference to a stated wait" (
 type UpToTwelve = Int where 0 <= it <= 12
 type SmallRules = [(UpToTwelve, UpToTwelve); 4]
 
-// Sets four items, with as many of these copies as fit in a round of 12.
-fn set_small(edit bag: Bag<Int>, rules: SmallRules, plans: Bool) {
-  var room = 12
+// Four items, with as many of these copies as fit in a round of 12.
+fn within_twelve(rules: SmallRules) -> List<(Int, Int, Int)> {
+  var entries = List<(Int, Int, Int)>(), room = 12
   for item, (wanted, cooldown) in rules {
     copies = min(wanted, room)
-    bag.set(item, copies, cooldown)
+    entries.push((item, copies, cooldown))
     room -= copies
   }
 
-  bag.set_planning(plans)
+  entries
 }
 
 test "a bag of four items, 12 draws and short cooldowns always gets an exact wait" (
@@ -213,18 +198,19 @@ test "a bag of four items, 12 draws and short cooldowns always gets an exact wai
   draws: UpToTwelve,
 ) {
   set_time_limit(120s)
-  var bag = Bag<Int>.new(random.new(Sim.below(1000)))
-  set_small(edit bag, rules, plans.0)
+  var bag = bag_of(Sim.below(1000), within_twelve(rules))
+  bag.set_planning(plans.0)
   for _ in 0..draws { _ = bag.draw() }
-  set_small(edit bag, next, plans.1)
+  fill(edit bag, within_twelve(next))
+  bag.set_planning(plans.1)
   for item in bag.items() { expect bag.longest_wait(item)?.is_exact == true }
 }
 
 test "the hardest such bag that we found needs under a quarter of the usual effort" {
   set_time_limit(120s)
-  var bag = Bag<Int>.new(random.new(1))
-  set_small(edit bag, [(2, 0), (2, 0), (2, 0), (6, 0)], plans: true)
+  var bag = planning_bag_of(1, [('a', 2, 0), ('b', 2, 0), ('c', 2, 0), ('d', 6, 0)])
   _ = bag.draw()
-  set_small(edit bag, [(1, 12), (2, 12), (1, 8), (7, 3)], plans: each(false, true))
-  expect bag.longest_wait(0, effort: default_effort / 4)?.is_exact == true
+  fill(edit bag, [('a', 1, 12), ('b', 2, 12), ('c', 1, 8), ('d', 7, 3)])
+  bag.set_planning(each(false, true))
+  expect bag.longest_wait('a', effort: default_effort / 4)?.is_exact == true
 }
