@@ -1,4 +1,7 @@
-import ./helpers { bag_of, deal, expect_clean_order, planning_bag_of }
+import ./helpers {
+  FiveRules, bag_of, deal, deal_one, expect_clean_order, five_items, planning_bag_of,
+}
+import ./model { planning_model_of }
 
 test "there's no forecast for a round that doesn't plan, or would be empty" {
   expect bag_of(1, [('a', 1, 0)]).forecast() is none
@@ -67,4 +70,28 @@ test "a clear round grants a request that leaves a small one with a clean finish
   _ = bag.request('e')
   expect bag.forecast() == :clear
   expect_clean_order(bag, "cdabcdbcadbcbd")
+}
+
+test "each forecast is true, is kept, and comes back with a put-back" (
+  seed: Int,
+  rules: FiveRules,
+) {
+  set_time_limit(120s)
+  var bag = planning_bag_of(seed, five_items(rules)), model = planning_model_of(five_items(rules))
+  for _ in 0..40 {
+    model.refill_if_empty()
+    forecast = bag.forecast()
+    expect forecast == model.forecast() or (forecast == :unknown and not model.is_small())
+
+    _ = bag.draw()
+    bag.put_back()
+    expect bag.forecast() == forecast
+
+    draw = deal_one(edit bag)
+    expect model.is_closest_to_ready(draw.item)
+    model.deal(draw.item)
+    if forecast == :clear {
+      expect not draw.broke_cooldown() and (draw.ends_round or bag.forecast() == :clear)
+    }
+  }
 }

@@ -1,6 +1,11 @@
 import random
 import shufflebag { Bag, Draw }
 
+// Two bags of six draws a round. With planning, `loose` never breaks a cooldown, but a round of
+// `tight` can leave the next one blocked.
+pub const loose: List<(Char, Int, Int)> = [('a', 3, 1), ('b', 2, 1), ('c', 1, 1)]
+pub const tight: List<(Char, Int, Int)> = [('a', 3, 1), ('b', 2, 2), ('c', 1, 3)]
+
 // Sets each entry, which is an item with its copies and cooldown.
 pub fn fill<T: Owned + Copy + Equal>(edit bag: Bag<T>, entries: [(T, Int, Int)]) {
   for (item, copies, cooldown) in entries { bag.set(item, copies, cooldown) }
@@ -26,6 +31,30 @@ pub fn groups_of(groups: [(Int, Int, Int)]) -> List<(Int, Int, Int)> {
   }
 
   entries
+}
+
+type Copies = Int where 2 <= it <= 5
+type Cooldown = Int where 0 <= it <= 4
+type Spare = Int where 0 <= it <= 3
+
+// A round of 8 to 23 draws, which may be small or large. Any copies of the fifth item keep one of
+// over 12 draws from being small.
+pub data FiveRules { four: [(Copies, Cooldown); 4], fifth: (Spare, Cooldown) }
+
+pub fn five_items(rules: FiveRules) -> List<(Char, Int, Int)> {
+  List.filled_by(4, at => ("abcd".char_list()[at], rules.four[at].0, rules.four[at].1))
+    + [('e', rules.fifth.0, rules.fifth.1)]
+}
+
+// A bag that has dealt these draws, by the first seed from `seed` on that does.
+pub fn having_dealt(seed: u8, entries: [(Char, Int, Int)], plans: Bool, order: Str) -> Bag<Char> {
+  for offset in 0..1000 {
+    var bag = bag_of(Int(seed) + offset, entries)
+    bag.set_planning(plans)
+    if order_of(deal(edit bag, order.size)) == order { return bag }
+  }
+
+  panic("some seed deals that order")
 }
 
 pub fn deal_one(edit bag: Bag<Char>) -> Draw<Char> { bag.draw() else panic("the bag has items") }

@@ -113,16 +113,6 @@ test "a blocked round has no plan to spoil" {
   expect bag.request('b').item == 'b'
 }
 
-test "a large clear round grants what it can vouch for, and not just the most urgent" {
-  // Any order that doesn't open with a or b is too late for one of them.
-  copies = each(5, 9)
-  var tight = planning_bag_of(1, [('a', copies, 2), ('b', copies, 2), ('c', copies - 1, 0)])
-  expect tight.request('c') fails :spoils_plan
-
-  var roomy = planning_bag_of(1, [('a', copies, 2), ('b', copies, 2), ('c', copies, 0)])
-  expect roomy.request('c').item == 'c' and roomy.forecast() == :clear
-}
-
 test "a person can read each refusal" {
   refusals: List<Refusal> = [:not_in_round, :used_up, :cooling(1), :cooling(3), :spoils_plan]
   expect refusals.map(refusal => "{refusal}") == [

@@ -1,7 +1,50 @@
-// Planning in rounds of 13 to 24 draws that are small because they have at most four items.
+// Planning in small rounds, where the bag tries every order. A round is small if it has 12 draws or
+// fewer left, or has 24 or fewer left and at most four different items.
 
-import shufflebag { Wait }
-import ./helpers { bag_of, expect_clean_order, order_of, planning_bag_of }
+import ./helpers {
+  deal, deal_one, expect_clean_order, having_dealt, loose, order_of, planning_bag_of,
+  tally_next_draw, tight,
+}
+
+// Every order in which some seed deals the first round, in alphabetical order.
+fn first_rounds(entries: [(Char, Int, Int)]) -> Text {
+  orders = List.filled_by(500, seed => order_of(planning_bag_of(seed, entries).peek(6)))
+  Set.of(orders).keys().sorted().join(" ")
+}
+
+test "a round that plans comes in each of its clean orders, and in no other" {
+  expect planning_bag_of(1, loose).forecast() == :clear
+  expect first_rounds(loose)
+    == "ababac ababca abacab abacba abcaba acabab acbaba babaca bacaba cababa"
+  expect planning_bag_of(1, tight).forecast() == :clear
+  expect first_rounds(tight) == "abacab abacba abcaba bacaba"
+}
+
+test "a thousand rounds that plan break no cooldown" {
+  var bag = planning_bag_of(1, loose)
+  draws = deal(edit bag, 6000)
+  expect draws.all(draw => not draw.broke_cooldown())
+  expect every at in 1..draws.size { draws[at].item != draws[at - 1].item }
+}
+
+test "each ready copy that leaves a clean finish is about equally likely" {
+  var seen = Map<Char, Int>()
+  for seed in 0..5000 { seen.increment(planning_bag_of(seed, tight).peek()[0].item) }
+  expect seen.size == 2 and 2850 <= seen['a'] <= 3150 and 1850 <= seen['b'] <= 2150
+}
+
+test "a blocked round deals by the usual odds, and plans again once the trouble is past" {
+  var bag = having_dealt(0, tight, true, "abacba")
+  seen = tally_next_draw(edit bag, 6000, (edit blocked) => {
+    expect blocked.forecast() == :blocked
+    draw = deal_one(edit blocked)
+    expect draw.early_by == 1
+    expect blocked.forecast() == if draw.item == 'c' { :blocked } else { :clear }
+    draw
+  })
+
+  expect 2850 <= seen['a'] <= 3150 and 1850 <= seen['b'] <= 2150 and 880 <= seen['c'] <= 1120
+}
 
 const sounds: List<(Char, Int, Int)> = [('a', 6, 1), ('b', 5, 2), ('c', 4, 3)]
 
@@ -11,12 +54,6 @@ test "three sounds with one clean order are always dealt in it" (seed: Int) {
   expect bag.request('a') fails :spoils_plan
   expect bag.request('c') fails :spoils_plan
   expect order_of(bag.peek(15)) == "bcabacabacabacb"
-}
-
-test "the stated waits allow for planning a small round" {
-  (item, planned, unplanned) = each(('a', 6, 6), ('b', 5, 5), ('c', 6, 7))
-  expect planning_bag_of(1, sounds).longest_wait(item) == Wait { draws: planned, is_exact: true }
-  expect bag_of(1, sounds).longest_wait(item) == Wait { draws: unplanned, is_exact: true }
 }
 
 test "a small round with no clean finish is blocked" {
@@ -57,4 +94,20 @@ test "a small round that any item can open favors none of its copies" {
   for (item, copies, _) in open_start {
     expect (firsts.count(first => first == item) - 200 * copies).abs() <= 90
   }
+}
+
+test "a small round that only two items can open favors neither" {
+  // Any order that doesn't open with a or b is too late for one of them.
+  var bag = planning_bag_of(1, [('a', 5, 2), ('b', 5, 2), ('c', 4, 0)])
+  seen = tally_next_draw(edit bag, 4000)
+  expect seen.size == 2 and 1850 <= seen['a'] <= 2150
+}
+
+test "a small clear round grants what leaves a clean finish, and not just the most urgent" {
+  // Any order that doesn't open with a or b is too late for one of them.
+  var cramped = planning_bag_of(1, [('a', 5, 2), ('b', 5, 2), ('c', 4, 0)])
+  expect cramped.request('c') fails :spoils_plan
+
+  var roomy = planning_bag_of(1, [('a', 5, 2), ('b', 5, 2), ('c', 5, 0)])
+  expect roomy.request('c').item == 'c' and roomy.forecast() == :clear
 }

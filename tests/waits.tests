@@ -1,6 +1,11 @@
-import shufflebag { Bag, Wait, default_effort }
+// `wait_limit` and `longest_wait`. agreement.tests also compares them with the plain model.
+
+import shufflebag { Bag, Draw, Wait, default_effort }
 import sim
-import ./helpers { bag_of, deal, fill, groups_of, longest_seen, planning_bag_of }
+import ./helpers {
+  FiveRules, bag_of, deal, fill, five_items, groups_of, having_dealt, longest_seen, loose,
+  planning_bag_of,
+}
 
 test "without cooldowns, the limit is met and never passed" {
   var bag = bag_of(1, [('a', 3, 0), ('b', 2, 0), ('c', 1, 0)])
@@ -213,4 +218,150 @@ test "the hardest such bag that we found needs under a quarter of the usual effo
   fill(edit bag, [('a', 1, 12), ('b', 2, 12), ('c', 1, 8), ('d', 7, 3)])
   bag.set_planning(each(false, true))
   expect bag.longest_wait('a', effort: default_effort / 4)?.is_exact == true
+}
+
+// Waits with planning, which only takes futures away, and so never makes a stated wait longer.
+
+test "the stated waits are shorter with planning" {
+  expect exact_waits(bag_of(1, loose)) == [4, 5, 9]
+  expect exact_waits(planning_bag_of(1, loose)) == [2, 5, 9]
+  expect exact_waits(having_dealt(0, loose, true, "babaca")) == [1, 5, 9]
+
+  sounds = [('a', 5, 1), ('b', 3, 1), ('c', 2, 1)]
+  expect exact_waits(bag_of(1, sounds)) == [6, 9, 13]
+  expect exact_waits(planning_bag_of(1, sounds)) == [2, 9, 13]
+}
+
+fn exact_waits(bag: Bag<Char>) -> List<Int> {
+  bag.items()
+    .filter_map(item => bag.longest_wait(item))
+    .filter(wait => wait.is_exact)
+    .map(wait => wait.draws)
+}
+
+test "the stated waits allow for planning a small round" {
+  sounds = [('a', 6, 1), ('b', 5, 2), ('c', 4, 3)]
+  (item, planned, unplanned) = each(('a', 6, 6), ('b', 5, 5), ('c', 6, 7))
+  expect planning_bag_of(1, sounds).longest_wait(item) == Wait { draws: planned, is_exact: true }
+  expect bag_of(1, sounds).longest_wait(item) == Wait { draws: unplanned, is_exact: true }
+}
+
+test "no wait in a bag that plans passes the stated one" (seed: Int, rules: FiveRules) {
+  set_time_limit(120s)
+  bag = planning_bag_of(seed, five_items(rules))
+  expect bag.longest_wait('a') is some(wait) and longest_seen(bag.peek(500), 'a') <= wait.draws
+}
+
+test "no requests spoil a clear round, or keep an item waiting longer than was stated" (
+  seed: Int,
+  rules: FiveRules,
+) {
+  set_time_limit(120s)
+  var bag = planning_bag_of(seed, five_items(rules)), draws = List<Draw<Char>>()
+  wait = bag.longest_wait('a', effort: 20_000) else panic("the item is in the next round")
+
+  // Every draw is a request, and a is asked for first in one round and last in the next.
+  var wishes = "abcde".char_list()
+  for _ in 0..80 {
+    was_clear = bag.forecast() == :clear
+    draw = first_granted(edit bag, wishes) else panic("the next ordinary draw is always granted")
+    if was_clear {
+      expect not draw.broke_cooldown() and (draw.ends_round or bag.forecast() == :clear)
+    }
+
+    draws.push(draw)
+    if draw.ends_round { wishes.reverse() }
+  }
+
+  expect longest_seen(draws, 'a') <= wait.draws
+}
+
+fn first_granted(edit bag: Bag<Char>, wishes: [Char]) -> Draw<Char>? {
+  for wish in wishes {
+    return bag.request(wish) catch _ { continue }
+  }
+
+  none
+}
+
+test "the stated wait shows what planning does for a large round" {
+  bag = planning_bag_of(1, [('a', 50, 1), ('b', 30, 1), ('c', 20, 1)])
+  expect bag.longest_wait('a') == Wait { draws: 2, is_exact: true }
+}
+
+test "an exact wait in a small round of 14 is met" {
+  set_time_limit(120s)
+  bag = planning_bag_of(1, [('a', 6, 1), ('b', 4, 2), ('c', 4, 1)])
+  draws = bag.peek(28_000)
+  for item in bag.items() {
+    expect bag.longest_wait(item) == Wait { draws: longest_seen(draws, item), is_exact: true }
+  }
+}
+
+test "planning counts toward a wait's effort, so the largest round doesn't hang" {
+  set_time_limit(120s)
+  bag = planning_bag_of(1, [('a', 5000, 1), ('b', 3000, 1), ('c', 2000, 1)])
+  expect bag.longest_wait('a', effort: 100_000) is some(wait) and not wait.is_exact
+}
+
+test "ten items that are alike get an exact wait" {
+  expect planning_bag_of(1, groups_of([(10, 2, 6)])).longest_wait(each(0, 9))
+    == Wait { draws: 24, is_exact: true }
+}
+
+fn stated_wait(entries: [(Char, Int, Int)]) -> Int? {
+  planning_bag_of(1, entries).longest_wait('a')?.draws
+}
+
+test "a bag that plans states the short wait that it has without planning" {
+  set_time_limit(120s)
+  expect stated_wait([('a', 5000, 1), ('b', 3000, 1)]) == 1
+  expect stated_wait([('a', 870, 2), ('b', 550, 1)]) == 2
+  six = [('a', 3, 2), ('b', 3, 5), ('c', 3, 1), ('d', 2, 5), ('e', 4, 6), ('f', 3, 4)]
+  expect stated_wait(six) == 22
+  expect stated_wait([('a', 5000, 1), ('b', 5000, 1)]) == 1
+}
+
+test "a wait that was only found with planning off isn't marked as exact" {
+  set_time_limit(120s)
+  entries = [('a', 5000, 1), ('b', 5000, 1)]
+  plain = bag_of(1, entries)
+  planned = planning_bag_of(1, entries)
+  expect plain.longest_wait('a') == Wait { draws: 1, is_exact: true }
+  expect planned.longest_wait('a') == Wait { draws: 1, is_exact: false }
+  expect plain.wait_limit('a') == 10_000 and planned.wait_limit('a') == 10_000
+}
+
+type ManyCopies = Int where 0 <= it <= 60
+type ShortCooldown = Int where 0 <= it <= 3
+type ThreeRules = [(ManyCopies, ShortCooldown); 3]
+type Draws = Int where 0 <= it <= 100
+type Planning = both | this_round | next_round
+
+fn three_items(rules: ThreeRules) -> List<(Int, Int, Int)> {
+  List.filled_by(3, item => (item, rules[item].0, rules[item].1))
+}
+
+test "with any effort, a bag states no longer a wait than its twin that never plans" (
+  seed: Int,
+  rules: ThreeRules,
+  next: ThreeRules?,
+  draws: Draws,
+  planning: Planning,
+) {
+  set_time_limit(120s)
+  var bag = bag_of(seed, three_items(rules)), twin = bag_of(seed, three_items(rules))
+  bag.set_planning(planning != :next_round)
+  for draw in bag.peek(draws) { _ = (bag.request(draw.item), twin.request(draw.item)) }
+  fill(edit bag, three_items(next else rules))
+  fill(edit twin, three_items(next else rules))
+  bag.set_planning(planning != :this_round)
+
+  for item in bag.items() {
+    for effort in [0, 30, 100, 300, 1000, 3000] {
+      expect bag.longest_wait(item, effort) is some(planned)
+        and twin.longest_wait(item, effort) is some(unplanned)
+        and planned.draws <= unplanned.draws
+    }
+  }
 }
