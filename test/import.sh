@@ -2,15 +2,8 @@
 # Adds the package to a new program, and releases and runs that. A `must` line in the package, or a
 # `proved require` on a `pub` function, would have this release prove the package again for the
 # program's own type of item, which can fail even though `stet prove` passes here.
-set -eu
+. test/setup.sh
 
-package=$PWD
-program=$(mktemp -d)
-trap 'rm -rf "$program"' EXIT
-cd "$program"
-
-stet new . tool empty
-stet add "$package" games/shufflebag
 cat > src/main.stet <<'EOF'
 import random
 import games/shufflebag { Bag, Refusal }

@@ -1,14 +1,7 @@
 #!/bin/sh
 # Times planning in an optimized build. Each of these bags has ten seconds for its work.
-set -eu
+. test/setup.sh
 
-package=$PWD
-program=$(mktemp -d)
-trap 'rm -rf "$program"' EXIT
-cd "$program"
-
-stet new . tool empty
-stet add "$package" games/shufflebag
 cat > src/main.stet <<'EOF'
 import random
 import games/shufflebag { Bag }

@@ -1,15 +1,8 @@
 #!/bin/sh
 # Times `longest_wait` in an optimized build. README.md gives it about half a second, and this
 # allows two, for a slow machine.
-set -eu
+. test/setup.sh
 
-package=$PWD
-program=$(mktemp -d)
-trap 'rm -rf "$program"' EXIT
-cd "$program"
-
-stet new . tool empty
-stet add "$package" games/shufflebag
 cat > src/main.stet <<'EOF'
 import random { Rng }
 import games/shufflebag { Bag, default_effort }
