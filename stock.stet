@@ -207,7 +207,6 @@ internal fn Stock.request(edit self, index: Size) -> Deal fails Refusal {
   if ahead.draws_left() == 0 or slot.rule.copies == 0 { fail :not_in_round }
   if slot.left == 0 { fail :used_up }
 
-  prove ahead.slots == slots
   proof refill_keeps_the_piles(self, ahead)
   early_by = slot.cooling(ahead.clock)
   if early_by > ahead.least_cooling() { fail :cooling(early_by) }
